@@ -1,0 +1,89 @@
+// Checks that an evening hangs together, and times it as it was booked, before any overrun.
+import ./clock { Seconds, Span, Time }
+import ./evening { Evening, Item }
+import ./problem { Problem }
+
+// When a commercial airs. `item` is the position of its break in the running order.
+pub data Airing { item: Size, span: Span }
+
+pub data Plan {
+  slots: List<Span>,       // One for each item of the running order.
+  bookings: List<Airing>,  // One for each commercial.
+}
+
+pub fn Plan.new(evening: Evening) -> Plan {
+  check_programs(evening)
+  check_commercials(evening)
+  slots = time_items(evening.start, evening.running_order)
+  Plan { slots, bookings: book(evening, slots) }
+}
+
+// A misspelled program would otherwise escape its limit.
+fn check_programs(evening: Evening) {
+  for item in evening.running_order {
+    if item is :ad_break(ad_break) and ad_break.program is some(program) {
+      if not evening.limits.programs.has(program) { fail Problem.unknown_program(program) }
+    }
+  }
+}
+
+fn check_commercials(evening: Evening) {
+  var ids = Set<Text>()
+  for commercial in evening.commercials {
+    if ids.has(commercial.id) { fail Problem.repeated_commercial(commercial.id) }
+    ids.add(commercial.id)
+
+    // Such a window was most likely meant for after midnight, and would be owed by mistake.
+    if commercial.window.to.seconds <= evening.start.seconds {
+      fail Problem.window_before_evening(commercial.id)
+    }
+  }
+}
+
+// A running order that doesn't meet a join exactly has a wrong length in it, so its times can't be
+// trusted.
+fn time_items(start: Time, items: [Item]) -> List<Span> {
+  var slots = List<Span>(), now = start.seconds
+  for item in items {
+    if item is :join(join) and join.at.seconds != now {
+      fail Problem.mistimed_join(join.id, Time { seconds: now })
+    }
+
+    end = Seconds.of(now + item.length()) else fail Problem.too_long
+    slots.push(Span { start: now, end })
+    now = end
+  }
+
+  slots
+}
+
+// Lays each break's commercials end to end, from its top.
+fn book(evening: Evening, slots: [Span]) -> List<Airing> {
+  positions = positions_by_id(evening.running_order)
+  var bookings = List<Airing>(), sold_until = slots.map(slot => slot.start)
+  for commercial in evening.commercials {
+    item = positions.get(commercial.booked_in)
+      else fail Problem.unknown_break(commercial.id, commercial.booked_in)
+    if evening.running_order[item] is not :ad_break(_) {
+      fail Problem.unknown_break(commercial.id, commercial.booked_in)
+    }
+
+    start = sold_until[item]
+    end = start + commercial.length.seconds
+    if end > slots[item].end { fail Problem.overbooked(commercial.booked_in) }
+    bookings.push(Airing { item, span: Span { start, end } })
+    sold_until[item] = end
+  }
+
+  bookings
+}
+
+fn positions_by_id(items: [Item]) -> Map<Text, Size> {
+  var positions = Map<Text, Size>()
+  for position, item in items {
+    if positions.has(item.id()) { fail Problem.repeated_item(item.id()) }
+    positions[item.id()] = position
+  }
+
+  positions
+}
