@@ -44,6 +44,12 @@ pub fn Item.length(self) -> Seconds {
   }
 }
 
+// The program whose limit this item's commercials count toward.
+pub fn Item.program(self) -> Str? {
+  :ad_break(ad_break) = self else return none
+  try ad_break.program
+}
+
 pub data Commercial { id: Text, advertiser: Text, length: Length, booked_in: Text, window: Window }
   where length.seconds > 0, "a commercial's length can't be 0:00"
 

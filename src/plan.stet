@@ -21,9 +21,8 @@ pub fn Plan.new(evening: Evening) -> Plan {
 // A misspelled program would otherwise escape its limit.
 fn check_programs(evening: Evening) {
   for item in evening.running_order {
-    if item is :ad_break(ad_break) and ad_break.program is some(program) {
-      if not evening.limits.programs.has(program) { fail Problem.unknown_program(program) }
-    }
+    program = item.program() else continue
+    if not evening.limits.programs.has(program) { fail Problem.unknown_program(program) }
   }
 }
 

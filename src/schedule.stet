@@ -1,0 +1,105 @@
+// Which commercial airs when. A schedule accepts only placements that keep every rule, so the code
+// that chooses them is free to try anything.
+import ./clock { Seconds, Span, hour_count }
+import ./evening { Evening }
+import ./plan { Airing }
+
+pub type Schedule {
+  pub readonly evening: read Evening,
+  pub readonly slots: [Span],           // One for each item of the running order.
+  pub readonly airings: List<Airing?>,  // One for each commercial, and none if it isn't placed.
+
+  // These follow from the airings, and are kept so that a placement is quick to test.
+  hour_seconds: List<Int>,
+  program_seconds: Map<Text, Int>,
+  occupants: List<List<Size>>,  // For each item, the commercials in it.
+}
+
+// What stops a commercial from starting at a given second.
+pub type Obstacle =
+  | outside_break
+  | outside_window
+  | program_full
+  | hour_full(Size)
+  | taken(until: Seconds)
+
+// Returns a schedule with nothing placed.
+pub fn Schedule.new(evening: Evening, slots: [Span]) -> Schedule {
+  require slots.size == evening.running_order.size
+
+  Schedule {
+    evening,
+    slots,
+    airings: List<Airing?>.filled(evening.commercials.size, none),
+    hour_seconds: List.filled(hour_count, 0),
+    program_seconds: Map(),
+    occupants: List<List<Size>>.filled(slots.size, []),
+  }
+}
+
+// Returns none if the commercial, which isn't placed, may start at `start` in the break at `item`.
+pub fn Schedule.obstacle(self, commercial: Size, item: Size, start: Int) -> Obstacle? {
+  length = @evening.commercials[commercial].length.seconds
+  slot = @slots[item]
+  if @evening.running_order[item] is not :ad_break(_) { return :outside_break }
+  if start < slot.start or start > slot.end - length { return :outside_break }
+
+  span = Span { start, end: start + length }
+  if not @evening.commercials[commercial].window.holds(span) { return :outside_window }
+
+  if @evening.running_order[item].program() is some(program) and length > @program_room(program) {
+    return :program_full
+  }
+
+  for hour in span.first_hour()..span.end_hour() {
+    if span.seconds_in_hour(hour) > @hour_room(hour) { return :hour_full(hour) }
+  }
+
+  for other in @occupants[item] {
+    airing = @airings[other] else panic("an occupant is placed")
+    if airing.span.overlaps(span) { return :taken(airing.span.end) }
+  }
+
+  none
+}
+
+fn Schedule.hour_room(self, hour: Size) -> Int {
+  @evening.limits.for_hour(hour) - @hour_seconds[hour]
+}
+
+fn Schedule.program_room(self, program: Str) -> Int {
+  limit = @evening.limits.programs.get(program) else panic("a Plan checks that it has a limit")
+  limit.seconds - (@program_seconds.get(program) else 0)
+}
+
+// Places a commercial, or else fails with what's in its way and changes nothing.
+pub fn Schedule.place(edit self, commercial: Size, item: Size, start: Int) fails Obstacle {
+  require @airings[commercial] is none
+
+  if @obstacle(commercial, item, start) is some(obstacle) { fail obstacle }
+
+  span = Span { start, end: start + @evening.commercials[commercial].length.seconds }
+  @airings[commercial] = Airing { item, span }
+  @occupants[item].push(commercial)
+  add_to_hours(edit @hour_seconds, span, 1)
+  if @evening.running_order[item].program() is some(program) {
+    @program_seconds.get_or_insert(program, 0) += span.length()
+  }
+}
+
+// Takes a commercial off the air. The others stay where they are.
+pub fn Schedule.remove(edit self, commercial: Size) {
+  Airing { item, span } = @airings[commercial] else return
+  @airings[commercial] = none
+  @occupants[item].retain(other => other != commercial)
+  add_to_hours(edit @hour_seconds, span, -1)
+  if @evening.running_order[item].program() is some(program) {
+    @program_seconds.get_or_insert(program, 0) -= span.length()
+  }
+}
+
+fn add_to_hours(edit hour_seconds: List<Int>, span: Span, sign: Int) {
+  for hour in span.first_hour()..span.end_hour() {
+    hour_seconds[hour] += sign * span.seconds_in_hour(hour)
+  }
+}
