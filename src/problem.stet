@@ -9,6 +9,8 @@ pub type Problem =
   | overbooked(Text)
   | mistimed_join(join: Text, reached: Time)
   | window_before_evening(Text)
+  | unknown_segment(Text)
+  | aired_in_breach(Text)
   | too_long
 
 Problem is Shown {
@@ -23,6 +25,9 @@ Problem is Shown {
       :mistimed_join(id, reached) => "the running order reaches join {id} at {reached}, not on time"
       :window_before_evening(id) =>
         "the window of commercial {id} ends before the evening starts (write 1 a.m. as 25:00)"
+      :unknown_segment(id) => "the running order has no segment with the id {id}"
+      :aired_in_breach(id) =>
+        "commercial {id} aired before the overrun, outside its window or over a limit"
       :too_long => "the evening runs past 99:59:59"
     }
   }

@@ -1,0 +1,82 @@
+// The library's entry point: `recount` takes an evening and an overrun, and says what becomes of
+// every item and every commercial.
+import ./clock { Length, Span }
+import ./evening { Evening }
+import ./plan { Airing, Plan }
+import ./problem { Problem }
+import ./schedule { Schedule }
+import ./timeline
+
+// The segment with this id runs longer than planned.
+pub data Overrun { segment: Text, extra: Length }
+
+// Why a commercial lost the place that it was booked in.
+pub type Reason = cut_by_join | misses_window | over_program_limit | over_hour_limit(hour: Size)
+
+pub type Outcome =
+  | kept(Airing)  // It has its booked place in its break, which may have slid.
+  | owed(Reason)
+
+pub fn Outcome.airing(self) -> Airing? {
+  match self {
+    :kept(airing) => airing
+    :owed(_) => none
+  }
+}
+
+pub data Recount {
+  plan: Plan,  // The evening as it was booked.
+  slots: List<Span>,  // When each item of the running order airs now. It's empty if it's lost.
+  outcomes: List<Outcome>,  // One for each commercial, in the same order.
+}
+
+pub fn recount(evening: Evening, overrun: Overrun) -> Recount fails Problem {
+  plan = Plan(evening)
+  late_item = evening.running_order.find_where(item => {
+    item is :segment(segment) and segment.id == overrun.segment
+  }) else fail Problem.unknown_segment(overrun.segment)
+
+  slots = timeline.retime(evening.running_order, plan.slots, late_item, overrun.extra.seconds)
+
+  var schedule = Schedule(evening, slots)
+  reasons = keep_bookings(edit schedule, plan, late_item)
+  outcomes = List.filled_by(reasons.size, at => outcome(schedule.airings[at], reasons[at]))
+  Recount { plan, slots, outcomes }
+}
+
+// Places each commercial where its booking has slid to, and returns the reason for each one that
+// can't stay there. They're taken in the order that they air, so it's the later ones that a limit
+// displaces, and never one that has aired.
+fn keep_bookings(edit schedule: Schedule, plan: Plan, late_item: Size) -> List<Reason?> {
+  var reasons = List<Reason?>.filled(plan.bookings.size, none)
+  commercials = List.filled_by(plan.bookings.size, at => at)
+  for commercial in commercials.sorted_by(at => plan.bookings[at].span.start) {
+    item = plan.bookings[commercial].item
+    schedule.place(commercial, item, slid_start(plan, schedule.slots, commercial)) catch obstacle {
+      if item < late_item {
+        fail Problem.aired_in_breach(schedule.evening.commercials[commercial].id)
+      }
+
+      reasons[commercial] = match obstacle {
+        :outside_break => :cut_by_join
+        :outside_window => :misses_window
+        :program_full => :over_program_limit
+        :hour_full(hour) => :over_hour_limit(hour)
+        :taken(_) => panic("bookings don't overlap")
+      }
+    }
+  }
+
+  reasons
+}
+
+// When a commercial starts if it keeps its place in its break.
+fn slid_start(plan: Plan, slots: [Span], commercial: Size) -> Int {
+  booking = plan.bookings[commercial]
+  booking.span.start + slots[booking.item].start - plan.slots[booking.item].start
+}
+
+fn outcome(airing: Airing?, reason: Reason?) -> Outcome {
+  if airing is some(placed) { return :kept(placed) }
+  :owed(reason else panic("a commercial only loses its place for a reason"))
+}

@@ -1,0 +1,90 @@
+import ./clock { Time }
+import ./evening { Commercial }
+import ./samples { ad_break, evening_of, join, length, segment, spot }
+
+// Says what becomes of each commercial if the segment "news" runs long.
+fn after(evening: Evening, extra: Str) -> List<Text> {
+  outcomes = recount(evening, Overrun { segment: "news", extra: length(extra) }).outcomes
+  outcomes.map(outcome => match outcome {
+    :kept(airing) => "kept at {Time { seconds: airing.span.start }}"
+    :owed(reason) => "owed, {describe(reason)}"
+  })
+}
+
+fn describe(reason: Reason) -> Text {
+  match reason {
+    :cut_by_join => "cut"
+    :misses_window => "window"
+    :over_program_limit => "program"
+    :over_hour_limit(hour) => "hour {hour}"
+  }
+}
+
+// Its breaks are "early" at 18:00, "late" at 18:58 and "next" at 19:30, and each is 1:00 long.
+fn three_breaks(take commercials: List<Commercial>, per_hour: Str = "12:00") -> Evening {
+  evening_of(
+    [
+      ad_break("early", "1:00"),
+      segment("news", "57:00"),
+      ad_break("late", "1:00"),
+      segment("quiz", "31:00"),
+      ad_break("next", "1:00"),
+    ],
+    commercials,
+    per_hour,
+  )
+}
+
+test "commercials after the overrun slide with their breaks" {
+  evening =
+    three_breaks([spot("a", "0:30", "early"), spot("b", "0:30", "late"), spot("c", "0:30", "late")])
+  expect after(evening, "5:00") == ["kept at 18:00:00", "kept at 19:03:00", "kept at 19:03:30"]
+}
+
+test "a commercial that misses its window by a second is owed" {
+  evening = three_breaks([spot("a", "0:30", "late", to: "19:00")])
+  expect after(evening, "1:30") == ["kept at 18:59:30"]
+  expect after(evening, "1:31") == ["owed, window"]
+}
+
+test "the seconds that slide into the next hour count against its limit" {
+  evening = three_breaks([spot("b", "0:30", "next"), spot("a", "0:30", "late")], per_hour: "0:40")
+  expect after(evening, "1:40") == ["kept at 19:31:40", "kept at 18:59:40"]
+  expect after(evening, "1:41") == ["owed, hour 19", "kept at 18:59:41"]
+}
+
+test "a commercial that a join would cut short is owed" {
+  evening = evening_of(
+    [segment("news", "29:00"), ad_break("b", "1:00"), join("net", "18:30")],
+    [spot("a", "0:30", "b"), spot("b", "0:30", "b")],
+  )
+  expect after(evening, "0:01") == ["kept at 18:29:01", "owed, cut"]
+}
+
+test "a program that was oversold loses its last commercials" {
+  var evening = evening_of(
+    [segment("news", "29:00"), ad_break("b", "1:00", "News")],
+    [spot("a", "0:30", "b"), spot("b", "0:30", "b")],
+  )
+  evening.limits.programs["News"] = length("0:59")
+  expect after(evening, "0:00") == ["kept at 18:29:00", "owed, program"]
+}
+
+test "only a segment can run long" {
+  id = each("late", "nothing")
+  expect recount(three_breaks([]), Overrun {
+    segment: id,
+    extra: length("1:00"),
+  }) fails Problem.unknown_segment(id)
+}
+
+test "an evening is refused if what has aired already broke a rule" {
+  expect after(
+    three_breaks([spot("a", "0:30", "early", from: "18:30")]),
+    "1:00",
+  ) fails :aired_in_breach("a")
+  expect after(
+    three_breaks([spot("a", "0:30", "early")], per_hour: "0:29"),
+    "1:00",
+  ) fails :aired_in_breach("a")
+}
