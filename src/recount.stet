@@ -2,6 +2,7 @@
 // every item and every commercial.
 import ./clock { Length, Span }
 import ./evening { Evening }
+import ./moves
 import ./plan { Airing, Plan }
 import ./problem { Problem }
 import ./schedule { Schedule }
@@ -15,11 +16,12 @@ pub type Reason = cut_by_join | misses_window | over_program_limit | over_hour_l
 
 pub type Outcome =
   | kept(Airing)  // It has its booked place in its break, which may have slid.
+  | moved(Airing, Reason)
   | owed(Reason)
 
 pub fn Outcome.airing(self) -> Airing? {
   match self {
-    :kept(airing) => airing
+    :kept(airing) | :moved(airing, _) => airing
     :owed(_) => none
   }
 }
@@ -40,6 +42,7 @@ pub fn recount(evening: Evening, overrun: Overrun) -> Recount fails Problem {
 
   var schedule = Schedule(evening, slots)
   reasons = keep_bookings(edit schedule, plan, late_item)
+  moves.place_displaced(edit schedule, late_item)
   outcomes = List.filled_by(reasons.size, at => outcome(schedule.airings[at], reasons[at]))
   Recount { plan, slots, outcomes }
 }
@@ -77,6 +80,10 @@ fn slid_start(plan: Plan, slots: [Span], commercial: Size) -> Int {
 }
 
 fn outcome(airing: Airing?, reason: Reason?) -> Outcome {
-  if airing is some(placed) { return :kept(placed) }
-  :owed(reason else panic("a commercial only loses its place for a reason"))
+  match (airing, reason) {
+    (some(placed), none) => :kept(placed)
+    (some(placed), some(why)) => :moved(placed, why)
+    (none, some(why)) => :owed(why)
+    (none, none) => panic("a commercial only loses its place for a reason")
+  }
 }

@@ -7,6 +7,7 @@ fn after(evening: Evening, extra: Str) -> List<Text> {
   outcomes = recount(evening, Overrun { segment: "news", extra: length(extra) }).outcomes
   outcomes.map(outcome => match outcome {
     :kept(airing) => "kept at {Time { seconds: airing.span.start }}"
+    :moved(airing, reason) => "moved to {Time { seconds: airing.span.start }}, {describe(reason)}"
     :owed(reason) => "owed, {describe(reason)}"
   })
 }
@@ -41,7 +42,7 @@ test "commercials after the overrun slide with their breaks" {
   expect after(evening, "5:00") == ["kept at 18:00:00", "kept at 19:03:00", "kept at 19:03:30"]
 }
 
-test "a commercial that misses its window by a second is owed" {
+test "a commercial that misses its window by a second is owed, and isn't moved into the past" {
   evening = three_breaks([spot("a", "0:30", "late", to: "19:00")])
   expect after(evening, "1:30") == ["kept at 18:59:30"]
   expect after(evening, "1:31") == ["owed, window"]
@@ -87,4 +88,47 @@ test "an evening is refused if what has aired already broke a rule" {
     three_breaks([spot("a", "0:30", "early")], per_hour: "0:29"),
     "1:00",
   ) fails :aired_in_breach("a")
+}
+
+test "a commercial that a join cuts off moves to the first gap after it" {
+  evening = evening_of(
+    [
+      segment("news", "29:00"),
+      ad_break("lost", "1:00"),
+      join("net", "18:30"),
+      ad_break("full", "0:45"),
+      ad_break("open", "1:00"),
+    ],
+    [spot("a", "0:30", "lost"), spot("b", "0:30", "full"), spot("c", "0:30", "open")],
+  )
+  expect after(evening, "1:00")
+    == ["moved to 18:31:15, cut", "kept at 18:30:00", "kept at 18:30:45"]
+}
+
+test "a commercial moves up in its own break to make its window" {
+  evening =
+    three_breaks([spot("a", "0:30", "late", to: "18:59"), spot("b", "0:15", "late", to: "19:00")])
+  expect after(evening, "1:45") == ["owed, window", "moved to 18:59:45, window"]
+}
+
+test "a commercial moves to straddle an hour that has only part of the room it needs" {
+  evening = evening_of(
+    [segment("news", "57:00"), ad_break("b", "4:00")],
+    [spot("a", "0:30", "b"), spot("b", "0:30", "b", to: "19:00:20")],
+    per_hour: "0:40",
+  )
+  expect after(evening, "1:00") == ["kept at 18:58:00", "moved to 18:59:50, hour 18"]
+}
+
+test "the commercial whose window closes first chooses first" {
+  evening = evening_of(
+    [
+      segment("news", "29:00"),
+      ad_break("lost", "1:00"),
+      join("net", "18:30"),
+      ad_break("b", "1:00"),
+    ],
+    [spot("a", "0:30", "lost"), spot("b", "0:30", "lost", to: "18:30:30")],
+  )
+  expect after(evening, "1:00") == ["moved to 18:30:30, cut", "moved to 18:30:00, cut"]
 }

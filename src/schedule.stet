@@ -1,6 +1,6 @@
 // Which commercial airs when. A schedule accepts only placements that keep every rule, so the code
 // that chooses them is free to try anything.
-import ./clock { Seconds, Span, hour_count }
+import ./clock { Seconds, Span, hour_count, seconds_per_hour }
 import ./evening { Evening }
 import ./plan { Airing }
 
@@ -61,6 +61,21 @@ pub fn Schedule.obstacle(self, commercial: Size, item: Size, start: Int) -> Obst
   }
 
   none
+}
+
+// Returns the first second at which the commercial may start in the break at `item`.
+pub fn Schedule.earliest_start(self, commercial: Size, item: Size) -> Int? {
+  var start: Int = max(@slots[item].start, @evening.commercials[commercial].window.from.seconds)
+  while @obstacle(commercial, item, start) is some(obstacle) {
+    start = match obstacle {
+      :outside_break | :outside_window | :program_full => return none
+      :taken(until) => until
+      // It may still straddle the end of the hour, by as many seconds as the hour has left.
+      :hour_full(hour) => (hour + 1) * seconds_per_hour - @hour_room(hour)
+    }
+  }
+
+  start
 }
 
 fn Schedule.hour_room(self, hour: Size) -> Int {
