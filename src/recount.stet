@@ -12,7 +12,12 @@ import ./timeline
 pub data Overrun { segment: Text, extra: Length }
 
 // Why a commercial lost the place that it was booked in.
-pub type Reason = cut_by_join | misses_window | over_program_limit | over_hour_limit(hour: Size)
+pub type Reason =
+  | cut_by_join
+  | misses_window
+  | over_program_limit
+  | over_hour_limit(hour: Size)
+  | makes_room
 
 pub type Outcome =
   | kept(Airing)  // It has its booked place in its break, which may have slid.
@@ -43,7 +48,7 @@ pub fn recount(evening: Evening, overrun: Overrun) -> Recount fails Problem {
   var schedule = Schedule(evening, slots)
   reasons = keep_bookings(edit schedule, plan, late_item)
   moves.place_displaced(edit schedule, late_item)
-  outcomes = List.filled_by(reasons.size, at => outcome(schedule.airings[at], reasons[at]))
+  outcomes = List.filled_by(reasons.size, at => outcome(schedule, plan, at, reasons[at]))
   Recount { plan, slots, outcomes }
 }
 
@@ -79,11 +84,16 @@ fn slid_start(plan: Plan, slots: [Span], commercial: Size) -> Int {
   booking.span.start + slots[booking.item].start - plan.slots[booking.item].start
 }
 
-fn outcome(airing: Airing?, reason: Reason?) -> Outcome {
-  match (airing, reason) {
-    (some(placed), none) => :kept(placed)
-    (some(placed), some(why)) => :moved(placed, why)
-    (none, some(why)) => :owed(why)
-    (none, none) => panic("a commercial only loses its place for a reason")
+// `reason` is why the commercial couldn't keep its booking, if it couldn't.
+fn outcome(schedule: Schedule, plan: Plan, commercial: Size, reason: Reason?) -> Outcome {
+  airing = schedule.airings[commercial]
+    else return :owed(reason else panic("a swap leaves both commercials placed"))
+
+  // A swap may have freed the booked place of one that was displaced.
+  if airing.item == plan.bookings[commercial].item
+      and airing.span.start == slid_start(plan, schedule.slots, commercial) {
+    return :kept(airing)
   }
+
+  :moved(airing, reason else :makes_room)
 }

@@ -18,6 +18,7 @@ fn describe(reason: Reason) -> Text {
     :misses_window => "window"
     :over_program_limit => "program"
     :over_hour_limit(hour) => "hour {hour}"
+    :makes_room => "room"
   }
 }
 
@@ -131,4 +132,52 @@ test "the commercial whose window closes first chooses first" {
     [spot("a", "0:30", "lost"), spot("b", "0:30", "lost", to: "18:30:30")],
   )
   expect after(evening, "1:00") == ["moved to 18:30:30, cut", "moved to 18:30:00, cut"]
+}
+
+test "a commercial with a wide window gives up its share of the hour to one with a narrow window" {
+  evening = evening_of(
+    [
+      segment("news", "59:00"),
+      ad_break("b1", "1:00"),
+      ad_break("b2", "0:30"),
+      segment("film", "60:00"),
+      ad_break("b3", "0:30"),
+    ],
+    [spot("wide", "0:30", "b1"), spot("narrow", "0:30", "b2", "19:01", "20:00")],
+    per_hour: "0:30",
+  )
+  expect after(evening, "1:00") == ["moved to 20:01:30, room", "kept at 19:01:00"]
+}
+
+test "a commercial shifts in its break to join two gaps" {
+  evening = evening_of(
+    [
+      segment("news", "29:00"),
+      ad_break("lost", "1:00"),
+      join("net", "18:30"),
+      ad_break("b", "1:30"),
+    ],
+    [
+      spot("long", "1:00", "lost"),
+      spot("gone", "0:30", "b", to: "18:30"),
+      spot("middle", "0:30", "b"),
+    ],
+  )
+  expect after(evening, "1:00")
+    == ["moved to 18:30:00, cut", "owed, window", "moved to 18:31:00, room"]
+}
+
+test "a commercial that has aired doesn't make room" {
+  evening = evening_of(
+    [
+      ad_break("early", "0:30"),
+      segment("news", "10:00"),
+      ad_break("b1", "0:30"),
+      segment("film", "60:00"),
+      ad_break("b2", "0:30"),
+    ],
+    [spot("aired", "0:30", "early"), spot("narrow", "0:30", "b1", to: "19:00")],
+    per_hour: "0:30",
+  )
+  expect after(evening, "1:00") == ["kept at 18:00:00", "owed, hour 18"]
 }
