@@ -147,6 +147,25 @@ fn audited(evening: Evening, late_item: Int, extra: Int) -> Recount? {
     }
   }
 
+  var as_booked = Tally {}, as_slid = Tally {}
+  for run in bookings(evening, play(evening, late_item, 0)) { as_booked.add(evening, run) }
+  for run in booked {
+    if run.end <= slots[run.item].end { as_slid.add(evening, run) }
+  }
+
+  tallies = [as_booked, as_slid, tally]
+  expect tallies.all(counted => counted.by_hour.all((hour, _) => result.hours.has(hour)))
+  for hour, total in result.hours {
+    expect [total.booked, total.slid, total.placed]
+      == tallies.map(counted => counted.by_hour.get(hour) else 0)
+  }
+
+  expect result.programs.keys() == evening.limits.programs.keys()
+  for name, total in result.programs {
+    expect [total.booked, total.slid, total.placed]
+      == tallies.map(counted => counted.by_program.get(name) else 0)
+  }
+
   if bookings_qualify(evening, slots, slots.size) {
     expect result.outcomes.all(outcome => outcome is :kept(_))
   }

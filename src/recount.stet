@@ -7,6 +7,7 @@ import ./plan { Airing, Plan }
 import ./problem { Problem }
 import ./schedule { Schedule }
 import ./timeline
+import ./totals { Stages, Total }
 
 // The segment with this id runs longer than planned.
 pub data Overrun { segment: Text, extra: Length }
@@ -32,9 +33,11 @@ pub fn Outcome.airing(self) -> Airing? {
 }
 
 pub data Recount {
-  plan: Plan,  // The evening as it was booked.
-  slots: List<Span>,  // When each item of the running order airs now. It's empty if it's lost.
+  plan: Plan,               // The evening as it was booked.
+  slots: List<Span>,        // When each item airs now. An item that's lost has an empty slot.
   outcomes: List<Outcome>,  // One for each commercial, in the same order.
+  hours: Map<Size, Total>,
+  programs: Map<Text, Total>,
 }
 
 pub fn recount(evening: Evening, overrun: Overrun) -> Recount fails Problem {
@@ -49,7 +52,16 @@ pub fn recount(evening: Evening, overrun: Overrun) -> Recount fails Problem {
   reasons = keep_bookings(edit schedule, plan, late_item)
   moves.place_displaced(edit schedule, late_item)
   outcomes = List.filled_by(reasons.size, at => outcome(schedule, plan, at, reasons[at]))
-  Recount { plan, slots, outcomes }
+
+  stages = Stages {
+    booked: plan.bookings,
+    slid: slid_bookings(plan, slots),
+    placed: outcomes.filter_map(each => each.airing()),
+  }
+
+  whole = Span { start: evening.start.seconds, end: slots[slots.size - 1].end }
+  hours = totals.by_hour(evening, stages, whole)
+  Recount { plan, slots, outcomes, hours, programs: totals.by_program(evening, stages) }
 }
 
 // Places each commercial where its booking has slid to, and returns the reason for each one that
@@ -82,6 +94,18 @@ fn keep_bookings(edit schedule: Schedule, plan: Plan, late_item: Size) -> List<R
 fn slid_start(plan: Plan, slots: [Span], commercial: Size) -> Int {
   booking = plan.bookings[commercial]
   booking.span.start + slots[booking.item].start - plan.slots[booking.item].start
+}
+
+// The bookings that still fit in their breaks, at the times that they've slid to.
+fn slid_bookings(plan: Plan, slots: [Span]) -> List<Airing> {
+  var slid = List<Airing>()
+  for commercial, Airing { item, span } in plan.bookings {
+    start = slid_start(plan, slots, commercial)
+    end = start + span.length()
+    if end <= slots[item].end { slid.push(Airing { item, span: Span { start, end } }) }
+  }
+
+  slid
 }
 
 // `reason` is why the commercial couldn't keep its booking, if it couldn't.

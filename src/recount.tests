@@ -181,3 +181,13 @@ test "a commercial that has aired doesn't make room" {
   )
   expect after(evening, "1:00") == ["kept at 18:00:00", "owed, hour 18"]
 }
+
+test "each hour is counted as booked, as it slid and as it's placed" {
+  evening = three_breaks([spot("a", "0:30", "late"), spot("b", "0:30", "next")], per_hour: "0:40")
+  hours = recount(evening, Overrun { segment: "news", extra: length("1:45") }).hours
+  expect hours.keys() == [18, 19]
+  expect hours.values() == [
+    Total { booked: 30, slid: 15, placed: 15, limit: 40 },
+    Total { booked: 30, slid: 45, placed: 15, limit: 40 },
+  ]
+}
