@@ -1,0 +1,133 @@
+// Writes a recount out for the station's traffic desk.
+import unicode
+import ./clock { Length, Seconds, Span, Time }
+import ./evening { Commercial, Evening, Item }
+import ./recount { Reason, Recount }
+import ./totals { Total }
+
+type Row = List<Text>
+
+pub fn report(evening: Evening, recount: Recount) -> Text {
+  hours = recount.hours.map((hour, total) => total_row(hour_name(hour), total))
+  programs = recount.programs.map((program, total) => total_row(program, total))
+  amounts: Row = ["Booked", "After overrun", "After moves", "Limit"]
+  right: List<unicode.Align> = [:left, :right, :right, :right, :right]
+  [
+    section(
+      "RUNNING ORDER",
+      ["Start", "Length", "Item", "Change"],
+      running_order_rows(evening, recount),
+      [:left, :right],
+    ),
+    section("ADVERTISING BY HOUR", ["Hour"] + amounts, hours, right),
+    section("ADVERTISING BY PROGRAM", ["Program"] + amounts, programs, right),
+    section(
+      "MOVED",
+      ["Commercial", "Advertiser", "From", "To", "At", "Why"],
+      moved_rows(evening, recount),
+    ),
+    section(
+      "OWED",
+      ["Commercial", "Advertiser", "Length", "Window", "Why"],
+      owed_rows(evening, recount),
+    ),
+  ].join("\n")
+}
+
+fn section(title: Str, headings: Row, rows: [Row], alignments: [unicode.Align] = []) -> Text {
+  if rows.is_empty() { return "{title}\nnone\n" }
+  "{title}\n{unicode.format_table([headings] + rows, alignments)}"
+}
+
+// Each item, and below each break the commercials that air in it.
+fn running_order_rows(evening: Evening, recount: Recount) -> List<Row> {
+  var aired = List<List<(Seconds, Row)>>.filled(recount.slots.size, [])
+  for at, outcome in recount.outcomes {
+    airing = outcome.airing() else continue
+    Commercial { id, advertiser, booked_in, .. } = evening.commercials[at]
+    change = if outcome is :moved(_, _) { "moved from {booked_in}" } else { "" }
+    aired[airing.item].push(
+      (airing.span.start, timed_row(airing.span, "  {id} {advertiser}", change))
+    )
+  }
+
+  var rows = List<Row>()
+  for at, item in evening.running_order {
+    slot = recount.slots[at]
+    rows.push(timed_row(slot, item.id(), describe_change(item, recount.plan.slots[at], slot)))
+    for (_, row) in aired[at].sorted_by(((start, _)) => start) { rows.push(row) }
+  }
+
+  rows
+}
+
+fn timed_row(span: Span, name: Str, change: Str) -> Row {
+  [time(span.start), length(span.length()), name, change]
+}
+
+fn describe_change(item: Item, planned: Span, slot: Span) -> Text {
+  if item is :join(_) { return "network join" }
+
+  is_filler = item is :filler(_)
+  lost = planned.length() - slot.length()
+  if lost > 0 and slot.length() == 0 {
+    return if is_filler { "dropped" } else { "lost to the join" }
+  }
+
+  var changes = List<Text>()
+  if slot.start > planned.start { changes.push("{length(slot.start - planned.start)} late") }
+  if lost < 0 { changes.push("{length(-lost)} long") }
+  if lost > 0 {
+    changes.push("{length(lost)} {if is_filler { "dropped" } else { "cut by the join" }}")
+  }
+
+  changes.join(", ")
+}
+
+fn total_row(name: Str, total: Total) -> Row {
+  [name, length(total.booked), length(total.slid), length(total.placed), length(total.limit)]
+}
+
+fn moved_rows(evening: Evening, recount: Recount) -> List<Row> {
+  var rows = List<Row>()
+  for at, outcome in recount.outcomes {
+    :moved(airing, reason) = outcome else continue
+    Commercial { id, advertiser, booked_in, .. } = evening.commercials[at]
+    to = evening.running_order[airing.item].id()
+    rows.push([id, advertiser, booked_in, to, time(airing.span.start), describe_reason(reason)])
+  }
+
+  rows
+}
+
+fn owed_rows(evening: Evening, recount: Recount) -> List<Row> {
+  var rows = List<Row>()
+  for at, outcome in recount.outcomes {
+    :owed(reason) = outcome else continue
+    commercial = evening.commercials[at]
+    window = "{commercial.window.from} to {commercial.window.to}"
+    rows.push([
+      commercial.id,
+      commercial.advertiser,
+      "{commercial.length}",
+      window,
+      describe_reason(reason),
+    ])
+  }
+
+  rows
+}
+
+fn describe_reason(reason: Reason) -> Text {
+  match reason {
+    :cut_by_join => "cut by a network join"
+    :misses_window => "outside its window"
+    :over_program_limit => "over its program's limit"
+    :over_hour_limit(hour) => "over the {hour_name(hour)} hour's limit"
+    :makes_room => "makes room for another"
+  }
+}
+
+fn hour_name(hour: Size) -> Text { "{hour.zero_pad(2)}:00" }
+fn time(seconds: Seconds) -> Text { "{Time { seconds }}" }
+fn length(seconds: Seconds) -> Text { "{Length { seconds }}" }
