@@ -1,0 +1,78 @@
+#!/usr/bin/env python3
+"""Recounts a long, sold-out log with the built program, and audits the report that it prints.
+
+Every hour is at its limit and most windows are wide, which gives the search for swaps the most to try.
+"""
+import collections
+import json
+import os
+import subprocess
+import sys
+import time
+
+HOURS = int(sys.argv[1]) if len(sys.argv) > 1 else 99  # The clock stops at 99:59:59.
+LIMIT = 12 * 60
+
+
+def seconds(text):
+    total = 0
+    for part in text.split(":"):
+        total = total * 60 + int(part)
+    return total
+
+
+def sold_out_log():
+    items, commercials = [], []
+    for hour in range(HOURS):
+        for part in range(6):
+            name = f"{hour}-{part}"
+            items.append({"type": "segment", "id": f"segment-{name}", "length": "7:30"})
+            items.append({"type": "break", "id": f"break-{name}", "length": "2:30", "program": f"P{hour}"})
+            for length in ["0:15", "0:30", "0:15", "1:00"]:
+                is_narrow = len(commercials) % 5 == 0
+                start, end = (hour, hour + 1) if is_narrow else (0, HOURS)
+                commercials.append({
+                    "id": f"C{len(commercials)}",
+                    "advertiser": "Anyone",
+                    "length": length,
+                    "booked_in": f"break-{name}",
+                    "window": {"from": f"{start}:00", "to": f"{end}:00"},
+                })
+        if hour == HOURS // 2:
+            items.append({"type": "join", "id": "network", "at": f"{hour + 1}:00"})
+
+    programs = {f"P{hour}": "13:00" for hour in range(HOURS)}
+    limits = {"per_hour": f"{LIMIT // 60}:00", "programs": programs}
+    return {"start": "00:00", "running_order": items, "commercials": commercials, "limits": limits}
+
+
+def audit(log, report):
+    running_order, _, _, _, owed = [section.splitlines()[2:] for section in report.split("\n\n")]
+    windows = {commercial["id"]: commercial["window"] for commercial in log["commercials"]}
+    listed = [row.split()[0] for row in owed]
+    by_hour = collections.Counter()
+    for row in running_order:
+        start, length, name = row.split()[:3]
+        if name == "network":
+            assert seconds(start) == (HOURS // 2 + 1) * 3600, row
+        if name in windows:
+            listed.append(name)
+            start, end = seconds(start), seconds(start) + seconds(length)
+            assert 60 * seconds(windows[name]["from"]) <= start, row
+            assert end <= 60 * seconds(windows[name]["to"]), row
+            by_hour.update(second // 3600 for second in range(start, end))
+
+    assert sorted(listed) == sorted(windows), "each commercial is placed once or owed"
+    assert max(by_hour.values()) <= LIMIT, by_hour
+    return len(owed)
+
+
+log = sold_out_log()
+for overrun in ["7:45", f"{HOURS * 15}:20"]:
+    began = time.monotonic()
+    report = subprocess.run(
+        [os.environ["PROGRAM"], "-", "segment-0-0", overrun],
+        input=json.dumps(log), stdout=subprocess.PIPE, text=True, check=True,
+    ).stdout
+    took = time.monotonic() - began
+    print(f"{overrun} long: {audit(log, report)} of {len(log['commercials'])} owed, in {took:.1f} s")
