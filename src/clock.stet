@@ -81,3 +81,14 @@ pub fn Span.seconds_in_hour(self, hour: Int) -> Int {
   top = hour * seconds_per_hour
   max(min(@end, top + seconds_per_hour) - max(@start, top), 0)
 }
+
+// A span's share of an hour is exactly those of its seconds that the clock shows in that hour.
+pub proof fn counts_actual_seconds(span: Span, hour: u8) {
+  decreases span.length()
+  claim span.seconds_in_hour(hour)
+    == range_list(span.start, span.end).count(second => second / 3600 == hour)
+
+  if span.start < span.end {
+    counts_actual_seconds(Span { ..span, end: span.end - 1 }, hour)
+  }
+}

@@ -2,6 +2,7 @@
 import ./clock { Seconds, Span, Time }
 import ./evening { Evening, Item }
 import ./problem { Problem }
+import ./rules { joins_are_on_time, runs_end_to_end }
 
 // When a commercial airs. `item` is the position of its break in the running order.
 pub data Airing { item: Size, span: Span }
@@ -42,8 +43,19 @@ fn check_commercials(evening: Evening) {
 // A running order that doesn't meet a join exactly has a wrong length in it, so its times can't be
 // trusted.
 fn time_items(start: Time, items: [Item]) -> List<Span> {
+  claim if succeeds {
+    runs_end_to_end(start.seconds, items, result)
+      and joins_are_on_time(items, result)
+      and every at, item in items { result[at].length() == item.length() }
+  }
+
   var slots = List<Span>(), now = start.seconds
-  for item in items {
+  for done, item in items {
+    invariant runs_end_to_end(start.seconds, items[..done], slots)
+    invariant joins_are_on_time(items[..done], slots)
+    invariant now == if done == 0 { start.seconds } else { slots[done - 1].end }
+    invariant every at in 0..done { slots[at].length() == items[at].length() }
+
     if item is :join(join) and join.at.seconds != now {
       fail Problem.mistimed_join(join.id, Time { seconds: now })
     }

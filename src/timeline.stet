@@ -2,16 +2,41 @@
 import ./clock { Seconds, Span }
 import ./evening { Item }
 import ./problem { Problem }
+import ./rules { joins_are_on_time, runs_end_to_end }
 
 // Returns each item's new slot, when the item at `late_item` runs `extra` seconds long. What
 // follows it slides later, and each filler gives up as much as the evening is still late. A join
 // cuts off whatever is left. An item that doesn't air at all has an empty slot.
 pub fn retime(items: [Item], planned: [Span], late_item: Size, extra: Seconds) -> List<Span> {
-  require planned.size == items.size, late_item < items.size
+  require planned.size == items.size, late_item < items.size, items[late_item] is :segment(_)
+  proved require runs_end_to_end(planned[0].start, items, planned)
+  proved require joins_are_on_time(items, planned)
+  proved require every at, item in items { planned[at].length() == item.length() }
+
+  claim if succeeds {
+    runs_end_to_end(planned[0].start, items, result) and joins_are_on_time(items, result)
+  }
+
+  claim if succeeds {
+    every at in 0..items.size { is_retimed(items, planned, late_item, extra, at, result[at]) }
+  }
 
   deadlines = next_joins(items)
   var slots = List<Span>(), now = planned[0].start
   for position, item in items {
+    invariant runs_end_to_end(planned[0].start, items[..position], slots)
+    invariant joins_are_on_time(items[..position], slots)
+    invariant now == if position == 0 { planned[0].start } else { slots[position - 1].end }
+    invariant position == items.size or now >= planned[position].start
+    invariant position > late_item or now == planned[position].start
+    invariant every at in position..items.size {
+      items[at] is not :join(_) or now <= planned[at].start
+    }
+
+    invariant every at in 0..position {
+      is_retimed(items, planned, late_item, extra, at, slots[at])
+    }
+
     var end: Int = match item {
       :filler(_) => max(planned[position].end, now)
       :segment(_) | :ad_break(_) | :join(_) => now + item.length()
@@ -27,13 +52,49 @@ pub fn retime(items: [Item], planned: [Span], late_item: Size, extra: Seconds) -
   slots
 }
 
+// What may have happened to the item at `at`, if `slot` is its new slot.
+pub spec fn is_retimed(
+  items: [Item],
+  planned: [Span],
+  late_item: Int,
+  extra: Int,
+  at: Int,
+  slot: Span,
+) -> Bool {
+  if not 0 <= at < min(items.size, planned.size) { return false }
+  if at < late_item { return slot == planned[at] }
+
+  wanted = items[at].length() + if at == late_item { extra } else { 0 }
+  if slot.start < planned[at].start or slot.length() > wanted { return false }
+
+  // No filler airs unless it leaves the evening on time, and only a join shortens anything else.
+  if items[at] is :filler(_) { return slot.length() == 0 or slot.end == planned[at].end }
+  slot.length() == wanted
+    or any later in at..items.size { items[later] is :join(join) and join.at.seconds == slot.end }
+}
+
 // For each item, the time of the first join at or after it.
 fn next_joins(items: [Item]) -> List<Seconds?> {
+  claim result.size == items.size
+  claim every at in 0..items.size { is_next_join(items, at, result[at]) }
+
   var times = List<Seconds?>.filled(items.size, none), next: Seconds? = none
   for position, item in reverse items {
+    invariant times.size == items.size and is_next_join(items, position, next)
+    invariant every at in position..items.size { is_next_join(items, at, times[at]) }
+
     if item is :join(join) { next = join.at.seconds }
     times[position] = next
   }
 
   times
+}
+
+spec fn is_next_join(items: [Item], from: Size, time: Seconds?) -> Bool {
+  seconds = time else return every at in from..items.size { items[at] is not :join(_) }
+  any at in from..items.size {
+    items[at] is :join(join)
+      and join.at.seconds == seconds
+      and every earlier in from..at { items[earlier] is not :join(_) }
+  }
 }
