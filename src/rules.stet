@@ -1,6 +1,7 @@
 // The terms that the claims are written in. None of this runs.
-import ./evening { Item }
-import ./clock { Span }
+import ./clock { Span, hour_count }
+import ./evening { ClockHour, Evening, Item, Limits }
+import ./plan { Airing }
 
 // There's a slot for each item, with no dead air between them and no two at once.
 pub spec fn runs_end_to_end(start: Int, items: [Item], slots: [Span]) -> Bool {
@@ -18,4 +19,101 @@ pub spec fn joins_are_on_time(items: [Item], slots: [Span]) -> Bool {
       slots[at].start == join.at.seconds and slots[at].end == join.at.seconds
     }
   }
+}
+
+// The commercial airs whole, inside a break and inside its window.
+pub spec fn is_well_placed(
+  evening: Evening,
+  slots: [Span],
+  commercial: Int,
+  item: Int,
+  start: Int,
+  end: Int,
+) -> Bool {
+  0 <= commercial < evening.commercials.size
+    and 0 <= item < min(slots.size, evening.running_order.size)
+    and evening.running_order[item] is :ad_break(_)
+    and end - start == evening.commercials[commercial].length.seconds
+    and slots[item].start <= start
+    and end <= slots[item].end
+    and evening.commercials[commercial].window.from.seconds <= start
+    and end <= evening.commercials[commercial].window.to.seconds
+}
+
+pub spec fn are_well_placed(evening: Evening, slots: [Span], airings: [Airing?]) -> Bool {
+  airings.size == evening.commercials.size and every commercial in 0..airings.size {
+    if airings[commercial] is some(airing) {
+      is_well_placed(evening, slots, commercial, airing.item, airing.span.start, airing.span.end)
+    }
+  }
+}
+
+// The airing is in the break at `item`, at some time from start to end.
+pub spec fn clashes(airing: Airing?, item: Int, start: Int, end: Int) -> Bool {
+  airing is some(other) and other.item == item and other.span.start < end and start < other.span.end
+}
+
+pub spec fn share_of_hour(start: Int, end: Int, hour: Int) -> Int {
+  max(min(end, (hour + 1) * 3600) - max(start, hour * 3600), 0)
+}
+
+pub spec fn hour_total(airings: [Airing?], hour: Int) -> Int {
+  airings.sum(each => {
+    if each is some(airing) { share_of_hour(airing.span.start, airing.span.end, hour) } else { 0 }
+  })
+}
+
+pub spec fn hour_limit(limits: Limits, hour: Size) -> Int {
+  (limits.hours.get(ClockHour { hour: hour % 24 }) else limits.per_hour).seconds
+}
+
+pub spec fn is_in_program(items: [Item], item: Int, program: Text) -> Bool {
+  0 <= item < items.size and items[item] is :ad_break(ad_break) and ad_break.program == program
+}
+
+pub spec fn program_total(items: [Item], airings: [Airing?], program: Text) -> Int {
+  airings.sum(each => {
+    if each is some(airing) and is_in_program(items, airing.item, program) {
+      airing.span.end - airing.span.start
+    } else {
+      0
+    }
+  })
+}
+
+pub spec fn keeps_hour_limits(evening: Evening, airings: [Airing?]) -> Bool {
+  every hour in 0..hour_count {
+    hour_total(airings, hour) <= hour_limit(evening.limits, hour)
+  }
+}
+
+pub spec fn keeps_program_limits(evening: Evening, airings: [Airing?]) -> Bool {
+  every program, limit in evening.limits.programs {
+    program_total(evening.running_order, airings, program) <= limit.seconds
+  }
+}
+
+// The commercial could be added at `start`, in the break at `item`, with every rule still kept.
+pub spec fn qualifies(
+  evening: Evening,
+  slots: [Span],
+  airings: [Airing?],
+  commercial: Int,
+  item: Int,
+  start: Int,
+) -> Bool {
+  if not 0 <= commercial < evening.commercials.size { return false }
+
+  end = start + evening.commercials[commercial].length.seconds
+  is_well_placed(evening, slots, commercial, item, start, end)
+    and (every other in 0..airings.size { not clashes(airings[other], item, start, end) })
+    and (every hour in 0..hour_count {
+      hour_total(airings, hour) + share_of_hour(start, end, hour)
+        <= hour_limit(evening.limits, hour)
+    })
+    and (every program, limit in evening.limits.programs {
+      if is_in_program(evening.running_order, item, program) {
+        program_total(evening.running_order, airings, program) + end - start <= limit.seconds
+      }
+    })
 }

@@ -3,6 +3,7 @@
 import ./clock { Seconds, Span, hour_count, seconds_per_hour }
 import ./evening { Evening }
 import ./plan { Airing }
+import ./rules
 
 pub type Schedule {
   pub readonly evening: read Evening,
@@ -13,6 +14,43 @@ pub type Schedule {
   hour_seconds: List<Int>,
   program_seconds: Map<Text, Int>,
   occupants: List<List<Size>>,  // For each item, the commercials in it.
+}
+  claim rules.are_well_placed(@evening, @slots, @airings)
+  claim rules.keeps_hour_limits(@evening, @airings)
+  claim rules.keeps_program_limits(@evening, @airings)
+  claim every one in 0..@airings.size {
+    every other in 0..@airings.size {
+      if one != other and @airings[one] is some(airing) {
+        not rules.clashes(@airings[other], airing.item, airing.span.start, airing.span.end)
+      }
+    }
+  }
+
+  // The kept totals and lists are never out of date.
+  claim @hour_seconds.size == hour_count
+    and every hour in 0..hour_count { @hour_seconds[hour] == rules.hour_total(@airings, hour) }
+  claim every program: Text {
+    (@program_seconds.get(program) else 0)
+      == rules.program_total(@evening.running_order, @airings, program)
+  }
+  claim @occupants.size == @slots.size and every item in 0..@occupants.size {
+    every commercial in @occupants[item] {
+      commercial < @airings.size and @airings[commercial] is some(airing) and airing.item == item
+    }
+  }
+  claim every commercial in 0..@airings.size {
+    if @airings[commercial] is some(airing) {
+      airing.item < @occupants.size and @occupants[airing.item].has(commercial)
+    }
+  }
+
+pub spec fn Schedule.allows(self, commercial: Int, item: Int, start: Int) -> Bool {
+  rules.qualifies(@evening, @slots, @airings, commercial, item, start)
+}
+
+// It's the same evening, with the same timing.
+pub spec fn Schedule.has_timing_of(self, other: Schedule) -> Bool {
+  identical(@evening, other.evening) and @slots == other.slots
 }
 
 // What stops a commercial from starting at a given second.
@@ -26,6 +64,8 @@ pub type Obstacle =
 // Returns a schedule with nothing placed.
 pub fn Schedule.new(evening: Evening, slots: [Span]) -> Schedule {
   require slots.size == evening.running_order.size
+  claim identical(result.evening, evening) and result.slots == slots
+  claim every airing in result.airings { airing is none }
 
   Schedule {
     evening,
@@ -39,6 +79,8 @@ pub fn Schedule.new(evening: Evening, slots: [Span]) -> Schedule {
 
 // Returns none if the commercial, which isn't placed, may start at `start` in the break at `item`.
 pub fn Schedule.obstacle(self, commercial: Size, item: Size, start: Int) -> Obstacle? {
+  claim (result is none) == @allows(commercial, item, start)
+
   length = @evening.commercials[commercial].length.seconds
   slot = @slots[item]
   if @evening.running_order[item] is not :ad_break(_) { return :outside_break }
@@ -65,8 +107,17 @@ pub fn Schedule.obstacle(self, commercial: Size, item: Size, start: Int) -> Obst
 
 // Returns the first second at which the commercial may start in the break at `item`.
 pub fn Schedule.earliest_start(self, commercial: Size, item: Size) -> Int? {
+  claim if result is some(first) { @allows(commercial, item, first) }
+  claim if result is none {
+    every second: Int { not @allows(commercial, item, second) }
+  }
+
   var start: Int = max(@slots[item].start, @evening.commercials[commercial].window.from.seconds)
   while @obstacle(commercial, item, start) is some(obstacle) {
+    invariant start >= @slots[item].start
+      and start >= @evening.commercials[commercial].window.from.seconds
+    invariant every second: Int { second >= start or not @allows(commercial, item, second) }
+
     start = match obstacle {
       :outside_break | :outside_window | :program_full => return none
       :taken(until) => until
@@ -90,6 +141,15 @@ fn Schedule.program_room(self, program: Str) -> Int {
 // Places a commercial, or else fails with what's in its way and changes nothing.
 pub fn Schedule.place(edit self, commercial: Size, item: Size, start: Int) fails Obstacle {
   require @airings[commercial] is none
+  claim @has_timing_of(old self)
+  claim succeeds == (old self).allows(commercial, item, start)
+  claim if fails { @airings == old @airings }
+  claim if succeeds {
+    @airings[commercial] is some(airing)
+      and airing.item == item
+      and airing.span.start == start
+      and @airings == (old @airings).with_item_at(commercial, airing)
+  }
 
   if @obstacle(commercial, item, start) is some(obstacle) { fail obstacle }
 
@@ -104,6 +164,9 @@ pub fn Schedule.place(edit self, commercial: Size, item: Size, start: Int) fails
 
 // Takes a commercial off the air. The others stay where they are.
 pub fn Schedule.remove(edit self, commercial: Size) {
+  claim @has_timing_of(old self)
+  claim @airings == (old @airings).with_item_at(commercial, none)
+
   Airing { item, span } = @airings[commercial] else return
   @airings[commercial] = none
   @occupants[item].retain(other => other != commercial)
@@ -114,7 +177,20 @@ pub fn Schedule.remove(edit self, commercial: Size) {
 }
 
 fn add_to_hours(edit hour_seconds: List<Int>, span: Span, sign: Int) {
+  require hour_seconds.size == hour_count
+  claim hour_seconds.size == hour_count
+  claim every at in 0..hour_count {
+    hour_seconds[at]
+      == (old hour_seconds)[at] + sign * rules.share_of_hour(span.start, span.end, at)
+  }
+
   for hour in span.first_hour()..span.end_hour() {
+    invariant hour_seconds.size == hour_count and every at in 0..hour_count {
+      hour_seconds[at]
+        == (old hour_seconds)[at]
+          + if at < hour { sign * rules.share_of_hour(span.start, span.end, at) } else { 0 }
+    }
+
     hour_seconds[hour] += sign * span.seconds_in_hour(hour)
   }
 }
