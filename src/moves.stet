@@ -1,30 +1,90 @@
 // Finds new places for displaced commercials. The best packing would take too long to find, so this
 // tries the free places, and then each single swap.
-import ./evening { Commercial }
+import ./clock { Span }
+import ./evening { Commercial, Evening }
+import ./plan { Airing }
+import ./rules
 import ./schedule { Schedule }
 
 // Places as many as it can of the commercials that have no place, in breaks after `late_item`. One
 // that has a place may be given another, but never loses it.
 pub fn place_displaced(edit schedule: Schedule, late_item: Size) {
+  claim schedule.has_timing_of(old schedule)
+  claim only_moves_ahead(old schedule.airings, schedule.airings, late_item)
+  claim every commercial in 0..schedule.airings.size {
+    schedule.airings[commercial] is not none or has_no_place(schedule, commercial, late_item)
+  }
+
   choices = List.filled_by(schedule.airings.size, at => breaks_in_window(schedule, at, late_item))
 
   // A swap can free a place that another commercial had been refused, so each one starts a new
   // round.
   var has_swapped = true
   while has_swapped {
+    invariant schedule.has_timing_of(old schedule)
+    invariant only_moves_ahead(old schedule.airings, schedule.airings, late_item)
+    invariant has_swapped or every commercial in 0..schedule.airings.size {
+      schedule.airings[commercial] is not none or has_no_place(schedule, commercial, late_item)
+    }
+
     for commercial in hardest_first(schedule) {
+      invariant schedule.has_timing_of(old schedule)
+      invariant only_moves_ahead(old schedule.airings, schedule.airings, late_item)
+
       _ = place_earliest(edit schedule, commercial, choices[commercial])
     }
 
     has_swapped = false
-    for commercial in hardest_first(schedule) {
+    waiting = hardest_first(schedule)
+    spec before = schedule.airings
+    for done, commercial in waiting {
+      invariant schedule.has_timing_of(old schedule)
+      invariant only_moves_ahead(old schedule.airings, schedule.airings, late_item)
+      invariant has_swapped or schedule.airings == before
+      invariant has_swapped
+        or every at in 0..done { has_no_place(schedule, waiting[at], late_item) }
+
       if make_room(edit schedule, commercial, choices, late_item) { has_swapped = true }
+    }
+  }
+}
+
+// Each commercial is where it was, or else it hadn't aired and is now in a break that's still to
+// come.
+pub spec fn only_moves_ahead(before: [Airing?], after: [Airing?], late_item: Int) -> Bool {
+  before.size == after.size and every commercial in 0..before.size {
+    after[commercial] == before[commercial]
+      or (after[commercial] is some(to)
+        and to.item > late_item
+        and not (before[commercial] is some(from) and from.item < late_item))
+  }
+}
+
+spec fn has_no_place(schedule: Schedule, commercial: Int, late_item: Int) -> Bool {
+  rules.qualifies_nowhere(schedule.evening, schedule.slots, schedule.airings, commercial, late_item)
+}
+
+// All of the breaks are still to come, and they include each one that the commercial could be in.
+spec fn are_choices(
+  evening: Evening,
+  slots: [Span],
+  commercial: Int,
+  late_item: Int,
+  breaks: [Size],
+) -> Bool {
+  (every item in breaks { item > late_item }) and every item in late_item + 1..slots.size {
+    breaks.has(item) or every start: Int {
+      every end: Int {
+        not rules.is_well_placed(evening, slots, commercial, item, start, end)
+      }
     }
   }
 }
 
 // The breaks still to come that have enough of their time in the commercial's window.
 fn breaks_in_window(schedule: Schedule, commercial: Size, late_item: Size) -> List<Size> {
+  claim are_choices(schedule.evening, schedule.slots, commercial, late_item, result)
+
   Commercial { length, window, .. } = schedule.evening.commercials[commercial]
   var breaks = List<Size>()
   for item in late_item + 1..schedule.slots.size {
@@ -41,6 +101,10 @@ fn breaks_in_window(schedule: Schedule, commercial: Size, late_item: Size) -> Li
 // The commercials that have no place. Those whose windows close soonest have the fewest breaks to
 // choose from, and long ones the fewest gaps, so they choose first.
 fn hardest_first(schedule: Schedule) -> List<Size> {
+  claim every commercial in 0..schedule.airings.size {
+    schedule.airings[commercial] is not none or result.has(commercial)
+  }
+
   var waiting = List<Size>()
   for commercial, airing in schedule.airings {
     if airing is none { waiting.push(commercial) }
@@ -52,6 +116,18 @@ fn hardest_first(schedule: Schedule) -> List<Size> {
 
 // Returns false if the commercial qualifies in none of the breaks.
 fn place_earliest(edit schedule: Schedule, commercial: Size, breaks: [Size]) -> Bool {
+  claim schedule.has_timing_of(old schedule)
+  claim if result {
+    (old schedule.airings)[commercial] is none
+      and schedule.airings[commercial] is some(airing)
+      and breaks.has(airing.item)
+      and schedule.airings == (old schedule.airings).with_item_at(commercial, airing)
+  } else {
+    schedule.airings == old schedule.airings and every item in breaks {
+      every start: Int { not schedule.allows(commercial, item, start) }
+    }
+  }
+
   for item in breaks {
     start = schedule.earliest_start(commercial, item) else continue
     schedule.place(commercial, item, start) catch _ { panic("nothing is in the way of that start") }
@@ -69,10 +145,22 @@ fn make_room(
   choices: [List<Size>],
   late_item: Size,
 ) -> Bool {
+  proved require choices.size == schedule.airings.size
+  proved require every at in 0..choices.size {
+    are_choices(schedule.evening, schedule.slots, at, late_item, choices[at])
+  }
+
+  claim schedule.has_timing_of(old schedule)
+  claim only_moves_ahead(old schedule.airings, schedule.airings, late_item)
+  claim result
+    or (schedule.airings == old schedule.airings and has_no_place(schedule, commercial, late_item))
+
   // An earlier swap may have left a place free, and then nobody has to move.
   if place_earliest(edit schedule, commercial, choices[commercial]) { return true }
 
   for other in 0..schedule.airings.size {
+    invariant schedule.has_timing_of(old schedule) and schedule.airings == old schedule.airings
+
     airing = schedule.airings[other] else continue
     if airing.item < late_item { continue }
 

@@ -117,3 +117,18 @@ pub spec fn qualifies(
       }
     })
 }
+
+// There's no second at which the commercial could be added, in any break after `late_item`.
+pub spec fn qualifies_nowhere(
+  evening: Evening,
+  slots: [Span],
+  airings: [Airing?],
+  commercial: Int,
+  late_item: Int,
+) -> Bool {
+  every item in late_item + 1..slots.size {
+    every start: Int {
+      not qualifies(evening, slots, airings, commercial, item, start)
+    }
+  }
+}
