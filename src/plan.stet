@@ -1,6 +1,6 @@
 // Checks that an evening hangs together, and times it as it was booked, before any overrun.
 import ./clock { Seconds, Span, Time }
-import ./evening { Evening, Item }
+import ./evening { Commercial, Evening, Item }
 import ./problem { Problem }
 import ./rules { joins_are_on_time, runs_end_to_end }
 
@@ -70,9 +70,21 @@ fn time_items(start: Time, items: [Item]) -> List<Span> {
 
 // Lays each break's commercials end to end, from its top.
 fn book(evening: Evening, slots: [Span]) -> List<Airing> {
+  claim if succeeds {
+    result.size == evening.commercials.size and every at, booking in result {
+      is_booking_of(evening, slots, evening.commercials[at], booking)
+    }
+  }
+
   positions = positions_by_id(evening.running_order)
   var bookings = List<Airing>(), sold_until = slots.map(slot => slot.start)
-  for commercial in evening.commercials {
+  for done, commercial in evening.commercials {
+    invariant bookings.size == done and sold_until.size == slots.size
+    invariant every at in 0..slots.size { sold_until[at] >= slots[at].start }
+    invariant every at, booking in bookings {
+      is_booking_of(evening, slots, evening.commercials[at], booking)
+    }
+
     item = positions.get(commercial.booked_in)
       else fail Problem.unknown_break(commercial.id, commercial.booked_in)
     if evening.running_order[item] is not :ad_break(_) {
@@ -89,7 +101,26 @@ fn book(evening: Evening, slots: [Span]) -> List<Airing> {
   bookings
 }
 
+// The airing is the whole commercial, inside the break that it's booked in.
+pub spec fn is_booking_of(
+  evening: Evening,
+  slots: [Span],
+  commercial: Commercial,
+  airing: Airing,
+) -> Bool {
+  airing.item < min(slots.size, evening.running_order.size)
+    and evening.running_order[airing.item] is :ad_break(ad_break)
+    and ad_break.id == commercial.booked_in
+    and airing.span.length() == commercial.length.seconds
+    and slots[airing.item].start <= airing.span.start
+    and airing.span.end <= slots[airing.item].end
+}
+
 fn positions_by_id(items: [Item]) -> Map<Text, Size> {
+  claim if succeeds {
+    every id, at in result { at < items.size and items[at].id() == id }
+  }
+
   var positions = Map<Text, Size>()
   for position, item in items {
     if positions.has(item.id()) { fail Problem.repeated_item(item.id()) }

@@ -3,8 +3,9 @@
 import ./clock { Length, Span }
 import ./evening { Evening }
 import ./moves
-import ./plan { Airing, Plan }
+import ./plan { Airing, Plan, is_booking_of }
 import ./problem { Problem }
+import ./rules
 import ./schedule { Schedule }
 import ./timeline
 import ./totals { Stages, Total }
@@ -26,6 +27,8 @@ pub type Outcome =
   | owed(Reason)
 
 pub fn Outcome.airing(self) -> Airing? {
+  claim (result is none) == (self is :owed(_))
+
   match self {
     :kept(airing) | :moved(airing, _) => airing
     :owed(_) => none
@@ -40,7 +43,66 @@ pub data Recount {
   programs: Map<Text, Total>,
 }
 
+pub spec fn Recount.airings(self) -> [Airing?] { @outcomes.map(each => each.airing()) }
+
 pub fn recount(evening: Evening, overrun: Overrun) -> Recount fails Problem {
+  spec items = evening.running_order
+  spec late =
+    items.find_where(item => item is :segment(segment) and segment.id == overrun.segment) else -1
+
+  // The plan, which later claims compare with, is the evening that the station supplied.
+  claim if succeeds {
+    rules.runs_end_to_end(evening.start.seconds, items, result.plan.slots)
+      and (every at, item in items { result.plan.slots[at].length() == item.length() })
+      and result.plan.bookings.size == evening.commercials.size
+      and every at, booking in result.plan.bookings {
+        is_booking_of(evening, result.plan.slots, evening.commercials[at], booking)
+      }
+  }
+
+  // Joins never move, and nothing runs over them.
+  claim if succeeds {
+    rules.runs_end_to_end(evening.start.seconds, items, result.slots)
+      and rules.joins_are_on_time(items, result.slots)
+  }
+
+  claim if succeeds {
+    result.plan.slots.size == items.size and every at, slot in result.slots {
+      timeline.is_retimed(items, result.plan.slots, late, overrun.extra.seconds, at, slot)
+    }
+  }
+
+  // Each commercial has one outcome. If it isn't owed, it airs alone, in a break and in its window.
+  claim if succeeds {
+    rules.are_well_placed(evening, result.slots, result.airings())
+  }
+
+  claim if succeeds { rules.are_apart(result.airings()) }
+
+  // No hour and no program is over its limit.
+  claim if succeeds { rules.keeps_hour_limits(evening, result.airings()) }
+  claim if succeeds { rules.keeps_program_limits(evening, result.airings()) }
+
+  // What has aired stays as it was, and nothing else is put in the past.
+  claim if succeeds {
+    result.plan.bookings.size == result.outcomes.size
+      and every at, booking in result.plan.bookings {
+        if booking.item < late {
+          result.outcomes[at] == :kept(booking)
+        } else {
+          if result.outcomes[at].airing() is some(airing) { airing.item > late }
+        }
+      }
+  }
+
+  // Nothing is owed while there's a place for it.
+  claim if succeeds {
+    every at, each in result.outcomes {
+      each is not :owed(_)
+        or rules.qualifies_nowhere(evening, result.slots, result.airings(), at, late)
+    }
+  }
+
   plan = Plan(evening)
   late_item = evening.running_order.find_where(item => {
     item is :segment(segment) and segment.id == overrun.segment
@@ -52,6 +114,7 @@ pub fn recount(evening: Evening, overrun: Overrun) -> Recount fails Problem {
   reasons = keep_bookings(edit schedule, plan, late_item)
   moves.place_displaced(edit schedule, late_item)
   outcomes = List.filled_by(reasons.size, at => outcome(schedule, plan, at, reasons[at]))
+  prove outcomes.map(each => each.airing()) == schedule.airings
 
   stages = Stages {
     booked: plan.bookings,
@@ -68,9 +131,28 @@ pub fn recount(evening: Evening, overrun: Overrun) -> Recount fails Problem {
 // can't stay there. They're taken in the order that they air, so it's the later ones that a limit
 // displaces, and never one that has aired.
 fn keep_bookings(edit schedule: Schedule, plan: Plan, late_item: Size) -> List<Reason?> {
+  proved require plan.bookings.size == schedule.airings.size
+  proved require every airing in schedule.airings { airing is none }
+  claim schedule.has_timing_of(old schedule)
+  claim if succeeds {
+    result.size == schedule.airings.size and every at in 0..schedule.airings.size {
+      is_where_booked(schedule, plan, at)
+        and (schedule.airings[at] is not none or plan.bookings[at].item >= late_item)
+    }
+  }
+
   var reasons = List<Reason?>.filled(plan.bookings.size, none)
   commercials = List.filled_by(plan.bookings.size, at => at)
-  for commercial in commercials.sorted_by(at => plan.bookings[at].span.start) {
+  prove every at in 0..commercials.size { commercials[at] == at and commercials.has(at) }
+  in_air_order = commercials.sorted_by(at => plan.bookings[at].span.start)
+  prove every at in 0..plan.bookings.size { in_air_order.has(at) }
+  for done, commercial in in_air_order {
+    invariant schedule.has_timing_of(old schedule) and reasons.size == plan.bookings.size
+    invariant every at in 0..schedule.airings.size { is_where_booked(schedule, plan, at) }
+    invariant every at in in_air_order[..done] {
+      schedule.airings[at] is not none or plan.bookings[at].item >= late_item
+    }
+
     item = plan.bookings[commercial].item
     schedule.place(commercial, item, slid_start(plan, schedule.slots, commercial)) catch obstacle {
       if item < late_item {
@@ -88,6 +170,18 @@ fn keep_bookings(edit schedule: Schedule, plan: Plan, late_item: Size) -> List<R
   }
 
   reasons
+}
+
+// If the commercial is placed, it's in its booked break, and as far into it as it was booked.
+spec fn is_where_booked(schedule: Schedule, plan: Plan, commercial: Size) -> Bool {
+  airing = schedule.airings.get(commercial) else return true
+  if airing is some(placed) {
+    commercial < plan.bookings.size
+      and placed.item == plan.bookings[commercial].item
+      and placed.item < plan.slots.size
+      and placed.span.start - schedule.slots[placed.item].start
+        == plan.bookings[commercial].span.start - plan.slots[placed.item].start
+  }
 }
 
 // When a commercial starts if it keeps its place in its break.

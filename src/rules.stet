@@ -53,6 +53,17 @@ pub spec fn clashes(airing: Airing?, item: Int, start: Int, end: Int) -> Bool {
   airing is some(other) and other.item == item and other.span.start < end and start < other.span.end
 }
 
+// No two commercials are ever on the air together.
+pub spec fn are_apart(airings: [Airing?]) -> Bool {
+  every one in 0..airings.size {
+    every other in 0..airings.size {
+      if one != other and airings[one] is some(a) and airings[other] is some(b) {
+        a.span.end <= b.span.start or b.span.end <= a.span.start
+      }
+    }
+  }
+}
+
 pub spec fn share_of_hour(start: Int, end: Int, hour: Int) -> Int {
   max(min(end, (hour + 1) * 3600) - max(start, hour * 3600), 0)
 }
