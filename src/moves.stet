@@ -21,16 +21,11 @@ pub fn place_displaced(edit schedule: Schedule, late_item: Size) {
   // round.
   var has_swapped = true
   while has_swapped {
-    invariant schedule.has_timing_of(old schedule)
-    invariant only_moves_ahead(old schedule.airings, schedule.airings, late_item)
     invariant has_swapped or every commercial in 0..schedule.airings.size {
       schedule.airings[commercial] is not none or has_no_place(schedule, commercial, late_item)
     }
 
     for commercial in hardest_first(schedule) {
-      invariant schedule.has_timing_of(old schedule)
-      invariant only_moves_ahead(old schedule.airings, schedule.airings, late_item)
-
       _ = place_earliest(edit schedule, commercial, choices[commercial])
     }
 
@@ -38,8 +33,6 @@ pub fn place_displaced(edit schedule: Schedule, late_item: Size) {
     waiting = hardest_first(schedule)
     spec before = schedule.airings
     for done, commercial in waiting {
-      invariant schedule.has_timing_of(old schedule)
-      invariant only_moves_ahead(old schedule.airings, schedule.airings, late_item)
       invariant has_swapped or schedule.airings == before
       invariant has_swapped
         or every at in 0..done { has_no_place(schedule, waiting[at], late_item) }

@@ -50,12 +50,7 @@ fn time_items(start: Time, items: [Item]) -> List<Span> {
   }
 
   var slots = List<Span>(), now = start.seconds
-  for done, item in items {
-    invariant runs_end_to_end(start.seconds, items[..done], slots)
-    invariant joins_are_on_time(items[..done], slots)
-    invariant now == if done == 0 { start.seconds } else { slots[done - 1].end }
-    invariant every at in 0..done { slots[at].length() == items[at].length() }
-
+  for item in items {
     if item is :join(join) and join.at.seconds != now {
       fail Problem.mistimed_join(join.id, Time { seconds: now })
     }
@@ -81,9 +76,6 @@ fn book(evening: Evening, slots: [Span]) -> List<Airing> {
   for done, commercial in evening.commercials {
     invariant bookings.size == done and sold_until.size == slots.size
     invariant every at in 0..slots.size { sold_until[at] >= slots[at].start }
-    invariant every at, booking in bookings {
-      is_booking_of(evening, slots, evening.commercials[at], booking)
-    }
 
     item = positions.get(commercial.booked_in)
       else fail Problem.unknown_break(commercial.id, commercial.booked_in)

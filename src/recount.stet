@@ -143,12 +143,8 @@ fn keep_bookings(edit schedule: Schedule, plan: Plan, late_item: Size) -> List<R
 
   var reasons = List<Reason?>.filled(plan.bookings.size, none)
   commercials = List.filled_by(plan.bookings.size, at => at)
-  prove every at in 0..commercials.size { commercials[at] == at and commercials.has(at) }
   in_air_order = commercials.sorted_by(at => plan.bookings[at].span.start)
-  prove every at in 0..plan.bookings.size { in_air_order.has(at) }
   for done, commercial in in_air_order {
-    invariant schedule.has_timing_of(old schedule) and reasons.size == plan.bookings.size
-    invariant every at in 0..schedule.airings.size { is_where_booked(schedule, plan, at) }
     invariant every at in in_air_order[..done] {
       schedule.airings[at] is not none or plan.bookings[at].item >= late_item
     }

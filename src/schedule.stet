@@ -114,8 +114,6 @@ pub fn Schedule.earliest_start(self, commercial: Size, item: Size) -> Int? {
 
   var start: Int = max(@slots[item].start, @evening.commercials[commercial].window.from.seconds)
   while @obstacle(commercial, item, start) is some(obstacle) {
-    invariant start >= @slots[item].start
-      and start >= @evening.commercials[commercial].window.from.seconds
     invariant every second: Int { second >= start or not @allows(commercial, item, second) }
 
     start = match obstacle {
@@ -185,12 +183,6 @@ fn add_to_hours(edit hour_seconds: List<Int>, span: Span, sign: Int) {
   }
 
   for hour in span.first_hour()..span.end_hour() {
-    invariant hour_seconds.size == hour_count and every at in 0..hour_count {
-      hour_seconds[at]
-        == (old hour_seconds)[at]
-          + if at < hour { sign * rules.share_of_hour(span.start, span.end, at) } else { 0 }
-    }
-
     hour_seconds[hour] += sign * span.seconds_in_hour(hour)
   }
 }

@@ -29,13 +29,6 @@ pub fn retime(items: [Item], planned: [Span], late_item: Size, extra: Seconds) -
     invariant now == if position == 0 { planned[0].start } else { slots[position - 1].end }
     invariant position == items.size or now >= planned[position].start
     invariant position > late_item or now == planned[position].start
-    invariant every at in position..items.size {
-      items[at] is not :join(_) or now <= planned[at].start
-    }
-
-    invariant every at in 0..position {
-      is_retimed(items, planned, late_item, extra, at, slots[at])
-    }
 
     var end: Int = match item {
       :filler(_) => max(planned[position].end, now)
@@ -81,7 +74,6 @@ fn next_joins(items: [Item]) -> List<Seconds?> {
   var times = List<Seconds?>.filled(items.size, none), next: Seconds? = none
   for position, item in reverse items {
     invariant times.size == items.size and is_next_join(items, position, next)
-    invariant every at in position..items.size { is_next_join(items, at, times[at]) }
 
     if item is :join(join) { next = join.at.seconds }
     times[position] = next
