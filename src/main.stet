@@ -29,7 +29,7 @@ fn main() -> u8 {
   evening = Evening.from_json(source) catch e { return report_error(1, "{e}") }
   overrun = Overrun { segment: options.segment, extra: options.extra }
   result = recount(evening, overrun) catch problem { return report_error(1, "{problem}") }
-  io.with_stdout(add => add(report(evening, result))) catch e {
+  io.with_stdout(add => add(report(evening, overrun, result))) catch e {
     return report_error(3, "the output is incomplete: {e.text()}")
   }
 

@@ -29,6 +29,14 @@ test "the report says what a join cuts off, and what filler is shortened" with s
   })
 }
 
+test "the report says when a join cuts off the segment that runs long" with scenarios {
+  with_tool(() => {
+    expect run_command("evening.json news-2 40:00").stdout
+      .contains("40:00 long, 6:00 cut by the join")
+    expect run_command("evening.json news-2 99:59:59").stdout.contains("5965:59 cut by the join")
+  })
+}
+
 test "an evening with a mistake exits with 1, and says what it is" with scenarios {
   (right, wrong, message) = each(
     (`"14:00"`, `"14:01"`, "the running order reaches join network at 19:30:01, not on time"),
@@ -63,7 +71,7 @@ test "damaged input is recounted or refused, and never panics" (position: u16, n
   evening = Evening.from_json(input) catch _ { return }
   overrun = Overrun { segment: "news-2", extra: Length { seconds: 225 } }
   result = recount(evening, overrun) catch _ { return }
-  expect report(evening, result).contains("OWED")
+  expect report(evening, overrun, result).contains("OWED")
 }
 
 test "a reader that goes away ends the tool with 141" with scenarios {

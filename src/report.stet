@@ -2,12 +2,12 @@
 import unicode
 import ./clock { Length, Seconds, Span, Time }
 import ./evening { Commercial, Evening, Item }
-import ./recount { Reason, Recount }
+import ./recount { Overrun, Reason, Recount }
 import ./totals { Total }
 
 type Row = List<Text>
 
-pub fn report(evening: Evening, recount: Recount) -> Text {
+pub fn report(evening: Evening, overrun: Overrun, recount: Recount) -> Text {
   hours = recount.hours.map((hour, total) => total_row(hour_name(hour), total))
   programs = recount.programs.map((program, total) => total_row(program, total))
   amounts: Row = ["Booked", "After overrun", "After moves", "Limit"]
@@ -16,7 +16,7 @@ pub fn report(evening: Evening, recount: Recount) -> Text {
     section(
       "RUNNING ORDER",
       ["Start", "Length", "Item", "Change"],
-      running_order_rows(evening, recount),
+      running_order_rows(evening, overrun, recount),
       [:left, :right],
     ),
     section("ADVERTISING BY HOUR", ["Hour"] + amounts, hours, right),
@@ -40,7 +40,7 @@ fn section(title: Str, headings: Row, rows: [Row], alignments: [unicode.Align] =
 }
 
 // Each item, and below each break the commercials that air in it.
-fn running_order_rows(evening: Evening, recount: Recount) -> List<Row> {
+fn running_order_rows(evening: Evening, overrun: Overrun, recount: Recount) -> List<Row> {
   var aired = List<List<(Seconds, Row)>>.filled(recount.slots.size, [])
   for at, outcome in recount.outcomes {
     airing = outcome.airing() else continue
@@ -54,7 +54,8 @@ fn running_order_rows(evening: Evening, recount: Recount) -> List<Row> {
   var rows = List<Row>()
   for at, item in evening.running_order {
     slot = recount.slots[at]
-    rows.push(timed_row(slot, item.id(), describe_change(item, recount.plan.slots[at], slot)))
+    change = describe_change(item, overrun, recount.plan.slots[at], slot)
+    rows.push(timed_row(slot, item.id(), change))
     for (_, row) in aired[at].sorted_by(((start, _)) => start) { rows.push(row) }
   }
 
@@ -65,18 +66,19 @@ fn timed_row(span: Span, name: Str, change: Str) -> Row {
   [time(span.start), length(span.length()), name, change]
 }
 
-fn describe_change(item: Item, planned: Span, slot: Span) -> Text {
+fn describe_change(item: Item, overrun: Overrun, planned: Span, slot: Span) -> Text {
   if item is :join(_) { return "network join" }
 
   is_filler = item is :filler(_)
-  lost = planned.length() - slot.length()
+  extra = if item.id() == overrun.segment { overrun.extra.seconds } else { 0 }
+  lost = planned.length() + extra - slot.length()
   if lost > 0 and slot.length() == 0 {
     return if is_filler { "dropped" } else { "lost to the join" }
   }
 
   var changes = List<Text>()
   if slot.start > planned.start { changes.push("{length(slot.start - planned.start)} late") }
-  if lost < 0 { changes.push("{length(-lost)} long") }
+  if extra > 0 { changes.push("{length(extra)} long") }
   if lost > 0 {
     changes.push("{length(lost)} {if is_filler { "dropped" } else { "cut by the join" }}")
   }
