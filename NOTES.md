@@ -20,3 +20,25 @@
 5. A commercial only airs inside a break, and never at the same time as another.
 6. What aired before the overrun stays as it was, and nothing is moved into the past.
 7. No commercial is owed while a break still has a place where it qualifies.
+
+## Other rules that a user would notice
+- A recount has one overrun, and only a segment can run long. Everything before it has aired.
+- The earliest filler after the overrun goes first, and it's shortened by the second, so there's never
+  dead air. After the last join, an evening that runs out of filler ends late.
+- A commercial keeps its offset in its break when another is taken out. Promos fill the gap.
+- When a limit is passed, the commercial that airs later is the one that's displaced. A booking after
+  the overrun that was wrong to begin with is displaced in the same way, even by an overrun of 0:00.
+- Displaced commercials choose in the order that their windows close, and longest first among equals.
+  Each takes the earliest second at which it qualifies, which may be in its own break.
+- A commercial that still qualifies is moved, within its window, only to make room for one that
+  would be owed.
+- A commercial with several faults is reported with the first of these: the join, its window, its
+  program, its hour. For an owed one, that's why it lost its booking.
+- A break with no program counts only toward its hours. A program that a break names needs a limit.
+- Only the commercials in the running order are counted, so an evening that starts partway through an
+  hour should have a lower limit for that hour.
+- The running order as planned has to meet each join to the second, or the evening is refused. So is
+  one with a repeated id, an unknown field, an overbooked break, a commercial of 0:00, or a window
+  that ends before the evening starts.
+- An evening has to end by 99:59:59. Every hour has 3,600 seconds, so on the night that the clocks
+  change, times have to be given as if they hadn't.
