@@ -1,10 +1,9 @@
 // Checks recounts of random evenings against a slow model, which plays the evening one second at a
 // time. It's written from the spec and NOTES.md, and calls none of the library's logic.
-import random
-import ./clock { Length, Time }
-import ./evening { Break, ClockHour, Commercial, Evening, Join, Limits, Segment, Window }
+import ./drawn { Drawn, Kind, draw }
+import ./evening { ClockHour, Commercial, Evening }
 import ./problem { Problem }
-import ./recount { Overrun, Recount, recount }
+import ./recount { Reason, Recount, recount }
 
 // The seconds that something is on the air. `item` is its place in the running order.
 data Run { item: Int, start: Int, end: Int }
@@ -42,6 +41,10 @@ fn play(evening: Evening, late_item: Int, extra: Int) -> List<Run> {
   runs
 }
 
+fn limit_of(evening: Evening, hour: Int) -> Int {
+  (evening.limits.hours.get(ClockHour { hour: hour % 24 }) else evening.limits.per_hour).seconds
+}
+
 // Counts commercials one second at a time.
 data Tally {
   seconds: Set<Int> = Set(),
@@ -74,8 +77,7 @@ fn Tally.allows(self, evening: Evening, slots: [Run], commercial: Commercial, ru
 
   added.add(evening, run)
   for hour, seconds in added.by_hour {
-    limit = evening.limits.hours.get(ClockHour { hour: hour % 24 }) else evening.limits.per_hour
-    if seconds + (@by_hour.get(hour) else 0) > limit.seconds { return false }
+    if seconds + (@by_hour.get(hour) else 0) > limit_of(evening, hour) { return false }
   }
 
   name = ad_break.program else return true
@@ -109,10 +111,46 @@ fn bookings_qualify(evening: Evening, slots: [Run], end_item: Int) -> Bool {
   true
 }
 
+// Plays the bookings in the order that they air, and says why each one is displaced, if it is.
+fn faults(evening: Evening, slots: [Run]) -> List<Reason?> {
+  booked = bookings(evening, slots)
+  var found = List<Reason?>.filled(booked.size, none), tally = Tally {}
+  for slot in slots {
+    for at, run in booked {
+      if run.item != slot.item { continue }
+      found[at] = tally.fault(evening, slot, evening.commercials[at], run)
+      if found[at] is none { tally.add(evening, run) }
+    }
+  }
+
+  found
+}
+
+fn Tally.fault(self, evening: Evening, slot: Run, commercial: Commercial, run: Run) -> Reason? {
+  if run.end > slot.end { return :cut_by_join }
+  if run.start < commercial.window.from.seconds or run.end > commercial.window.to.seconds {
+    return :misses_window
+  }
+
+  var after = copy self
+  after.add(evening, run)
+  for name, limit in evening.limits.programs {
+    if (after.by_program.get(name) else 0) > limit.seconds { return :over_program_limit }
+  }
+
+  for second in run.start..run.end {
+    hour = second / 3600
+    if (after.by_hour.get(hour) else 0) > limit_of(evening, hour) { return :over_hour_limit(hour) }
+  }
+
+  none
+}
+
 // Returns the recount once it has passed every check, or none if the evening is rightly refused.
-fn audited(evening: Evening, late_item: Int, extra: Int) -> Recount? {
+fn audited(drawn: Drawn) -> Recount? {
+  Drawn { evening, late_item, extra } = drawn
   slots = play(evening, late_item, extra)
-  overrun = Overrun { segment: "item {late_item}", extra: Length { seconds: extra } }
+  overrun = drawn.overrun()
   if not bookings_qualify(evening, slots, late_item) {
     expect recount(evening, overrun) fails Problem.aired_in_breach(_)
     return none
@@ -147,6 +185,15 @@ fn audited(evening: Evening, late_item: Int, extra: Int) -> Recount? {
     }
   }
 
+  // One that still qualified is never owed, and each of the others is reported with its fault.
+  for at, fault in faults(evening, slots) {
+    match result.outcomes[at] {
+      :kept(_) => {}
+      :moved(_, reason) => expect reason == (fault else :makes_room)
+      :owed(reason) => expect fault == reason
+    }
+  }
+
   var as_booked = Tally {}, as_slid = Tally {}
   for run in bookings(evening, play(evening, late_item, 0)) { as_booked.add(evening, run) }
   for run in booked {
@@ -173,87 +220,13 @@ fn audited(evening: Evening, late_item: Int, extra: Int) -> Recount? {
   result
 }
 
-fn some_length(edit rng: random.Rng, low: Int, high: Int) -> Length {
-  Length { seconds: low + rng.below(high - low + 1) }
-}
-
-// Commercials are a few seconds long and the items crowd around the top of each hour, so that exact
-// fits and straddles are common. Returns the evening and the position of one of its segments.
-fn random_evening(edit rng: random.Rng) -> (Evening, Int) {
-  start = 23 * 3600 - rng.below(60)
-  var limits = Limits { per_hour: some_length(edit rng, 10, 60) }
-  limits.hours[ClockHour { hour: 0 }] = some_length(edit rng, 0, 30)
-  for name in ["A", "B"] { limits.programs[name] = some_length(edit rng, 5, 50) }
-
-  var evening = Evening {
-    start: Time { seconds: start },
-    running_order: [],
-    commercials: [],
-    limits,
-  }
-
-  var now = start
-  late_item = rng.below(4)
-  for position in 0..late_item + 1 + rng.below(14) {
-    id = "item {position}"
-    length = some_length(edit rng, 0, 25)
-    evening.running_order.push(match if position == late_item { 0 } else { rng.below(10) } {
-      0 => :segment(Segment { id, length })
-      1 => :segment(Segment { id, length: Length { seconds: 3599 - (now + rng.below(30)) % 3600 } })
-      2 | 3 => :filler(Segment { id, length })
-      4 => :join(Join { id, at: Time { seconds: now } })
-      else => {
-        sell(edit evening.commercials, edit rng, id, now, length.seconds)
-        programs: List<Text?> = [none, "A", "B"]
-        :ad_break(Break { id, length, program: programs[rng.below(3)] })
-      }
-    })
-
-    now += planned_seconds(evening, position)
-  }
-
-  rng.shuffle(edit evening.commercials)
-  (evening, late_item)
-}
-
-// Most windows hold the whole break as it's planned, and some have little to spare.
-fn sell(
-  edit commercials: List<Commercial>,
-  edit rng: random.Rng,
-  id: Str,
-  start: Int,
-  seconds: Int,
-) {
-  var unsold = seconds
-  while rng.below(6) > 0 {
-    length = some_length(edit rng, 1, 9)
-    if length.seconds > unsold { return }
-    unsold -= length.seconds
-    from = if rng.below(20) == 0 { start + rng.below(seconds) } else { start - rng.below(4000) }
-    to = start + seconds + rng.below([5, 60, 9000][rng.below(3)])
-    commercials.push(Commercial {
-      id: "spot {commercials.size}",
-      advertiser: "Anyone",
-      length,
-      booked_in: id,
-      window: Window { from: Time { seconds: from }, to: Time { seconds: to } },
-    })
-  }
-}
-
-fn audit_seed(seed: u64) -> Recount? {
-  var rng = random.new(seed)
-  (evening, late_item) = random_evening(edit rng)
-  audited(evening, late_item, rng.below([10, 60, 60, 4000][rng.below(4)]))
-}
-
-test "a recount agrees with the model" (seed: u64) { _ = audit_seed(seed) }
+test "a recount agrees with the model" (kind: Kind, seed: u64) { _ = audited(draw(kind, seed)) }
 
 test "evenings that agree with the model reach every kind of outcome" {
   set_time_limit(120s)
   var kinds = Set<Text>()
-  for seed in 0..2000 {
-    result = audit_seed(u64(seed)) else {
+  for seed in 0..4000 {
+    result = audited(draw(Kind.all[seed % 2], u64(seed / 2))) else {
       kinds.add("refused")
       continue
     }

@@ -1,0 +1,141 @@
+// Draws random evenings, for the tests that check a recount and its report.
+import random
+import ./clock { Length, Time }
+import ./evening { Break, ClockHour, Commercial, Evening, Join, Limits, Segment, Window }
+import ./recount { Overrun }
+
+// The segment at `late_item` runs `extra` seconds long.
+pub data Drawn { evening: Evening, late_item: Int, extra: Int }
+
+pub fn Drawn.overrun(self) -> Overrun {
+  Overrun { segment: "item {@late_item}", extra: Length { seconds: @extra } }
+}
+
+pub type Kind = varied | crowded
+
+pub fn draw(kind: Kind, seed: u64) -> Drawn {
+  var rng = random.new(seed)
+  match kind {
+    :varied => varied(edit rng)
+    :crowded => crowded(edit rng)
+  }
+}
+
+fn some_length(edit rng: random.Rng, low: Int, high: Int) -> Length {
+  Length { seconds: low + rng.below(high - low + 1) }
+}
+
+// Commercials are a few seconds long and the items crowd around the top of each hour, so that exact
+// fits and straddles are common.
+fn varied(edit rng: random.Rng) -> Drawn {
+  start = 23 * 3600 - rng.below(60)
+  var limits = Limits { per_hour: some_length(edit rng, 10, 60) }
+  limits.hours[ClockHour { hour: 0 }] = some_length(edit rng, 0, 30)
+  for name in ["A", "B"] { limits.programs[name] = some_length(edit rng, 5, 50) }
+
+  var evening = Evening {
+    start: Time { seconds: start },
+    running_order: [],
+    commercials: [],
+    limits,
+  }
+
+  var now = start
+  late_item = rng.below(4)
+  for position in 0..late_item + 1 + rng.below(14) {
+    id = "item {position}"
+    length = some_length(edit rng, 0, 25)
+    evening.running_order.push(match if position == late_item { 0 } else { rng.below(10) } {
+      0 => :segment(Segment { id, length })
+      1 => :segment(Segment { id, length: Length { seconds: 3599 - (now + rng.below(30)) % 3600 } })
+      2 | 3 => :filler(Segment { id, length })
+      4 => :join(Join { id, at: Time { seconds: now } })
+      else => {
+        sell(edit evening.commercials, edit rng, id, now, length.seconds)
+        programs: List<Text?> = [none, "A", "B"]
+        :ad_break(Break { id, length, program: programs[rng.below(3)] })
+      }
+    })
+
+    now += evening.running_order[position].length()
+  }
+
+  rng.shuffle(edit evening.commercials)
+  Drawn { evening, late_item, extra: rng.below([10, 60, 60, 4000][rng.below(4)]) }
+}
+
+// Most windows hold the whole break as it's planned, and some have little to spare.
+fn sell(
+  edit commercials: List<Commercial>,
+  edit rng: random.Rng,
+  id: Str,
+  start: Int,
+  seconds: Int,
+) {
+  var unsold = seconds
+  while rng.below(6) > 0 {
+    length = some_length(edit rng, 1, 9)
+    if length.seconds > unsold { return }
+    unsold -= length.seconds
+    from = if rng.below(20) == 0 { start + rng.below(seconds) } else { start - rng.below(4000) }
+    to = start + seconds + rng.below([5, 60, 9000][rng.below(3)])
+    commercials.push(Commercial {
+      id: "spot {commercials.size}",
+      advertiser: "Anyone",
+      length,
+      booked_in: id,
+      window: Window { from: Time { seconds: from }, to: Time { seconds: to } },
+    })
+  }
+}
+
+// A few short breaks around midnight, with narrow windows and low limits. Many bookings are wrong
+// to begin with, so displaced commercials compete for places and swaps are common.
+fn crowded(edit rng: random.Rng) -> Drawn {
+  start = 24 * 3600 - rng.below(30)
+  var limits = Limits { per_hour: some_length(edit rng, 4, 24) }
+  limits.hours[ClockHour { hour: 0 }] = some_length(edit rng, 4, 24)
+  for name in ["A", "B"] { limits.programs[name] = some_length(edit rng, 2, 14) }
+
+  var evening = Evening {
+    start: Time { seconds: start },
+    running_order: [:segment(Segment { id: "item 0", length: Length { seconds: 1 } })],
+    commercials: [],
+    limits,
+  }
+
+  var now = start + 1
+  for position in 1..3 + rng.below(5) {
+    id = "item {position}"
+    if rng.below(8) == 0 {
+      evening.running_order.push(:join(Join { id, at: Time { seconds: now } }))
+      continue
+    }
+
+    length = some_length(edit rng, 2, 10)
+    programs: List<Text?> = [none, "A", "B"]
+    evening.running_order.push(:ad_break(Break { id, length, program: programs[rng.below(3)] }))
+
+    var unsold: Int = length.seconds
+    while unsold > 0 and rng.below(5) > 0 {
+      runs = some_length(edit rng, 1, min(unsold, 5))
+      unsold -= runs.seconds
+      from = max(now + 6 - rng.below(25), start)
+      evening.commercials.push(Commercial {
+        id: "spot {evening.commercials.size}",
+        advertiser: "Maker {evening.commercials.size}",
+        length: runs,
+        booked_in: id,
+        window: Window {
+          from: Time { seconds: from },
+          to: Time { seconds: from + runs.seconds + rng.below(40) },
+        },
+      })
+    }
+
+    now += length.seconds
+  }
+
+  rng.shuffle(edit evening.commercials)
+  Drawn { evening, late_item: 0, extra: rng.below(8) }
+}
