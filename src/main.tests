@@ -1,5 +1,7 @@
 // These tests run the real main on a simulated machine.
+import json
 import server/scenarios { CommandResult, run_command, start_command }
+import ./drawn { Kind, draw }
 
 const example: Str = embed "../examples/evening.json"
 const example_report: Str = embed "../examples/report.txt"
@@ -12,6 +14,21 @@ test "the example is recounted from a file or from standard input" with scenario
   with_tool(() => {
     expect run_command("evening.json news-2 3:45") == CommandResult { stdout: example_report }
     expect run_command("- news-2 3:45", input: example) == CommandResult { stdout: example_report }
+  })
+}
+
+test "the command prints the report of a random evening" (kind: Kind, seed: u64) with scenarios {
+  drawn = draw(kind, seed)
+  overrun = drawn.overrun()
+  expected = CommandResult {
+    stdout: report(drawn.evening, overrun, recount(drawn.evening, overrun)),
+  } catch problem {
+    CommandResult { exit_code: 1, stderr: "breaks: {problem}\n" }
+  }
+
+  with_tool(() => {
+    expect run_command("- '{overrun.segment}' {overrun.extra}", input: json.encode(drawn.evening))
+      == expected
   })
 }
 
