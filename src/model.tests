@@ -3,7 +3,7 @@
 import ./drawn { Drawn, Kind, draw }
 import ./evening { ClockHour, Commercial, Evening }
 import ./problem { Problem }
-import ./recount { Reason, Recount, recount }
+import ./recount { Outcome, Reason, Recount, recount }
 
 // The seconds that something is on the air. `item` is its place in the running order.
 data Run { item: Int, start: Int, end: Int }
@@ -146,6 +146,55 @@ fn Tally.fault(self, evening: Evening, slot: Run, commercial: Commercial, run: R
   none
 }
 
+// Where each commercial airs, if it does, in an evening that has been retimed.
+data Board { evening: Evening, slots: List<Run>, late_item: Int, runs: List<Run?> }
+
+fn Board.with_run(self, at: Int, run: Run?) -> Board {
+  var board = copy self
+  board.runs[at] = run
+  board
+}
+
+// Every place, earliest first, at which a commercial that isn't on the board could be added.
+fn Board.places(self, at: Int) -> List<Run> {
+  var tally = Tally {}
+  for placed in @runs {
+    if placed is some(run) { tally.add(@evening, run) }
+  }
+
+  commercial = @evening.commercials[at]
+  var places = List<Run>()
+  for slot in @slots[@late_item..] {
+    if @evening.running_order[slot.item] is not :ad_break(_) { continue }
+    for start in slot.start..slot.end {
+      run = Run { item: slot.item, start, end: start + commercial.length.seconds }
+      if tally.allows(@evening, @slots, commercial, run) { places.push(run) }
+    }
+  }
+
+  places
+}
+
+// Tries every way to add a commercial by moving one other that hasn't aired.
+fn Board.swapped(self, at: Int) -> Board? {
+  for other, placed in @runs {
+    run = placed else continue
+    if run.item < @late_item { continue }
+    without = @with_run(other, none)
+    for place in without.places(at) {
+      board = without.with_run(at, place)
+      if board.places(other).first() is some(first) { return board.with_run(other, first) }
+    }
+  }
+
+  none
+}
+
+fn run_of(outcome: Outcome) -> Run? {
+  (:kept(airing) | :moved(airing, _)) = outcome else return none
+  Run { item: airing.item, start: airing.span.start, end: airing.span.end }
+}
+
 // Returns the recount once it has passed every check, or none if the evening is rightly refused.
 fn audited(drawn: Drawn) -> Recount? {
   Drawn { evening, late_item, extra } = drawn
@@ -165,23 +214,17 @@ fn audited(drawn: Drawn) -> Recount? {
   var tally = Tally {}
   for at, outcome in result.outcomes {
     if booked[at].item < late_item { expect outcome is :kept(_) }
-    (:kept(airing) | :moved(airing, _)) = outcome else continue
-    run = Run { item: airing.item, start: airing.span.start, end: airing.span.end }
+    run = run_of(outcome) else continue
     expect (outcome is :kept(_)) == (run == booked[at])
     expect outcome is :kept(_) or run.item > late_item
     expect tally.allows(evening, slots, evening.commercials[at], run)
     tally.add(evening, run)
   }
 
+  board = Board { evening, slots, late_item, runs: result.outcomes.map(each => run_of(each)) }
   for at, outcome in result.outcomes {
-    if outcome is not :owed(_) { continue }
-    commercial = evening.commercials[at]
-    for slot in slots[late_item..] {
-      if evening.running_order[slot.item] is not :ad_break(_) { continue }
-      for start in slot.start..slot.end {
-        run = Run { item: slot.item, start, end: start + commercial.length.seconds }
-        expect not tally.allows(evening, slots, commercial, run)
-      }
+    if outcome is :owed(_) {
+      expect board.places(at).is_empty() and board.swapped(at) is none
     }
   }
 

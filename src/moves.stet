@@ -121,13 +121,18 @@ fn place_earliest(edit schedule: Schedule, commercial: Size, breaks: [Size]) -> 
     }
   }
 
+  put(edit schedule, commercial, earliest_place(schedule, commercial, breaks) else return false)
+  true
+}
+
+fn earliest_place(schedule: Schedule, commercial: Size, breaks: [Size]) -> Airing? {
   for item in breaks {
     start = schedule.earliest_start(commercial, item) else continue
-    schedule.place(commercial, item, start) catch _ { panic("nothing is in the way of that start") }
-    return true
+    end = start + schedule.evening.commercials[commercial].length.seconds
+    return Airing { item, span: Span { start, end } }
   }
 
-  false
+  none
 }
 
 // Tries to place a commercial by moving one other out of its way. If that works for none of them,
@@ -158,13 +163,73 @@ fn make_room(
     if airing.item < late_item { continue }
 
     schedule.remove(other)
-    if place_earliest(edit schedule, commercial, choices[commercial]) {
-      if place_earliest(edit schedule, other, choices[other]) { return true }
-      schedule.remove(commercial)
-    }
-
-    schedule.place(other, airing.item, airing.span.start) catch _ { panic("it was just there") }
+    freed = choices[commercial].filter(item => gains_room(schedule, item, airing))
+    if place_both(edit schedule, commercial, freed, other, choices[other]) { return true }
+    put(edit schedule, other, airing)
   }
 
   false
+}
+
+// Taking a commercial off the air only helps the breaks that share one of its hours or its program.
+fn gains_room(schedule: Schedule, item: Size, removed: Airing) -> Bool {
+  slot = schedule.slots[item]
+  items = schedule.evening.running_order
+  (slot.first_hour() < removed.span.end_hour() and removed.span.first_hour() < slot.end_hour())
+    or (items[item].program() is some(program) and items[removed.item].program() == program)
+}
+
+// Places two commercials in their breaks if there's any way to, whichever of them has to air first.
+// Otherwise it returns false and changes nothing.
+fn place_both(
+  edit schedule: Schedule,
+  one: Size,
+  breaks: [Size],
+  other: Size,
+  other_breaks: [Size],
+) -> Bool {
+  if earliest_place(schedule, one, breaks) is none { return false }
+
+  place_in_turn(edit schedule, one, breaks, other, other_breaks)
+    or place_in_turn(edit schedule, other, other_breaks, one, breaks)
+}
+
+// Places two commercials, and always succeeds if `first` can air before `second`. Starting earlier
+// can only hurt `second` by using up its program's limit, so there are just two places to try: the
+// earliest of all, and the earliest in any other program.
+fn place_in_turn(
+  edit schedule: Schedule,
+  first: Size,
+  breaks: [Size],
+  second: Size,
+  second_breaks: [Size],
+) -> Bool {
+  earliest = earliest_place(schedule, first, breaks) else return false
+  if place_pair(edit schedule, first, earliest, second, second_breaks) { return true }
+
+  items = schedule.evening.running_order
+  program = items[earliest.item].program() else return false
+  elsewhere = breaks.filter(item => item > earliest.item and items[item].program() != program)
+  next = earliest_place(schedule, first, elsewhere) else return false
+  place_pair(edit schedule, first, next, second, second_breaks)
+}
+
+// Gives `first` a place that it qualifies for, unless that leaves none for `second`.
+fn place_pair(
+  edit schedule: Schedule,
+  first: Size,
+  place: Airing,
+  second: Size,
+  second_breaks: [Size],
+) -> Bool {
+  put(edit schedule, first, place)
+  if place_earliest(edit schedule, second, second_breaks) { return true }
+  schedule.remove(first)
+  false
+}
+
+fn put(edit schedule: Schedule, commercial: Size, place: Airing) {
+  schedule.place(commercial, place.item, place.span.start) catch _ {
+    panic("nothing is in its way")
+  }
 }

@@ -167,6 +167,43 @@ test "a commercial shifts in its break to join two gaps" {
     == ["moved to 18:30:00, cut", "owed, window", "moved to 18:31:00, room"]
 }
 
+test "a commercial shifts to the top of its break, when its window ends too soon for it to follow" {
+  evening = evening_of(
+    [
+      segment("news", "29:00"),
+      ad_break("lost", "1:00"),
+      join("net", "18:30"),
+      ad_break("b", "1:30"),
+    ],
+    [
+      spot("long", "1:00", "lost"),
+      spot("gone", "0:30", "b", to: "18:30"),
+      spot("middle", "0:30", "b", to: "18:31"),
+    ],
+  )
+  expect after(evening, "1:00")
+    == ["moved to 18:30:30, cut", "owed, window", "moved to 18:30:00, room"]
+}
+
+// Either commercial fills the quiz's limit, and the hour has room for only one of them.
+test "a swap passes over the first break, if that would use up the other commercial's program" {
+  var evening = evening_of(
+    [
+      segment("news", "29:00"),
+      ad_break("lost", "1:00"),
+      join("net", "18:30"),
+      ad_break("quiz-1", "0:30", "Quiz"),
+      ad_break("between", "0:30"),
+      segment("quiz", "30:00"),
+      ad_break("quiz-2", "0:30", "Quiz"),
+    ],
+    [spot("cut", "0:30", "lost", to: "19:00"), spot("wide", "0:30", "between")],
+    per_hour: "0:30",
+  )
+  evening.limits.programs["Quiz"] = length("0:30")
+  expect after(evening, "1:00") == ["moved to 18:30:30, cut", "moved to 19:01:00, room"]
+}
+
 test "a commercial that has aired doesn't make room" {
   evening = evening_of(
     [

@@ -2,6 +2,7 @@
 """Recounts a long, sold-out log with the built program, and audits the report that it prints.
 
 Every hour is at its limit and most windows are wide, which gives the search for swaps the most to try.
+A day that's one oversold program follows, in which a swap has every break to choose from.
 """
 import collections
 import json
@@ -21,16 +22,16 @@ def seconds(text):
     return total
 
 
-def sold_out_log():
+def sold_out_log(hours):
     items, commercials = [], []
-    for hour in range(HOURS):
+    for hour in range(hours):
         for part in range(6):
             name = f"{hour}-{part}"
             items.append({"type": "segment", "id": f"segment-{name}", "length": "7:30"})
             items.append({"type": "break", "id": f"break-{name}", "length": "2:30", "program": f"P{hour}"})
             for length in ["0:15", "0:30", "0:15", "1:00"]:
                 is_narrow = len(commercials) % 5 == 0
-                start, end = (hour, hour + 1) if is_narrow else (0, HOURS)
+                start, end = (hour, hour + 1) if is_narrow else (0, hours)
                 commercials.append({
                     "id": f"C{len(commercials)}",
                     "advertiser": "Anyone",
@@ -38,23 +39,33 @@ def sold_out_log():
                     "booked_in": f"break-{name}",
                     "window": {"from": f"{start}:00", "to": f"{end}:00"},
                 })
-        if hour == HOURS // 2:
+        if hour == hours // 2:
             items.append({"type": "join", "id": "network", "at": f"{hour + 1}:00"})
 
-    programs = {f"P{hour}": "13:00" for hour in range(HOURS)}
+    programs = {f"P{hour}": "13:00" for hour in range(hours)}
     limits = {"per_hour": f"{LIMIT // 60}:00", "programs": programs}
     return {"start": "00:00", "running_order": items, "commercials": commercials, "limits": limits}
+
+
+def telethon_log():
+    log = sold_out_log(min(HOURS, 24))
+    for item in log["running_order"]:
+        if item["type"] == "break":
+            item["program"] = "Telethon"
+    log["limits"]["programs"] = {"Telethon": f"{min(HOURS, 24) * 9}:00"}
+    return log
 
 
 def audit(log, report):
     running_order, _, _, _, owed = [section.splitlines()[2:] for section in report.split("\n\n")]
     windows = {commercial["id"]: commercial["window"] for commercial in log["commercials"]}
+    [join] = [item for item in log["running_order"] if item["type"] == "join"]
     listed = [row.split()[0] for row in owed]
     by_hour = collections.Counter()
     for row in running_order:
         start, length, name = row.split()[:3]
         if name == "network":
-            assert seconds(start) == (HOURS // 2 + 1) * 3600, row
+            assert seconds(start) == 60 * seconds(join["at"]), row
         if name in windows:
             listed.append(name)
             start, end = seconds(start), seconds(start) + seconds(length)
@@ -67,8 +78,8 @@ def audit(log, report):
     return len(owed)
 
 
-log = sold_out_log()
-for overrun in ["7:45", f"{HOURS * 15}:20"]:
+longest = sold_out_log(HOURS)
+for log, overrun in [(longest, "7:45"), (longest, f"{HOURS * 15}:20"), (telethon_log(), "7:45")]:
     began = time.monotonic()
     report = subprocess.run(
         [os.environ["PROGRAM"], "-", "segment-0-0", overrun],
