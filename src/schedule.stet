@@ -12,8 +12,8 @@ pub type Schedule {
 
   // These follow from the airings, and are kept so that a placement is quick to test.
   hour_seconds: List<Int>,
-  program_seconds: Map<Text, Int>,
-  occupants: List<List<Size>>,  // For each item, the commercials in it.
+  program_room: Map<Text, Int>,  // What's left of each program's limit.
+  occupants: List<List<Size>>,   // For each item, the commercials in it.
 }
   claim rules.are_well_placed(@evening, @slots, @airings)
   claim rules.keeps_hour_limits(@evening, @airings)
@@ -30,8 +30,10 @@ pub type Schedule {
   claim @hour_seconds.size == hour_count
     and every hour in 0..hour_count { @hour_seconds[hour] == rules.hour_total(@airings, hour) }
   claim every program: Text {
-    (@program_seconds.get(program) else 0)
-      == rules.program_total(@evening.running_order, @airings, program)
+    if @evening.limits.programs.get(program) is some(limit) {
+      @program_room.get(program) is some(room)
+        and room == limit.seconds - rules.program_total(@evening.running_order, @airings, program)
+    }
   }
   claim @occupants.size == @slots.size and every item in 0..@occupants.size {
     every commercial in @occupants[item] {
@@ -67,12 +69,15 @@ pub fn Schedule.new(evening: Evening, slots: [Span]) -> Schedule {
   claim identical(result.evening, evening) and result.slots == slots
   claim every airing in result.airings { airing is none }
 
+  var program_room = Map<Text, Int>()
+  for program, limit in evening.limits.programs { program_room[program] = limit.seconds }
+
   Schedule {
     evening,
     slots,
     airings: List<Airing?>.filled(evening.commercials.size, none),
     hour_seconds: List.filled(hour_count, 0),
-    program_seconds: Map(),
+    program_room,
     occupants: List<List<Size>>.filled(slots.size, []),
   }
 }
@@ -89,8 +94,9 @@ pub fn Schedule.obstacle(self, commercial: Size, item: Size, start: Int) -> Obst
   span = Span { start, end: start + length }
   if not @evening.commercials[commercial].window.holds(span) { return :outside_window }
 
-  if @evening.running_order[item].program() is some(program) and length > @program_room(program) {
-    return :program_full
+  if @evening.running_order[item].program() is some(program) {
+    room = @program_room.get(program) else panic("a Plan checks that it has a limit")
+    if length > room { return :program_full }
   }
 
   for hour in span.first_hour()..span.end_hour() {
@@ -131,11 +137,6 @@ fn Schedule.hour_room(self, hour: Size) -> Int {
   @evening.limits.for_hour(hour) - @hour_seconds[hour]
 }
 
-fn Schedule.program_room(self, program: Str) -> Int {
-  limit = @evening.limits.programs.get(program) else panic("a Plan checks that it has a limit")
-  limit.seconds - (@program_seconds.get(program) else 0)
-}
-
 // Places a commercial, or else fails with what's in its way and changes nothing.
 pub fn Schedule.place(edit self, commercial: Size, item: Size, start: Int) fails Obstacle {
   require @airings[commercial] is none
@@ -156,7 +157,7 @@ pub fn Schedule.place(edit self, commercial: Size, item: Size, start: Int) fails
   @occupants[item].push(commercial)
   add_to_hours(edit @hour_seconds, span, 1)
   if @evening.running_order[item].program() is some(program) {
-    @program_seconds.get_or_insert(program, 0) += span.length()
+    @program_room.get_or_insert(program, 0) -= span.length()
   }
 }
 
@@ -170,7 +171,7 @@ pub fn Schedule.remove(edit self, commercial: Size) {
   @occupants[item].retain(other => other != commercial)
   add_to_hours(edit @hour_seconds, span, -1)
   if @evening.running_order[item].program() is some(program) {
-    @program_seconds.get_or_insert(program, 0) -= span.length()
+    @program_room.get_or_insert(program, 0) += span.length()
   }
 }
 
