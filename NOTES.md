@@ -19,7 +19,9 @@
 4. Every commercial is either placed once, whole and within its window, or listed as owed.
 5. A commercial only airs inside a break, and never at the same time as another.
 6. What aired before the overrun stays as it was, and nothing is moved into the past.
-7. No commercial is owed while a break still has a place where it qualifies.
+7. No commercial is owed while a break still has a place where it qualifies, or while moving one
+   other commercial would make one.
+8. A commercial that still qualifies where it was booked is never owed.
 
 ## Other rules that a user would notice
 - A recount has one overrun, and only a segment can run long. Everything before it has aired.
@@ -31,7 +33,7 @@
 - Displaced commercials choose in the order that their windows close, and longest first among equals.
   Each takes the earliest second at which it qualifies, which may be in its own break.
 - A commercial that still qualifies is moved, within its window, only to make room for one that
-  would be owed.
+  would be owed. If later moves free its booked place, it goes back there.
 - A commercial with several faults is reported with the first of these: the join, its window, its
   program, its hour. For an owed one, that's why it lost its booking.
 - A break with no program counts only toward its hours. A program that a break names needs a limit.

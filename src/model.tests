@@ -226,6 +226,10 @@ fn audited(drawn: Drawn) -> Recount? {
     if outcome is :owed(_) {
       expect board.places(at).is_empty() and board.swapped(at) is none
     }
+
+    if outcome is :moved(_, :makes_room) {
+      expect not board.with_run(at, none).places(at).has(booked[at])
+    }
   }
 
   // One that still qualified is never owed, and each of the others is reported with its fault.

@@ -16,30 +16,50 @@ pub fn place_displaced(edit schedule: Schedule, late_item: Size) {
   }
 
   choices = List.filled_by(schedule.airings.size, at => breaks_in_window(schedule, at, late_item))
+  homes = copy schedule.airings
 
-  // A swap can free a place that another commercial had been refused, so each one starts a new
+  // A move can free a place that another commercial had been refused, so each one starts a new
   // round.
-  var has_swapped = true
-  while has_swapped {
-    invariant has_swapped or every commercial in 0..schedule.airings.size {
-      schedule.airings[commercial] is not none or has_no_place(schedule, commercial, late_item)
-    }
-
-    for commercial in hardest_first(schedule) {
-      _ = place_earliest(edit schedule, commercial, choices[commercial])
-    }
-
-    has_swapped = false
-    waiting = hardest_first(schedule)
-    spec before = schedule.airings
-    for done, commercial in waiting {
-      invariant has_swapped or schedule.airings == before
-      invariant has_swapped
-        or every at in 0..done { has_no_place(schedule, waiting[at], late_item) }
-
-      if make_room(edit schedule, commercial, choices, late_item) { has_swapped = true }
-    }
+  var has_moved = true
+  while has_moved {
+    place_in_order(edit schedule, choices)
+    has_moved = swap_in(edit schedule, choices, late_item) or move_back(edit schedule, homes)
   }
+}
+
+// Gives each commercial that has no place the earliest that's free.
+fn place_in_order(edit schedule: Schedule, choices: [List<Size>]) {
+  for commercial in hardest_first(schedule) {
+    _ = place_earliest(edit schedule, commercial, choices[commercial])
+  }
+}
+
+// Tries to make room for each commercial that has no place, and returns true if it placed any.
+fn swap_in(edit schedule: Schedule, choices: [List<Size>], late_item: Size) -> Bool {
+  var has_swapped = false
+  for commercial in hardest_first(schedule) {
+    if make_room(edit schedule, commercial, choices, late_item) { has_swapped = true }
+  }
+
+  has_swapped
+}
+
+// One that made room needn't have, if later swaps freed its old place. This puts such
+// commercials back, and returns true if there were any.
+fn move_back(edit schedule: Schedule, homes: [Airing?]) -> Bool {
+  var has_moved = false
+  for commercial, place in homes {
+    home = place else continue
+    airing = schedule.airings[commercial] else panic("a swap leaves both commercials placed")
+    if airing == home { continue }
+
+    schedule.remove(commercial)
+    is_free = schedule.obstacle(commercial, home.item, home.span.start) is none
+    put(edit schedule, commercial, if is_free { home } else { airing })
+    if is_free { has_moved = true }
+  }
+
+  has_moved
 }
 
 // Each commercial is where it was, or else it hadn't aired and is now in a break that's still to

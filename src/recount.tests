@@ -204,6 +204,23 @@ test "a swap passes over the first break, if that would use up the other commerc
   expect after(evening, "1:00") == ["moved to 18:30:30, cut", "moved to 19:01:00, room"]
 }
 
+// "short" makes room for "a", and then "long" makes room for "b", with enough left over for
+// "short".
+test "a commercial that made room goes back, if a later swap frees its booked place" {
+  var evening = evening_of(
+    [segment("news", "29:00"), ad_break("quiz", "2:00", "Quiz"), ad_break("open", "1:00")],
+    [
+      spot("short", "0:15", "quiz"),
+      spot("long", "0:45", "quiz"),
+      spot("a", "0:15", "quiz", "18:31", "18:31:15"),
+      spot("b", "0:30", "quiz", "18:31", "18:32"),
+    ],
+  )
+  evening.limits.programs["Quiz"] = length("1:00")
+  expect after(evening, "1:00")
+    == ["kept at 18:30:00", "moved to 18:32:15, room", "kept at 18:31:00", "kept at 18:31:15"]
+}
+
 test "a commercial that has aired doesn't make room" {
   evening = evening_of(
     [
