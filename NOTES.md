@@ -30,7 +30,7 @@
 - A commercial keeps its offset in its break when another is taken out. Promos fill the gap.
 - When a limit is passed, the commercial that airs later is the one that's displaced. A booking after
   the overrun that was wrong to begin with is displaced in the same way, even by an overrun of 0:00.
-- Displaced commercials choose in the order that their windows close, and longest first among equals.
+- Displaced commercials choose in the order that their windows close, then longest first, then as listed.
   Each takes the earliest second at which it qualifies, which may be in its own break.
 - A commercial that still qualifies is moved, within its window, only to make room for one that
   would be owed. If later moves free its booked place, it goes back there.

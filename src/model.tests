@@ -190,6 +190,51 @@ fn Board.swapped(self, at: Int) -> Board? {
   none
 }
 
+// Leaves each commercial that has no fault where it's booked, and lets the others choose in turn.
+fn before_swaps(evening: Evening, slots: [Run], late_item: Int) -> Board {
+  var board = Board { evening, slots, late_item, runs: [] }, waiting = List<Int>()
+  booked = bookings(evening, slots)
+  for at, fault in faults(evening, slots) {
+    board.runs.push(if fault is none { booked[at] } else { none })
+    if fault is not none { waiting.push(at) }
+  }
+
+  while not waiting.is_empty() {
+    var turn = 0
+    for position, at in waiting {
+      if chooses_sooner(evening.commercials[at], evening.commercials[waiting[turn]]) {
+        turn = position
+      }
+    }
+
+    at = waiting.remove(turn)
+    board.runs[at] = board.places(at).first()
+  }
+
+  board
+}
+
+fn chooses_sooner(one: Commercial, other: Commercial) -> Bool {
+  if one.window.to != other.window.to { return one.window.to.seconds < other.window.to.seconds }
+  one.length.seconds > other.length.seconds
+}
+
+// Nothing that had a place before the swaps loses it, and each one that they move saves another. So
+// if they save none, every commercial is just where the model put it.
+fn check_swaps(before: Board, after: Board) {
+  var saved = 0, moved = 0
+  for at, run in before.runs {
+    if run is none {
+      if after.runs[at] is not none { saved += 1 }
+    } else {
+      expect after.runs[at] is not none
+      if after.runs[at] != run { moved += 1 }
+    }
+  }
+
+  expect moved <= saved
+}
+
 fn run_of(outcome: Outcome) -> Run? {
   (:kept(airing) | :moved(airing, _)) = outcome else return none
   Run { item: airing.item, start: airing.span.start, end: airing.span.end }
@@ -222,6 +267,7 @@ fn audited(drawn: Drawn) -> Recount? {
   }
 
   board = Board { evening, slots, late_item, runs: result.outcomes.map(each => run_of(each)) }
+  check_swaps(before_swaps(evening, slots, late_item), board)
   for at, outcome in result.outcomes {
     if outcome is :owed(_) {
       expect board.places(at).is_empty() and board.swapped(at) is none
