@@ -11,9 +11,7 @@ import ./schedule { Schedule }
 pub fn place_displaced(edit schedule: Schedule, late_item: Size) {
   claim schedule.has_timing_of(old schedule)
   claim only_moves_ahead(old schedule.airings, schedule.airings, late_item)
-  claim every commercial in 0..schedule.airings.size {
-    schedule.airings[commercial] is not none or has_no_place(schedule, commercial, late_item)
-  }
+  claim is_settled(schedule, late_item)
 
   choices = List.filled_by(schedule.airings.size, at => breaks_in_window(schedule, at, late_item))
   homes = copy schedule.airings
@@ -22,13 +20,21 @@ pub fn place_displaced(edit schedule: Schedule, late_item: Size) {
   // round.
   var has_moved = true
   while has_moved {
-    place_in_order(edit schedule, choices)
+    invariant schedule.has_timing_of(old schedule)
+    invariant only_moves_ahead(homes, schedule.airings, late_item)
+    invariant has_moved or is_settled(schedule, late_item)
+
+    place_in_order(edit schedule, choices, late_item)
     has_moved = swap_in(edit schedule, choices, late_item) or move_back(edit schedule, homes)
   }
 }
 
 // Gives each commercial that has no place the earliest that's free.
-fn place_in_order(edit schedule: Schedule, choices: [List<Size>]) {
+fn place_in_order(edit schedule: Schedule, choices: [List<Size>], late_item: Size) {
+  proved require are_all_choices(schedule.evening, schedule.slots, late_item, choices)
+  claim schedule.has_timing_of(old schedule)
+  claim only_moves_ahead(old schedule.airings, schedule.airings, late_item)
+
   for commercial in hardest_first(schedule) {
     _ = place_earliest(edit schedule, commercial, choices[commercial])
   }
@@ -36,8 +42,17 @@ fn place_in_order(edit schedule: Schedule, choices: [List<Size>]) {
 
 // Tries to make room for each commercial that has no place, and returns true if it placed any.
 fn swap_in(edit schedule: Schedule, choices: [List<Size>], late_item: Size) -> Bool {
+  proved require are_all_choices(schedule.evening, schedule.slots, late_item, choices)
+  claim schedule.has_timing_of(old schedule)
+  claim only_moves_ahead(old schedule.airings, schedule.airings, late_item)
+  claim result or (schedule.airings == old schedule.airings and is_settled(schedule, late_item))
+
   var has_swapped = false
-  for commercial in hardest_first(schedule) {
+  waiting = hardest_first(schedule)
+  for done, commercial in waiting {
+    invariant has_swapped or schedule.airings == old schedule.airings
+    invariant has_swapped or every at in 0..done { has_no_place(schedule, waiting[at], late_item) }
+
     if make_room(edit schedule, commercial, choices, late_item) { has_swapped = true }
   }
 
@@ -47,6 +62,14 @@ fn swap_in(edit schedule: Schedule, choices: [List<Size>], late_item: Size) -> B
 // One that made room needn't have, if later swaps freed its old place. This puts such
 // commercials back, and returns true if there were any.
 fn move_back(edit schedule: Schedule, homes: [Airing?]) -> Bool {
+  proved require rules.are_well_placed(schedule.evening, schedule.slots, homes)
+  claim schedule.has_timing_of(old schedule)
+  claim result or schedule.airings == old schedule.airings
+  claim every at in 0..homes.size {
+    schedule.airings[at] == (old schedule.airings)[at]
+      or (homes[at] is not none and schedule.airings[at] == homes[at])
+  }
+
   var has_moved = false
   for commercial, place in homes {
     home = place else continue
@@ -73,6 +96,13 @@ pub spec fn only_moves_ahead(before: [Airing?], after: [Airing?], late_item: Int
   }
 }
 
+// Nothing more can be done for any commercial that has no place.
+pub spec fn is_settled(schedule: Schedule, late_item: Int) -> Bool {
+  every commercial in 0..schedule.airings.size {
+    schedule.airings[commercial] is not none or has_no_place(schedule, commercial, late_item)
+  }
+}
+
 spec fn has_no_place(schedule: Schedule, commercial: Int, late_item: Int) -> Bool {
   rules.qualifies_nowhere(schedule.evening, schedule.slots, schedule.airings, commercial, late_item)
 }
@@ -85,12 +115,30 @@ spec fn are_choices(
   late_item: Int,
   breaks: [Size],
 ) -> Bool {
-  (every item in breaks { item > late_item }) and every item in late_item + 1..slots.size {
-    breaks.has(item) or every start: Int {
-      every end: Int {
-        not rules.is_well_placed(evening, slots, commercial, item, start, end)
+  is_ascending(breaks)
+    and (every item in breaks { late_item < item < slots.size })
+    and every item in late_item + 1..slots.size {
+      breaks.has(item) or every start: Int {
+        every end: Int {
+          not rules.is_well_placed(evening, slots, commercial, item, start, end)
+        }
       }
     }
+}
+
+spec fn are_all_choices(
+  evening: Evening,
+  slots: [Span],
+  late_item: Int,
+  choices: [List<Size>],
+) -> Bool {
+  choices.size == evening.commercials.size
+    and every at in 0..choices.size { are_choices(evening, slots, at, late_item, choices[at]) }
+}
+
+spec fn is_ascending(breaks: [Size]) -> Bool {
+  every later in 0..breaks.size {
+    every earlier in 0..later { breaks[earlier] < breaks[later] }
   }
 }
 
@@ -129,6 +177,7 @@ fn hardest_first(schedule: Schedule) -> List<Size> {
 
 // Returns false if the commercial qualifies in none of the breaks.
 fn place_earliest(edit schedule: Schedule, commercial: Size, breaks: [Size]) -> Bool {
+  proved require is_ascending(breaks)
   claim schedule.has_timing_of(old schedule)
   claim if result {
     (old schedule.airings)[commercial] is none
@@ -146,6 +195,16 @@ fn place_earliest(edit schedule: Schedule, commercial: Size, breaks: [Size]) -> 
 }
 
 fn earliest_place(schedule: Schedule, commercial: Size, breaks: [Size]) -> Airing? {
+  proved require is_ascending(breaks)
+  claim if result is some(first) { breaks.has(first.item) and schedule.fits(commercial, first) }
+  claim every item in breaks {
+    every start: Int {
+      if schedule.allows(commercial, item, start) {
+        result is some(first) and first.item <= item and first.span.start <= start
+      }
+    }
+  }
+
   for item in breaks {
     start = schedule.earliest_start(commercial, item) else continue
     end = start + schedule.evening.commercials[commercial].length.seconds
@@ -163,11 +222,7 @@ fn make_room(
   choices: [List<Size>],
   late_item: Size,
 ) -> Bool {
-  proved require choices.size == schedule.airings.size
-  proved require every at in 0..choices.size {
-    are_choices(schedule.evening, schedule.slots, at, late_item, choices[at])
-  }
-
+  proved require are_all_choices(schedule.evening, schedule.slots, late_item, choices)
   claim schedule.has_timing_of(old schedule)
   claim only_moves_ahead(old schedule.airings, schedule.airings, late_item)
   claim result
@@ -199,6 +254,25 @@ fn gains_room(schedule: Schedule, item: Size, removed: Airing) -> Bool {
     or (items[item].program() is some(program) and items[removed.item].program() == program)
 }
 
+// Two commercials that had no place are now in their breaks, and nothing else has changed.
+spec fn places_two(
+  before: [Airing?],
+  after: [Airing?],
+  one: Size,
+  breaks: [Size],
+  other: Size,
+  other_breaks: [Size],
+) -> Bool {
+  after.size == before.size
+    and one < before.size
+    and other < before.size
+    and before[one] is none
+    and before[other] is none
+    and (after[one] is some(airing) and breaks.has(airing.item))
+    and (after[other] is some(second) and other_breaks.has(second.item))
+    and every at in 0..before.size { at == one or at == other or after[at] == before[at] }
+}
+
 // Places two commercials in their breaks if there's any way to, whichever of them has to air first.
 // Otherwise it returns false and changes nothing.
 fn place_both(
@@ -208,6 +282,14 @@ fn place_both(
   other: Size,
   other_breaks: [Size],
 ) -> Bool {
+  proved require is_ascending(breaks) and is_ascending(other_breaks)
+  claim schedule.has_timing_of(old schedule)
+  claim if result {
+    places_two(old schedule.airings, schedule.airings, one, breaks, other, other_breaks)
+  } else {
+    schedule.airings == old schedule.airings
+  }
+
   if earliest_place(schedule, one, breaks) is none { return false }
 
   place_in_turn(edit schedule, one, breaks, other, other_breaks)
@@ -224,6 +306,14 @@ fn place_in_turn(
   second: Size,
   second_breaks: [Size],
 ) -> Bool {
+  proved require is_ascending(breaks) and is_ascending(second_breaks)
+  claim schedule.has_timing_of(old schedule)
+  claim if result {
+    places_two(old schedule.airings, schedule.airings, first, breaks, second, second_breaks)
+  } else {
+    schedule.airings == old schedule.airings
+  }
+
   earliest = earliest_place(schedule, first, breaks) else return false
   if place_pair(edit schedule, first, earliest, second, second_breaks) { return true }
 
@@ -242,6 +332,14 @@ fn place_pair(
   second: Size,
   second_breaks: [Size],
 ) -> Bool {
+  proved require schedule.fits(first, place) and is_ascending(second_breaks)
+  claim schedule.has_timing_of(old schedule)
+  claim if result {
+    places_two(old schedule.airings, schedule.airings, first, [place.item], second, second_breaks)
+  } else {
+    schedule.airings == old schedule.airings
+  }
+
   put(edit schedule, first, place)
   if place_earliest(edit schedule, second, second_breaks) { return true }
   schedule.remove(first)
@@ -249,6 +347,11 @@ fn place_pair(
 }
 
 fn put(edit schedule: Schedule, commercial: Size, place: Airing) {
+  proved require schedule.fits(commercial, place)
+  claim schedule.has_timing_of(old schedule)
+  claim (old schedule.airings)[commercial] is none
+  claim schedule.airings == (old schedule.airings).with_item_at(commercial, place)
+
   schedule.place(commercial, place.item, place.span.start) catch _ {
     panic("nothing is in its way")
   }

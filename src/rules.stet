@@ -8,9 +8,13 @@ pub spec fn runs_end_to_end(start: Int, items: [Item], slots: [Span]) -> Bool {
   slots.size == items.size
     and (slots.size == 0 or slots[0].start == start)
     and (every at in 1..slots.size { slots[at].start == slots[at - 1].end })
-    and (every later in 0..slots.size {
-      every earlier in 0..later { slots[earlier].end <= slots[later].start }
-    })
+    and are_in_order(slots)
+}
+
+pub spec fn are_in_order(slots: [Span]) -> Bool {
+  every later in 0..slots.size {
+    every earlier in 0..later { slots[earlier].end <= slots[later].start }
+  }
 }
 
 pub spec fn joins_are_on_time(items: [Item], slots: [Span]) -> Bool {
@@ -82,6 +86,14 @@ pub spec fn is_in_program(items: [Item], item: Int, program: Text) -> Bool {
   0 <= item < items.size and items[item] is :ad_break(ad_break) and ad_break.program == program
 }
 
+pub spec fn programs_have_limits(evening: Evening) -> Bool {
+  every item in evening.running_order {
+    if item is :ad_break(ad_break) and ad_break.program is some(program) {
+      evening.limits.programs.has(program)
+    }
+  }
+}
+
 pub spec fn program_total(items: [Item], airings: [Airing?], program: Text) -> Int {
   airings.sum(each => {
     if each is some(airing) and is_in_program(items, airing.item, program) {
@@ -127,6 +139,18 @@ pub spec fn qualifies(
         program_total(evening.running_order, airings, program) + end - start <= limit.seconds
       }
     })
+}
+
+// The same, for an airing that has to be the whole commercial.
+pub spec fn fits(
+  evening: Evening,
+  slots: [Span],
+  airings: [Airing?],
+  commercial: Int,
+  place: Airing,
+) -> Bool {
+  qualifies(evening, slots, airings, commercial, place.item, place.span.start)
+    and place.span.end - place.span.start == evening.commercials[commercial].length.seconds
 }
 
 // There's no second at which the commercial could be added, in any break after `late_item`.

@@ -15,6 +15,8 @@ pub type Schedule {
   program_room: Map<Text, Int>,  // What's left of each program's limit.
   occupants: List<List<Size>>,   // For each item, the commercials in it.
 }
+  claim @slots.size == @evening.running_order.size and rules.are_in_order(@slots)
+  claim rules.programs_have_limits(@evening)
   claim rules.are_well_placed(@evening, @slots, @airings)
   claim rules.keeps_hour_limits(@evening, @airings)
   claim rules.keeps_program_limits(@evening, @airings)
@@ -29,11 +31,9 @@ pub type Schedule {
   // The kept totals and lists are never out of date.
   claim @hour_seconds.size == hour_count
     and every hour in 0..hour_count { @hour_seconds[hour] == rules.hour_total(@airings, hour) }
-  claim every program: Text {
-    if @evening.limits.programs.get(program) is some(limit) {
-      @program_room.get(program) is some(room)
-        and room == limit.seconds - rules.program_total(@evening.running_order, @airings, program)
-    }
+  claim every program, limit in @evening.limits.programs {
+    @program_room.get(program) is some(room)
+      and room == limit.seconds - rules.program_total(@evening.running_order, @airings, program)
   }
   claim @occupants.size == @slots.size and every item in 0..@occupants.size {
     every commercial in @occupants[item] {
@@ -48,6 +48,10 @@ pub type Schedule {
 
 pub spec fn Schedule.allows(self, commercial: Int, item: Int, start: Int) -> Bool {
   rules.qualifies(@evening, @slots, @airings, commercial, item, start)
+}
+
+pub spec fn Schedule.fits(self, commercial: Int, place: Airing) -> Bool {
+  rules.fits(@evening, @slots, @airings, commercial, place)
 }
 
 // It's the same evening, with the same timing.
@@ -66,6 +70,7 @@ pub type Obstacle =
 // Returns a schedule with nothing placed.
 pub fn Schedule.new(evening: Evening, slots: [Span]) -> Schedule {
   require slots.size == evening.running_order.size
+  proved require rules.are_in_order(slots) and rules.programs_have_limits(evening)
   claim identical(result.evening, evening) and result.slots == slots
   claim every airing in result.airings { airing is none }
 
@@ -114,7 +119,9 @@ pub fn Schedule.obstacle(self, commercial: Size, item: Size, start: Int) -> Obst
 // Returns the first second at which the commercial may start in the break at `item`.
 pub fn Schedule.earliest_start(self, commercial: Size, item: Size) -> Int? {
   claim if result is some(first) { @allows(commercial, item, first) }
-  claim if result is none {
+  claim if result is some(first) {
+    every second: Int { second >= first or not @allows(commercial, item, second) }
+  } else {
     every second: Int { not @allows(commercial, item, second) }
   }
 
@@ -165,6 +172,7 @@ pub fn Schedule.place(edit self, commercial: Size, item: Size, start: Int) fails
 pub fn Schedule.remove(edit self, commercial: Size) {
   claim @has_timing_of(old self)
   claim @airings == (old @airings).with_item_at(commercial, none)
+  claim if (old @airings)[commercial] is some(airing) { @fits(commercial, airing) }
 
   Airing { item, span } = @airings[commercial] else return
   @airings[commercial] = none
