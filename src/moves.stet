@@ -1,6 +1,8 @@
 // Finds new places for displaced commercials. The best packing would take too long to find, so this
 // tries the free places, and then each single swap.
-import ./clock { Span }
+part proofs/pairs
+
+import ./clock { Span, hour_count }
 import ./evening { Commercial, Evening }
 import ./plan { Airing }
 import ./rules
@@ -50,8 +52,9 @@ fn swap_in(edit schedule: Schedule, choices: [List<Size>], late_item: Size) -> B
   var has_swapped = false
   waiting = hardest_first(schedule)
   for done, commercial in waiting {
+    invariant every at in done..waiting.size { schedule.airings[waiting[at]] is none }
     invariant has_swapped or schedule.airings == old schedule.airings
-    invariant has_swapped or every at in 0..done { has_no_place(schedule, waiting[at], late_item) }
+    invariant has_swapped or every at in 0..done { is_stuck(schedule, waiting[at], late_item) }
 
     if make_room(edit schedule, commercial, choices, late_item) { has_swapped = true }
   }
@@ -99,12 +102,15 @@ pub spec fn only_moves_ahead(before: [Airing?], after: [Airing?], late_item: Int
 // Nothing more can be done for any commercial that has no place.
 pub spec fn is_settled(schedule: Schedule, late_item: Int) -> Bool {
   every commercial in 0..schedule.airings.size {
-    schedule.airings[commercial] is not none or has_no_place(schedule, commercial, late_item)
+    schedule.airings[commercial] is not none or is_stuck(schedule, commercial, late_item)
   }
 }
 
-spec fn has_no_place(schedule: Schedule, commercial: Int, late_item: Int) -> Bool {
+spec fn is_stuck(schedule: Schedule, commercial: Int, late_item: Int) -> Bool {
   rules.qualifies_nowhere(schedule.evening, schedule.slots, schedule.airings, commercial, late_item)
+    and rules.no_swap_saves(
+      schedule.evening, schedule.slots, schedule.airings, commercial, late_item,
+    )
 }
 
 // All of the breaks are still to come, and they include each one that the commercial could be in.
@@ -166,6 +172,14 @@ fn hardest_first(schedule: Schedule) -> List<Size> {
     schedule.airings[commercial] is not none or result.has(commercial)
   }
 
+  claim every commercial in result {
+    commercial < schedule.airings.size and schedule.airings[commercial] is none
+  }
+
+  claim every later in 0..result.size {
+    every earlier in 0..later { result[earlier] != result[later] }
+  }
+
   var waiting = List<Size>()
   for commercial, airing in schedule.airings {
     if airing is none { waiting.push(commercial) }
@@ -223,23 +237,51 @@ fn make_room(
   late_item: Size,
 ) -> Bool {
   proved require are_all_choices(schedule.evening, schedule.slots, late_item, choices)
+  proved require commercial < schedule.airings.size and schedule.airings[commercial] is none
   claim schedule.has_timing_of(old schedule)
   claim only_moves_ahead(old schedule.airings, schedule.airings, late_item)
+  claim every at in 0..schedule.airings.size {
+    at == commercial or (schedule.airings[at] is none) == ((old schedule.airings)[at] is none)
+  }
+
   claim result
-    or (schedule.airings == old schedule.airings and has_no_place(schedule, commercial, late_item))
+    or (schedule.airings == old schedule.airings and is_stuck(schedule, commercial, late_item))
 
   // An earlier swap may have left a place free, and then nobody has to move.
   if place_earliest(edit schedule, commercial, choices[commercial]) { return true }
 
   for other in 0..schedule.airings.size {
     invariant schedule.has_timing_of(old schedule) and schedule.airings == old schedule.airings
+    invariant every at in 0..other {
+      if schedule.airings[at] is some(tried) and tried.item > late_item {
+        rules.never_both(
+          schedule.evening,
+          schedule.slots,
+          schedule.airings.with_item_at(at, none),
+          commercial,
+          at,
+          late_item,
+        )
+      }
+    }
 
     airing = schedule.airings[other] else continue
     if airing.item < late_item { continue }
 
     schedule.remove(other)
     freed = choices[commercial].filter(item => gains_room(schedule, item, airing))
+    prove every place: Airing {
+      if place.item > late_item and schedule.fits(commercial, place) { freed.has(place.item) }
+    } by {
+      prove not (old schedule).allows(commercial, place.item, place.span.start)
+      removal_is_local(old schedule, schedule, other, airing, commercial, place)
+    }
+
+    spec without = schedule
     if place_both(edit schedule, commercial, freed, other, choices[other]) { return true }
+    prove rules.never_both(
+      without.evening, without.slots, without.airings, commercial, other, late_item,
+    )
     put(edit schedule, other, airing)
   }
 
@@ -252,6 +294,25 @@ fn gains_room(schedule: Schedule, item: Size, removed: Airing) -> Bool {
   items = schedule.evening.running_order
   (slot.first_hour() < removed.span.end_hour() and removed.span.first_hour() < slot.end_hour())
     or (items[item].program() is some(program) and items[removed.item].program() == program)
+}
+
+spec fn are_waiting(schedule: Schedule, one: Size, other: Size) -> Bool {
+  one != other
+    and max(one, other) < schedule.airings.size
+    and schedule.airings[one] is none
+    and schedule.airings[other] is none
+}
+
+spec fn fit_together(
+  schedule: Schedule,
+  one: Int,
+  place: Airing,
+  other: Int,
+  other_place: Airing,
+) -> Bool {
+  rules.fit_together(
+    schedule.evening, schedule.slots, schedule.airings, one, place, other, other_place,
+  )
 }
 
 // Two commercials that had no place are now in their breaks, and nothing else has changed.
@@ -283,6 +344,7 @@ fn place_both(
   other_breaks: [Size],
 ) -> Bool {
   proved require is_ascending(breaks) and is_ascending(other_breaks)
+  proved require are_waiting(schedule, one, other)
   claim schedule.has_timing_of(old schedule)
   claim if result {
     places_two(old schedule.airings, schedule.airings, one, breaks, other, other_breaks)
@@ -290,8 +352,17 @@ fn place_both(
     schedule.airings == old schedule.airings
   }
 
+  claim result or every place: Airing {
+    every other_place: Airing {
+      if breaks.has(place.item) and other_breaks.has(other_place.item) {
+        not fit_together(old schedule, one, place, other, other_place)
+      }
+    }
+  }
+
   if earliest_place(schedule, one, breaks) is none { return false }
 
+  proof either_airs_first(schedule, one, other)
   place_in_turn(edit schedule, one, breaks, other, other_breaks)
     or place_in_turn(edit schedule, other, other_breaks, one, breaks)
 }
@@ -307,6 +378,7 @@ fn place_in_turn(
   second_breaks: [Size],
 ) -> Bool {
   proved require is_ascending(breaks) and is_ascending(second_breaks)
+  proved require are_waiting(schedule, first, second)
   claim schedule.has_timing_of(old schedule)
   claim if result {
     places_two(old schedule.airings, schedule.airings, first, breaks, second, second_breaks)
@@ -314,13 +386,25 @@ fn place_in_turn(
     schedule.airings == old schedule.airings
   }
 
+  claim result or every place: Airing {
+    every second_place: Airing {
+      if breaks.has(place.item)
+          and second_breaks.has(second_place.item)
+          and place.span.end <= second_place.span.start {
+        not fit_together(old schedule, first, place, second, second_place)
+      }
+    }
+  }
+
   earliest = earliest_place(schedule, first, breaks) else return false
+  proof earlier_is_no_worse(schedule, first, earliest, second)
   if place_pair(edit schedule, first, earliest, second, second_breaks) { return true }
 
   items = schedule.evening.running_order
   program = items[earliest.item].program() else return false
   elsewhere = breaks.filter(item => item > earliest.item and items[item].program() != program)
   next = earliest_place(schedule, first, elsewhere) else return false
+  proof earlier_is_no_worse(old schedule, first, next, second)
   place_pair(edit schedule, first, next, second, second_breaks)
 }
 
@@ -338,6 +422,12 @@ fn place_pair(
     places_two(old schedule.airings, schedule.airings, first, [place.item], second, second_breaks)
   } else {
     schedule.airings == old schedule.airings
+  }
+
+  claim result or every second_place: Airing {
+    if second_breaks.has(second_place.item) {
+      not fit_together(old schedule, first, place, second, second_place)
+    }
   }
 
   put(edit schedule, first, place)

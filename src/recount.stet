@@ -103,6 +103,13 @@ pub fn recount(evening: Evening, overrun: Overrun) -> Recount fails Problem {
     }
   }
 
+  // Nor while moving one other commercial would make a place for it.
+  claim if succeeds {
+    every at, each in result.outcomes {
+      each is not :owed(_) or rules.no_swap_saves(evening, result.slots, result.airings(), at, late)
+    }
+  }
+
   plan = Plan(evening)
   late_item = evening.running_order.find_where(item => {
     item is :segment(segment) and segment.id == overrun.segment

@@ -167,3 +167,51 @@ pub spec fn qualifies_nowhere(
     }
   }
 }
+
+// Both commercials could be added, in these places, with every rule still kept.
+pub spec fn fit_together(
+  evening: Evening,
+  slots: [Span],
+  airings: [Airing?],
+  one: Int,
+  place: Airing,
+  other: Int,
+  other_place: Airing,
+) -> Bool {
+  0 <= one < airings.size
+    and fits(evening, slots, airings, one, place)
+    and fits(evening, slots, airings.with_item_at(one, place), other, other_place)
+}
+
+// Taking one other commercial off the air never leaves places for both, in breaks after
+// `late_item`.
+pub spec fn no_swap_saves(
+  evening: Evening,
+  slots: [Span],
+  airings: [Airing?],
+  commercial: Int,
+  late_item: Int,
+) -> Bool {
+  every other in 0..airings.size {
+    if airings[other] is some(airing) and airing.item > late_item {
+      never_both(evening, slots, airings.with_item_at(other, none), commercial, other, late_item)
+    }
+  }
+}
+
+pub spec fn never_both(
+  evening: Evening,
+  slots: [Span],
+  airings: [Airing?],
+  one: Int,
+  other: Int,
+  late_item: Int,
+) -> Bool {
+  every place: Airing {
+    every other_place: Airing {
+      if place.item > late_item and other_place.item > late_item {
+        not fit_together(evening, slots, airings, one, place, other, other_place)
+      }
+    }
+  }
+}
