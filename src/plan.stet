@@ -2,7 +2,7 @@
 import ./clock { Seconds, Span, Time }
 import ./evening { Commercial, Evening, Item }
 import ./problem { Problem }
-import ./rules { joins_are_on_time, runs_end_to_end }
+import ./rules { items_have_own_ids, joins_are_on_time, runs_end_to_end, seconds_sold }
 
 // When a commercial airs. `item` is the position of its break in the running order.
 pub data Airing { item: Size, span: Span }
@@ -66,15 +66,22 @@ fn time_items(start: Time, items: [Item]) -> List<Span> {
 // Lays each break's commercials end to end, from its top.
 fn book(evening: Evening, slots: [Span]) -> List<Airing> {
   claim if succeeds {
-    result.size == evening.commercials.size and every at, booking in result {
-      is_booking_of(evening, slots, evening.commercials[at], booking)
-    }
+    result.size == evening.commercials.size
+      and every at, booking in result { is_booking_of(evening, slots, at, booking) }
   }
+
+  claim if succeeds { items_have_own_ids(evening.running_order) }
 
   positions = positions_by_id(evening.running_order)
   var bookings = List<Airing>(), sold_until = slots.map(slot => slot.start)
   for done, commercial in evening.commercials {
     invariant bookings.size == done and sold_until.size == slots.size
+    invariant every at in 0..min(slots.size, evening.running_order.size) {
+      sold_until[at]
+        == slots[at].start
+          + seconds_sold(evening.commercials[..done], evening.running_order[at].id())
+    }
+
     invariant every at in 0..slots.size { sold_until[at] >= slots[at].start }
 
     item = positions.get(commercial.booked_in)
@@ -93,17 +100,16 @@ fn book(evening: Evening, slots: [Span]) -> List<Airing> {
   bookings
 }
 
-// The airing is the whole commercial, inside the break that it's booked in.
-pub spec fn is_booking_of(
-  evening: Evening,
-  slots: [Span],
-  commercial: Commercial,
-  airing: Airing,
-) -> Bool {
+// The airing is the whole commercial, inside the break that it's booked in, and straight after
+// those that are listed before it there.
+pub spec fn is_booking_of(evening: Evening, slots: [Span], at: Int, airing: Airing) -> Bool {
+  commercial = evening.commercials.get(at) else return false
   airing.item < min(slots.size, evening.running_order.size)
     and evening.running_order[airing.item] is :ad_break(ad_break)
     and ad_break.id == commercial.booked_in
     and airing.span.length() == commercial.length.seconds
+    and airing.span.start
+      == slots[airing.item].start + seconds_sold(evening.commercials[..at], commercial.booked_in)
     and slots[airing.item].start <= airing.span.start
     and airing.span.end <= slots[airing.item].end
 }
@@ -112,6 +118,8 @@ fn positions_by_id(items: [Item]) -> Map<Text, Size> {
   claim if succeeds {
     every id, at in result { at < items.size and items[at].id() == id }
   }
+
+  claim if succeeds { items_have_own_ids(items) }
 
   var positions = Map<Text, Size>()
   for position, item in items {

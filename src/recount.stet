@@ -56,7 +56,7 @@ pub fn recount(evening: Evening, overrun: Overrun) -> Recount fails Problem {
       and (every at, item in items { result.plan.slots[at].length() == item.length() })
       and result.plan.bookings.size == evening.commercials.size
       and every at, booking in result.plan.bookings {
-        is_booking_of(evening, result.plan.slots, evening.commercials[at], booking)
+        is_booking_of(evening, result.plan.slots, at, booking)
       }
   }
 
@@ -78,6 +78,15 @@ pub fn recount(evening: Evening, overrun: Overrun) -> Recount fails Problem {
   }
 
   claim if succeeds { rules.are_apart(result.airings()) }
+
+  // It's called kept just if it has its booked place in its break, wherever the break now is.
+  claim if succeeds {
+    every at, each in result.outcomes {
+      if each.airing() is some(airing) {
+        (each is :kept(_)) == is_booking_of(evening, result.slots, at, airing)
+      }
+    }
+  }
 
   // No hour and no program is over its limit.
   claim if succeeds { rules.keeps_hour_limits(evening, result.airings()) }

@@ -1,6 +1,6 @@
 // The terms that the claims are written in. None of this runs.
 import ./clock { Span, hour_count }
-import ./evening { ClockHour, Evening, Item, Limits }
+import ./evening { ClockHour, Commercial, Evening, Item, Limits }
 import ./plan { Airing }
 
 // There's a slot for each item, with no dead air between them and no two at once.
@@ -23,6 +23,17 @@ pub spec fn joins_are_on_time(items: [Item], slots: [Span]) -> Bool {
       slots[at].start == join.at.seconds and slots[at].end == join.at.seconds
     }
   }
+}
+
+pub spec fn items_have_own_ids(items: [Item]) -> Bool {
+  every later in 0..items.size {
+    every earlier in 0..later { items[earlier].id() != items[later].id() }
+  }
+}
+
+// How much of the break with this id the commercials are booked for.
+pub spec fn seconds_sold(commercials: [Commercial], id: Str) -> Int {
+  commercials.sum(each => if each.booked_in == id { each.length.seconds } else { 0 })
 }
 
 // The commercial airs whole, inside a break and inside its window.

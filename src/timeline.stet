@@ -60,8 +60,8 @@ pub spec fn is_retimed(
   wanted = items[at].length() + if at == late_item { extra } else { 0 }
   if slot.start < planned[at].start or slot.length() > wanted { return false }
 
-  // No filler airs unless it leaves the evening on time, and only a join shortens anything else.
-  if items[at] is :filler(_) { return slot.length() == 0 or slot.end == planned[at].end }
+  // A filler gives up just as much as the evening is late, and only a join shortens anything else.
+  if items[at] is :filler(_) { return slot.end == max(planned[at].end, slot.start) }
   slot.length() == wanted
     or any later in at..items.size { items[later] is :join(join) and join.at.seconds == slot.end }
 }
