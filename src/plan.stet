@@ -2,7 +2,9 @@
 import ./clock { Seconds, Span, Time }
 import ./evening { Commercial, Evening, Item }
 import ./problem { Problem }
-import ./rules { items_have_own_ids, joins_are_on_time, runs_end_to_end, seconds_sold }
+import ./rules {
+  items_have_own_ids, joins_are_on_time, programs_have_limits, runs_end_to_end, seconds_sold,
+}
 
 // When a commercial airs. `item` is the position of its break in the running order.
 pub data Airing { item: Size, span: Span }
@@ -12,7 +14,22 @@ pub data Plan {
   bookings: List<Airing>,  // One for each commercial.
 }
 
+// The plan is the evening that the station supplied.
+pub spec fn Plan.is_of(self, evening: Evening) -> Bool {
+  runs_end_to_end(evening.start.seconds, evening.running_order, @slots)
+    and joins_are_on_time(evening.running_order, @slots)
+    and (every at, item in evening.running_order { @slots[at].length() == item.length() })
+    and @bookings.size == evening.commercials.size
+    and (every at, booking in @bookings { is_booking_of(evening, @slots, at, booking) })
+    and are_in_listed_order(@bookings)
+}
+
 pub fn Plan.new(evening: Evening) -> Plan {
+  claim if succeeds { result.is_of(evening) }
+  claim if succeeds {
+    items_have_own_ids(evening.running_order) and programs_have_limits(evening)
+  }
+
   check_programs(evening)
   check_commercials(evening)
   slots = time_items(evening.start, evening.running_order)
@@ -71,6 +88,7 @@ fn book(evening: Evening, slots: [Span]) -> List<Airing> {
   }
 
   claim if succeeds { items_have_own_ids(evening.running_order) }
+  claim if succeeds { are_in_listed_order(result) }
 
   positions = positions_by_id(evening.running_order)
   var bookings = List<Airing>(), sold_until = slots.map(slot => slot.start)
@@ -83,6 +101,9 @@ fn book(evening: Evening, slots: [Span]) -> List<Airing> {
     }
 
     invariant every at in 0..slots.size { sold_until[at] >= slots[at].start }
+    invariant every booking in bookings {
+      booking.item < slots.size and booking.span.end <= sold_until[booking.item]
+    }
 
     item = positions.get(commercial.booked_in)
       else fail Problem.unknown_break(commercial.id, commercial.booked_in)
@@ -112,6 +133,16 @@ pub spec fn is_booking_of(evening: Evening, slots: [Span], at: Int, airing: Airi
       == slots[airing.item].start + seconds_sold(evening.commercials[..at], commercial.booked_in)
     and slots[airing.item].start <= airing.span.start
     and airing.span.end <= slots[airing.item].end
+}
+
+// In each break, a booking ends before the next one that's listed starts.
+pub spec fn are_in_listed_order(bookings: [Airing]) -> Bool {
+  every later in 0..bookings.size {
+    every earlier in 0..later {
+      bookings[earlier].item != bookings[later].item
+        or bookings[earlier].span.end <= bookings[later].span.start
+    }
+  }
 }
 
 fn positions_by_id(items: [Item]) -> Map<Text, Size> {

@@ -41,6 +41,10 @@ pub data Recount {
   outcomes: List<Outcome>,  // One for each commercial, in the same order.
   hours: Map<Size, Total>,
   programs: Map<Text, Total>,
+
+  // For the claims: where each commercial has slid to if it still qualifies there, before any
+  // moves.
+  standing: ProofOnly<List<Airing?>>,
 }
 
 pub spec fn Recount.airings(self) -> [Airing?] { @outcomes.map(each => each.airing()) }
@@ -51,14 +55,7 @@ pub fn recount(evening: Evening, overrun: Overrun) -> Recount fails Problem {
     items.find_where(item => item is :segment(segment) and segment.id == overrun.segment) else -1
 
   // The plan, which later claims compare with, is the evening that the station supplied.
-  claim if succeeds {
-    rules.runs_end_to_end(evening.start.seconds, items, result.plan.slots)
-      and (every at, item in items { result.plan.slots[at].length() == item.length() })
-      and result.plan.bookings.size == evening.commercials.size
-      and every at, booking in result.plan.bookings {
-        is_booking_of(evening, result.plan.slots, at, booking)
-      }
-  }
+  claim if succeeds { result.plan.is_of(evening) }
 
   // Joins never move, and nothing runs over them.
   claim if succeeds {
@@ -85,6 +82,30 @@ pub fn recount(evening: Evening, overrun: Overrun) -> Recount fails Problem {
       if each.airing() is some(airing) {
         (each is :kept(_)) == is_booking_of(evening, result.slots, at, airing)
       }
+    }
+  }
+
+  // A booking stands just if it qualifies beside those that stand ahead of it, so it's the later
+  // commercial that a limit displaces.
+  claim if succeeds {
+    result.standing.size == result.outcomes.size and every at in 0..result.standing.size {
+      is_judged(evening, result.plan, result.slots, result.standing, at)
+    }
+  }
+
+  // One that's displaced is reported with its first fault.
+  claim if succeeds {
+    every at, each in result.outcomes {
+      if result.standing[at] is none and each is :moved(_, reason) | :owed(reason) {
+        is_reason_for(evening, result.plan, result.slots, result.standing, at, reason)
+      }
+    }
+  }
+
+  // One whose booking stands is never owed, and if it moves, that's reported as making room.
+  claim if succeeds {
+    every at, each in result.outcomes {
+      if result.standing[at] is not none { each is :kept(_) | :moved(_, :makes_room) }
     }
   }
 
@@ -128,6 +149,7 @@ pub fn recount(evening: Evening, overrun: Overrun) -> Recount fails Problem {
 
   var schedule = Schedule(evening, slots)
   reasons = keep_bookings(edit schedule, plan, late_item)
+  spec standing = schedule.airings
   moves.place_displaced(edit schedule, late_item)
   outcomes = List.filled_by(reasons.size, at => outcome(schedule, plan, at, reasons[at]))
   prove outcomes.map(each => each.airing()) == schedule.airings
@@ -140,14 +162,21 @@ pub fn recount(evening: Evening, overrun: Overrun) -> Recount fails Problem {
 
   whole = Span { start: evening.start.seconds, end: slots[slots.size - 1].end }
   hours = totals.by_hour(evening, stages, whole)
-  Recount { plan, slots, outcomes, hours, programs: totals.by_program(evening, stages) }
+  Recount {
+    plan,
+    slots,
+    outcomes,
+    hours,
+    programs: totals.by_program(evening, stages),
+    standing: proof_only(standing),
+  }
 }
 
 // Places each commercial where its booking has slid to, and returns the reason for each one that
 // can't stay there. They're taken in the order that they air, so it's the later ones that a limit
 // displaces, and never one that has aired.
 fn keep_bookings(edit schedule: Schedule, plan: Plan, late_item: Size) -> List<Reason?> {
-  proved require plan.bookings.size == schedule.airings.size
+  proved require plan.is_of(schedule.evening)
   proved require every airing in schedule.airings { airing is none }
   claim schedule.has_timing_of(old schedule)
   claim if succeeds {
@@ -157,31 +186,165 @@ fn keep_bookings(edit schedule: Schedule, plan: Plan, late_item: Size) -> List<R
     }
   }
 
+  claim if succeeds {
+    every at in 0..result.size {
+      is_recorded(schedule.evening, plan, schedule.slots, schedule.airings, at, result[at])
+    }
+  }
+
   var reasons = List<Reason?>.filled(plan.bookings.size, none)
   commercials = List.filled_by(plan.bookings.size, at => at)
   in_air_order = commercials.sorted_by(at => plan.bookings[at].span.start)
+  prove every later in 0..in_air_order.size {
+    every earlier in 0..later {
+      plan.bookings[in_air_order[earlier]].span.start
+        < plan.bookings[in_air_order[later]].span.start
+    }
+  }
+
   for done, commercial in in_air_order {
+    invariant schedule.has_timing_of(old schedule) and reasons.size == plan.bookings.size
+    invariant every at in 0..reasons.size { is_where_booked(schedule, plan, at) }
+    invariant every turn in done..in_air_order.size {
+      schedule.airings[in_air_order[turn]] is none and reasons[in_air_order[turn]] is none
+    }
+
+    invariant every at in 0..reasons.size {
+      if schedule.airings[at] is not none {
+        done > 0
+          and plan.bookings[at].span.start <= plan.bookings[in_air_order[done - 1]].span.start
+      }
+    }
+
+    invariant every turn in 0..done {
+      is_recorded(
+        schedule.evening,
+        plan,
+        schedule.slots,
+        schedule.airings,
+        in_air_order[turn],
+        reasons[in_air_order[turn]],
+      )
+    }
+
     invariant every at in in_air_order[..done] {
       schedule.airings[at] is not none or plan.bookings[at].item >= late_item
     }
 
+    spec before = schedule.airings
+    prove ahead_of(plan, before, commercial) == before
     item = plan.bookings[commercial].item
-    schedule.place(commercial, item, slid_start(plan, schedule.slots, commercial)) catch obstacle {
-      if item < late_item {
-        fail Problem.aired_in_breach(schedule.evening.commercials[commercial].id)
-      }
+    start = slid_start(plan, schedule.slots, commercial)
+    reasons[commercial] = first_fault(schedule, commercial, item, start)
+    if reasons[commercial] is none {
+      schedule.place(commercial, item, start) catch _ { panic("it has no fault") }
+    } else if item < late_item {
+      fail Problem.aired_in_breach(schedule.evening.commercials[commercial].id)
+    }
 
-      reasons[commercial] = match obstacle {
-        :outside_break => :cut_by_join
-        :outside_window => :misses_window
-        :program_full => :over_program_limit
-        :hour_full(hour) => :over_hour_limit(hour)
-        :taken(_) => panic("bookings don't overlap")
-      }
+    prove every turn in 0..done + 1 {
+      ahead_of(plan, schedule.airings, in_air_order[turn])
+        == ahead_of(plan, before, in_air_order[turn])
     }
   }
 
   reasons
+}
+
+// Returns why a booking that has slid to `start` can't stay there, or none if it can.
+fn first_fault(schedule: Schedule, commercial: Size, item: Size, start: Int) -> Reason? {
+  proved require item < schedule.slots.size and schedule.slots[item].start <= start
+  proved require schedule.evening.running_order[item] is :ad_break(_)
+  claim (result is none) == schedule.allows(commercial, item, start)
+  claim if result is some(reason) {
+    rules.is_first_fault(
+      schedule.evening, schedule.slots, schedule.airings, commercial, item, start, reason,
+    )
+  }
+
+  match try schedule.obstacle(commercial, item, start) {
+    :outside_break => :cut_by_join
+    :outside_window => :misses_window
+    :program_full => :over_program_limit
+    :hour_full(hour) => :over_hour_limit(hour)
+    :taken(_) => panic("bookings don't overlap")
+  }
+}
+
+// Those of the airings that were booked to air before the commercial.
+pub spec fn ahead_of(plan: Plan, airings: [Airing?], commercial: Int) -> [Airing?] {
+  claim result.size == airings.size
+  claim every at in 0..airings.size {
+    result[at] == if is_booked_before(plan, at, commercial) { airings[at] } else { none }
+  }
+
+  range_list(0, airings.size).map(at => {
+    if is_booked_before(plan, at, commercial) { airings.get(at) else none } else { none }
+  })
+}
+
+spec fn is_booked_before(plan: Plan, one: Int, other: Int) -> Bool {
+  plan.bookings.get(one) is some(first)
+    and plan.bookings.get(other) is some(second)
+    and first.span.start < second.span.start
+}
+
+// When a commercial starts if it's as far into its break as it was booked.
+spec fn booked_start(plan: Plan, slots: [Span], booking: Airing) -> Int {
+  if booking.item >= min(slots.size, plan.slots.size) { return -1 }
+  slots[booking.item].start + booking.span.start - plan.slots[booking.item].start
+}
+
+// The commercial stands in its booked place if it qualifies there, and otherwise has no place.
+pub spec fn is_judged(
+  evening: Evening,
+  plan: Plan,
+  slots: [Span],
+  standing: [Airing?],
+  at: Int,
+) -> Bool {
+  booking = plan.bookings.get(at) else return false
+  place = standing.get(at) else return false
+  start = booked_start(plan, slots, booking)
+  if rules.qualifies(evening, slots, ahead_of(plan, standing, at), at, booking.item, start) {
+    place is some(airing) and airing.item == booking.item and airing.span.start == start
+  } else {
+    place is none
+  }
+}
+
+pub spec fn is_reason_for(
+  evening: Evening,
+  plan: Plan,
+  slots: [Span],
+  standing: [Airing?],
+  at: Int,
+  reason: Reason,
+) -> Bool {
+  booking = plan.bookings.get(at) else return false
+  start = booked_start(plan, slots, booking)
+  rules.is_first_fault(
+    evening,
+    slots,
+    ahead_of(plan, standing, at),
+    at,
+    booking.item,
+    start,
+    reason,
+  )
+}
+
+spec fn is_recorded(
+  evening: Evening,
+  plan: Plan,
+  slots: [Span],
+  standing: [Airing?],
+  at: Int,
+  fault: Reason?,
+) -> Bool {
+  is_judged(evening, plan, slots, standing, at)
+    and (fault is none) == (standing[at] is not none)
+    and if fault is some(reason) { is_reason_for(evening, plan, slots, standing, at, reason) }
 }
 
 // If the commercial is placed, it's in its booked break, and as far into it as it was booked.

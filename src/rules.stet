@@ -2,6 +2,7 @@
 import ./clock { Span, hour_count }
 import ./evening { ClockHour, Commercial, Evening, Item, Limits }
 import ./plan { Airing }
+import ./recount { Reason }
 
 // There's a slot for each item, with no dead air between them and no two at once.
 pub spec fn runs_end_to_end(start: Int, items: [Item], slots: [Span]) -> Bool {
@@ -152,7 +153,51 @@ pub spec fn qualifies(
     })
 }
 
-// The same, for an airing that has to be the whole commercial.
+// The reason is the first of these that stops the commercial from being added there: the end of its
+// break, its window, its program, and each of its hours in turn.
+pub spec fn is_first_fault(
+  evening: Evening,
+  slots: [Span],
+  airings: [Airing?],
+  at: Int,
+  item: Int,
+  start: Int,
+  reason: Reason,
+) -> Bool {
+  commercial = evening.commercials.get(at) else return false
+  slot = slots.get(item) else return false
+  end = start + commercial.length.seconds
+  if end > slot.end { return reason is :cut_by_join }
+  if start < commercial.window.from.seconds or end > commercial.window.to.seconds {
+    return reason is :misses_window
+  }
+
+  if overfills_program(evening, airings, item, end - start) { return reason is :over_program_limit }
+
+  reason is :over_hour_limit(hour)
+    and hour < hour_count
+    and overfills_hour(evening, airings, start, end, hour)
+    and every earlier in 0..hour { not overfills_hour(evening, airings, start, end, earlier) }
+}
+
+spec fn overfills_program(evening: Evening, airings: [Airing?], item: Int, seconds: Int) -> Bool {
+  any program, limit in evening.limits.programs {
+    is_in_program(evening.running_order, item, program)
+      and program_total(evening.running_order, airings, program) + seconds > limit.seconds
+  }
+}
+
+spec fn overfills_hour(
+  evening: Evening,
+  airings: [Airing?],
+  start: Int,
+  end: Int,
+  hour: Size,
+) -> Bool {
+  hour_total(airings, hour) + share_of_hour(start, end, hour) > hour_limit(evening.limits, hour)
+}
+
+// The commercial qualifies in that place, which is just as long as it is.
 pub spec fn fits(
   evening: Evening,
   slots: [Span],
