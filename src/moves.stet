@@ -9,25 +9,34 @@ import ./rules
 import ./schedule { Schedule }
 
 // Places as many as it can of the commercials that have no place, in breaks after `late_item`. One
-// that has a place may be given another, but never loses it.
-pub fn place_displaced(edit schedule: Schedule, late_item: Size) {
+// that has a place may be given another, but never loses it. For the claims, it returns the airings
+// as they were before any swap.
+pub fn place_displaced(edit schedule: Schedule, late_item: Size) -> ProofOnly<List<Airing?>> {
   claim schedule.has_timing_of(old schedule)
   claim only_moves_ahead(old schedule.airings, schedule.airings, late_item)
   claim is_settled(schedule, late_item)
+  claim rules.choose_in_turn(
+    schedule.evening,
+    schedule.slots,
+    old schedule.airings,
+    result,
+    late_item,
+  )
 
   choices = List.filled_by(schedule.airings.size, at => breaks_in_window(schedule, at, late_item))
   homes = copy schedule.airings
+  place_in_order(edit schedule, choices, late_item)
+  spec before_swaps = schedule.airings
 
   // A move can free a place that another commercial had been refused, so each one starts a new
   // round.
-  var has_moved = true
-  while has_moved {
+  loop {
     invariant schedule.has_timing_of(old schedule)
     invariant only_moves_ahead(homes, schedule.airings, late_item)
-    invariant has_moved or is_settled(schedule, late_item)
 
-    place_in_order(edit schedule, choices, late_item)
     has_moved = swap_in(edit schedule, choices, late_item) or move_back(edit schedule, homes)
+    if not has_moved { return proof_only(before_swaps) }
+    place_in_order(edit schedule, choices, late_item)
   }
 }
 
@@ -36,9 +45,52 @@ fn place_in_order(edit schedule: Schedule, choices: [List<Size>], late_item: Siz
   proved require are_all_choices(schedule.evening, schedule.slots, late_item, choices)
   claim schedule.has_timing_of(old schedule)
   claim only_moves_ahead(old schedule.airings, schedule.airings, late_item)
+  claim rules.choose_in_turn(
+    schedule.evening,
+    schedule.slots,
+    old schedule.airings,
+    schedule.airings,
+    late_item,
+  )
 
-  for commercial in hardest_first(schedule) {
+  spec evening = schedule.evening
+  spec before = schedule.airings
+  waiting = hardest_first(schedule)
+  for done, commercial in waiting {
+    invariant schedule.has_timing_of(old schedule)
+    invariant only_moves_ahead(before, schedule.airings, late_item)
+    invariant every at in 0..before.size {
+      schedule.airings[at] == before[at]
+        or (before[at] is none
+          and (done == waiting.size or rules.chooses_before(evening, at, waiting[done])))
+    }
+
+    invariant every turn in 0..done {
+      rules.is_earliest(
+        evening,
+        schedule.slots,
+        rules.at_turn_of(evening, before, schedule.airings, waiting[turn]),
+        waiting[turn],
+        late_item,
+        schedule.airings[waiting[turn]],
+      )
+    }
+
+    spec so_far = schedule.airings
+    prove rules.at_turn_of(evening, before, so_far, commercial) == so_far
     _ = place_earliest(edit schedule, commercial, choices[commercial])
+    prove rules.is_earliest(
+      evening,
+      schedule.slots,
+      so_far,
+      commercial,
+      late_item,
+      schedule.airings[commercial],
+    )
+    prove every turn in 0..done + 1 {
+      rules.at_turn_of(evening, before, schedule.airings, waiting[turn])
+        == rules.at_turn_of(evening, before, so_far, waiting[turn])
+    }
   }
 }
 
@@ -142,9 +194,9 @@ spec fn are_all_choices(
     and every at in 0..choices.size { are_choices(evening, slots, at, late_item, choices[at]) }
 }
 
-spec fn is_ascending(breaks: [Size]) -> Bool {
-  every later in 0..breaks.size {
-    every earlier in 0..later { breaks[earlier] < breaks[later] }
+spec fn is_ascending(positions: [Size]) -> Bool {
+  every later in 0..positions.size {
+    every earlier in 0..later { positions[earlier] < positions[later] }
   }
 }
 
@@ -177,16 +229,20 @@ fn hardest_first(schedule: Schedule) -> List<Size> {
   }
 
   claim every later in 0..result.size {
-    every earlier in 0..later { result[earlier] != result[later] }
+    every earlier in 0..later {
+      rules.chooses_before(schedule.evening, result[earlier], result[later])
+    }
   }
 
   var waiting = List<Size>()
   for commercial, airing in schedule.airings {
+    invariant is_ascending(waiting) and every at in waiting { at < commercial }
+
     if airing is none { waiting.push(commercial) }
   }
 
   commercials = schedule.evening.commercials
-  waiting.sorted_by(at => (commercials[at].window.to.seconds, -commercials[at].length.seconds))
+  waiting.sorted_by(at => (commercials[at].window.to.seconds, -commercials[at].length.seconds, at))
 }
 
 // Returns false if the commercial qualifies in none of the breaks.
@@ -202,6 +258,10 @@ fn place_earliest(edit schedule: Schedule, commercial: Size, breaks: [Size]) -> 
     schedule.airings == old schedule.airings and every item in breaks {
       every start: Int { not schedule.allows(commercial, item, start) }
     }
+  }
+
+  claim if result {
+    schedule.airings[commercial] == earliest_place(old schedule, commercial, breaks)
   }
 
   put(edit schedule, commercial, earliest_place(schedule, commercial, breaks) else return false)

@@ -42,9 +42,9 @@ pub data Recount {
   hours: Map<Size, Total>,
   programs: Map<Text, Total>,
 
-  // For the claims: where each commercial has slid to if it still qualifies there, before any
-  // moves.
-  standing: ProofOnly<List<Airing?>>,
+  // The steps on the way, for the claims. Each has an entry for each commercial.
+  standing: ProofOnly<List<Airing?>>,      // The bookings that still qualify where they've slid to.
+  before_swaps: ProofOnly<List<Airing?>>,  // Those, and the free places that the others then took.
 }
 
 pub spec fn Recount.airings(self) -> [Airing?] { @outcomes.map(each => each.airing()) }
@@ -109,6 +109,11 @@ pub fn recount(evening: Evening, overrun: Overrun) -> Recount fails Problem {
     }
   }
 
+  // The displaced commercials choose in turn, and each takes the earliest place that's free.
+  claim if succeeds {
+    rules.choose_in_turn(evening, result.slots, result.standing, result.before_swaps, late)
+  }
+
   // No hour and no program is over its limit.
   claim if succeeds { rules.keeps_hour_limits(evening, result.airings()) }
   claim if succeeds { rules.keeps_program_limits(evening, result.airings()) }
@@ -150,7 +155,7 @@ pub fn recount(evening: Evening, overrun: Overrun) -> Recount fails Problem {
   var schedule = Schedule(evening, slots)
   reasons = keep_bookings(edit schedule, plan, late_item)
   spec standing = schedule.airings
-  moves.place_displaced(edit schedule, late_item)
+  before_swaps = moves.place_displaced(edit schedule, late_item)
   outcomes = List.filled_by(reasons.size, at => outcome(schedule, plan, at, reasons[at]))
   prove outcomes.map(each => each.airing()) == schedule.airings
 
@@ -169,6 +174,7 @@ pub fn recount(evening: Evening, overrun: Overrun) -> Recount fails Problem {
     hours,
     programs: totals.by_program(evening, stages),
     standing: proof_only(standing),
+    before_swaps,
   }
 }
 

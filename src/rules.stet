@@ -271,3 +271,75 @@ pub spec fn never_both(
     }
   }
 }
+
+// The one whose window closes first chooses first, then the longer, and then the one listed first.
+pub spec fn chooses_before(evening: Evening, one: Int, other: Int) -> Bool {
+  first = evening.commercials.get(one) else return false
+  second = evening.commercials.get(other) else return false
+  if first.window.to != second.window.to {
+    return first.window.to.seconds < second.window.to.seconds
+  }
+
+  if first.length != second.length { return first.length.seconds > second.length.seconds }
+  one < other
+}
+
+// What's on the air when the commercial's turn comes, if the turns lead from `before` to `after`.
+pub spec fn at_turn_of(
+  evening: Evening,
+  before: [Airing?],
+  after: [Airing?],
+  commercial: Int,
+) -> [Airing?] {
+  claim result.size == before.size
+  claim every at in 0..min(before.size, after.size) {
+    result[at] == if chooses_before(evening, at, commercial) { after[at] } else { before[at] }
+  }
+
+  range_list(0, before.size).map(at => {
+    if chooses_before(evening, at, commercial) {
+      after.get(at) else none
+    } else {
+      before.get(at) else none
+    }
+  })
+}
+
+// It's the earliest place after `late_item` at which the commercial qualifies, or none if there's
+// none.
+pub spec fn is_earliest(
+  evening: Evening,
+  slots: [Span],
+  airings: [Airing?],
+  commercial: Int,
+  late_item: Int,
+  place: Airing?,
+) -> Bool {
+  airing = place else return qualifies_nowhere(evening, slots, airings, commercial, late_item)
+  airing.item > late_item
+    and fits(evening, slots, airings, commercial, airing)
+    and every item in late_item + 1..slots.size {
+      every start: Int {
+        start >= airing.span.start
+          or not qualifies(evening, slots, airings, commercial, item, start)
+      }
+    }
+}
+
+// Those that had a place keep it, and each of the others takes the earliest that's left at its
+// turn.
+pub spec fn choose_in_turn(
+  evening: Evening,
+  slots: [Span],
+  before: [Airing?],
+  after: [Airing?],
+  late_item: Int,
+) -> Bool {
+  before.size == after.size and every at in 0..before.size {
+    if before[at] is none {
+      is_earliest(evening, slots, at_turn_of(evening, before, after, at), at, late_item, after[at])
+    } else {
+      after[at] == before[at]
+    }
+  }
+}
