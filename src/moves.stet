@@ -1,6 +1,6 @@
 // Finds new places for displaced commercials. The best packing would take too long to find, so this
 // tries the free places, and then each single swap.
-part proofs/pairs
+part proofs/counts, proofs/pairs
 
 import ./clock { Span, hour_count }
 import ./evening { Commercial, Evening }
@@ -22,6 +22,14 @@ pub fn place_displaced(edit schedule: Schedule, late_item: Size) -> ProofOnly<Li
     result,
     late_item,
   )
+  claim rules.moves_only_to_save(result, schedule.airings)
+  claim rules.cannot_go_back(
+    schedule.evening,
+    schedule.slots,
+    old schedule.airings,
+    schedule.airings,
+  )
+  claim terminates
 
   choices = List.filled_by(schedule.airings.size, at => breaks_in_window(schedule, at, late_item))
   homes = copy schedule.airings
@@ -33,10 +41,23 @@ pub fn place_displaced(edit schedule: Schedule, late_item: Size) -> ProofOnly<Li
   loop {
     invariant schedule.has_timing_of(old schedule)
     invariant only_moves_ahead(homes, schedule.airings, late_item)
+    invariant rules.moves_only_to_save(before_swaps, schedule.airings)
+    decreases (rules.count_unplaced(schedule.airings), rules.count_moved(homes, schedule.airings))
 
-    has_moved = swap_in(edit schedule, choices, late_item) or move_back(edit schedule, homes)
-    if not has_moved { return proof_only(before_swaps) }
+    spec before = schedule.airings
+    if swap_in(edit schedule, choices, late_item) {
+      proof savings_add_up(before_swaps, before, schedule.airings)
+    } else if move_back(edit schedule, homes) {
+      proof settling_is_no_loss(before_swaps, before, schedule.airings)
+      proof settling_is_no_loss(homes, before, schedule.airings)
+    } else {
+      return proof_only(before_swaps)
+    }
+
+    spec moved = schedule.airings
     place_in_order(edit schedule, choices, late_item)
+    proof settling_is_no_loss(before_swaps, moved, schedule.airings)
+    proof settling_is_no_loss(homes, moved, schedule.airings)
   }
 }
 
@@ -100,15 +121,28 @@ fn swap_in(edit schedule: Schedule, choices: [List<Size>], late_item: Size) -> B
   claim schedule.has_timing_of(old schedule)
   claim only_moves_ahead(old schedule.airings, schedule.airings, late_item)
   claim result or (schedule.airings == old schedule.airings and is_settled(schedule, late_item))
+  claim rules.moves_only_to_save(old schedule.airings, schedule.airings)
+  claim if result {
+    rules.count_unplaced(schedule.airings) < rules.count_unplaced(old schedule.airings)
+  }
 
   var has_swapped = false
   waiting = hardest_first(schedule)
   for done, commercial in waiting {
     invariant every at in done..waiting.size { schedule.airings[waiting[at]] is none }
+    invariant rules.moves_only_to_save(old schedule.airings, schedule.airings)
+    invariant if has_swapped {
+      rules.count_unplaced(schedule.airings) < rules.count_unplaced(old schedule.airings)
+    }
+
     invariant has_swapped or schedule.airings == old schedule.airings
     invariant has_swapped or every at in 0..done { is_stuck(schedule, waiting[at], late_item) }
 
-    if make_room(edit schedule, commercial, choices, late_item) { has_swapped = true }
+    spec before = schedule.airings
+    if make_room(edit schedule, commercial, choices, late_item) {
+      proof savings_add_up(old schedule.airings, before, schedule.airings)
+      has_swapped = true
+    }
   }
 
   has_swapped
@@ -123,6 +157,18 @@ fn move_back(edit schedule: Schedule, homes: [Airing?]) -> Bool {
   claim every at in 0..homes.size {
     schedule.airings[at] == (old schedule.airings)[at]
       or (homes[at] is not none and schedule.airings[at] == homes[at])
+  }
+
+  claim every at in 0..homes.size {
+    (schedule.airings[at] is none) == ((old schedule.airings)[at] is none)
+  }
+
+  claim if result {
+    any at in 0..homes.size {
+      rules.has_moved(homes, old schedule.airings, at) and schedule.airings[at] == homes[at]
+    }
+  } else {
+    rules.cannot_go_back(schedule.evening, schedule.slots, homes, schedule.airings)
   }
 
   var has_moved = false
@@ -304,11 +350,19 @@ fn make_room(
     at == commercial or (schedule.airings[at] is none) == ((old schedule.airings)[at] is none)
   }
 
+  claim if result {
+    rules.count_moved(old schedule.airings, schedule.airings) <= 1
+      and rules.count_unplaced(schedule.airings) == rules.count_unplaced(old schedule.airings) - 1
+  }
+
   claim result
     or (schedule.airings == old schedule.airings and is_stuck(schedule, commercial, late_item))
 
   // An earlier swap may have left a place free, and then nobody has to move.
-  if place_earliest(edit schedule, commercial, choices[commercial]) { return true }
+  if place_earliest(edit schedule, commercial, choices[commercial]) {
+    proof saves_one(old schedule.airings, schedule.airings, commercial, commercial)
+    return true
+  }
 
   for other in 0..schedule.airings.size {
     invariant schedule.has_timing_of(old schedule) and schedule.airings == old schedule.airings
@@ -338,7 +392,11 @@ fn make_room(
     }
 
     spec without = schedule
-    if place_both(edit schedule, commercial, freed, other, choices[other]) { return true }
+    if place_both(edit schedule, commercial, freed, other, choices[other]) {
+      proof saves_one(old schedule.airings, schedule.airings, commercial, other)
+      return true
+    }
+
     prove rules.never_both(
       without.evening, without.slots, without.airings, commercial, other, late_item,
     )
