@@ -2,9 +2,8 @@
 import ./clock { Seconds, Span, Time }
 import ./evening { Commercial, Evening, Item }
 import ./problem { Problem }
-import ./rules {
-  items_have_own_ids, joins_are_on_time, programs_have_limits, runs_end_to_end, seconds_sold,
-}
+import ./rules { joins_are_on_time, programs_have_limits, runs_end_to_end, seconds_sold }
+import ./soundness { items_have_own_ids, total_length }
 
 // When a commercial airs. `item` is the position of its break in the running order.
 pub data Airing { item: Size, span: Span }
@@ -26,9 +25,7 @@ pub spec fn Plan.is_of(self, evening: Evening) -> Bool {
 
 pub fn Plan.new(evening: Evening) -> Plan {
   claim if succeeds { result.is_of(evening) }
-  claim if succeeds {
-    items_have_own_ids(evening.running_order) and programs_have_limits(evening)
-  }
+  claim succeeds == soundness.is_well_formed(evening)
 
   check_programs(evening)
   check_commercials(evening)
@@ -38,6 +35,8 @@ pub fn Plan.new(evening: Evening) -> Plan {
 
 // A misspelled program would otherwise escape its limit.
 fn check_programs(evening: Evening) {
+  claim succeeds == programs_have_limits(evening)
+
   for item in evening.running_order {
     program = item.program() else continue
     if not evening.limits.programs.has(program) { fail Problem.unknown_program(program) }
@@ -45,8 +44,16 @@ fn check_programs(evening: Evening) {
 }
 
 fn check_commercials(evening: Evening) {
+  claim succeeds == soundness.are_distinct_and_current(evening.commercials, evening.start.seconds)
+
   var ids = Set<Text>()
-  for commercial in evening.commercials {
+  for done, commercial in evening.commercials {
+    invariant every id in ids {
+      any at in 0..done { evening.commercials[at].id == id }
+    }
+
+    invariant every at in 0..done { ids.has(evening.commercials[at].id) }
+
     if ids.has(commercial.id) { fail Problem.repeated_commercial(commercial.id) }
     ids.add(commercial.id)
 
@@ -60,6 +67,7 @@ fn check_commercials(evening: Evening) {
 // A running order that doesn't meet a join exactly has a wrong length in it, so its times can't be
 // trusted.
 fn time_items(start: Time, items: [Item]) -> List<Span> {
+  claim succeeds == soundness.adds_up(start.seconds, items)
   claim if succeeds {
     runs_end_to_end(start.seconds, items, result)
       and joins_are_on_time(items, result)
@@ -67,7 +75,9 @@ fn time_items(start: Time, items: [Item]) -> List<Span> {
   }
 
   var slots = List<Span>(), now = start.seconds
-  for item in items {
+  for done, item in items {
+    invariant now == start.seconds + total_length(items[..done])
+
     if item is :join(join) and join.at.seconds != now {
       fail Problem.mistimed_join(join.id, Time { seconds: now })
     }
@@ -82,12 +92,16 @@ fn time_items(start: Time, items: [Item]) -> List<Span> {
 
 // Lays each break's commercials end to end, from its top.
 fn book(evening: Evening, slots: [Span]) -> List<Airing> {
+  proved require slots.size == evening.running_order.size
+  proved require every at, item in evening.running_order { slots[at].length() == item.length() }
   claim if succeeds {
     result.size == evening.commercials.size
       and every at, booking in result { is_booking_of(evening, slots, at, booking) }
   }
 
-  claim if succeeds { items_have_own_ids(evening.running_order) }
+  claim succeeds
+    == (items_have_own_ids(evening.running_order)
+      and soundness.fit_their_breaks(evening.commercials, evening.running_order))
   claim if succeeds { are_in_listed_order(result) }
 
   positions = positions_by_id(evening.running_order)
@@ -100,7 +114,7 @@ fn book(evening: Evening, slots: [Span]) -> List<Airing> {
           + seconds_sold(evening.commercials[..done], evening.running_order[at].id())
     }
 
-    invariant every at in 0..slots.size { sold_until[at] >= slots[at].start }
+    invariant every at in 0..slots.size { slots[at].start <= sold_until[at] <= slots[at].end }
     invariant every booking in bookings {
       booking.item < slots.size and booking.span.end <= sold_until[booking.item]
     }
@@ -150,10 +164,20 @@ fn positions_by_id(items: [Item]) -> Map<Text, Size> {
     every id, at in result { at < items.size and items[at].id() == id }
   }
 
-  claim if succeeds { items_have_own_ids(items) }
+  claim if succeeds {
+    every at, item in items { result.get(item.id()) == at }
+  }
+
+  claim succeeds == items_have_own_ids(items)
 
   var positions = Map<Text, Size>()
   for position, item in items {
+    invariant every id, at in positions { at < position and items[at].id() == id }
+
+    prove if positions.get(item.id()) is some(earlier) {
+      earlier < position and items[earlier].id() == items[position].id()
+    }
+
     if positions.has(item.id()) { fail Problem.repeated_item(item.id()) }
     positions[item.id()] = position
   }

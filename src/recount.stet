@@ -1,12 +1,15 @@
 // The library's entry point: `recount` takes an evening and an overrun, and says what becomes of
 // every item and every commercial.
-import ./clock { Length, Span }
+part proofs/limits
+
+import ./clock { Length, Span, hour_count }
 import ./evening { Evening }
 import ./moves
 import ./plan { Airing, Plan, is_booking_of }
 import ./problem { Problem }
 import ./rules
 import ./schedule { Schedule }
+import ./soundness
 import ./timeline
 import ./totals { Stages, Total }
 
@@ -53,6 +56,14 @@ pub fn recount(evening: Evening, overrun: Overrun) -> Recount fails Problem {
   spec items = evening.running_order
   spec late =
     items.find_where(item => item is :segment(segment) and segment.id == overrun.segment) else -1
+
+  // A sound evening is always recounted, and no other is.
+  claim if not soundness.is_well_formed(evening) { fails }
+  claim if soundness.is_well_formed(evening) {
+    succeeds
+      == (soundness.still_ends_in_time(evening.start.seconds, items, late, overrun.extra.seconds)
+        and soundness.aired_within_rules(evening, Plan(evening), late))
+  }
 
   // The plan, which later claims compare with, is the evening that the station supplied.
   claim if succeeds { result.plan.is_of(evening) }
@@ -194,6 +205,9 @@ pub fn recount(evening: Evening, overrun: Overrun) -> Recount fails Problem {
 fn keep_bookings(edit schedule: Schedule, plan: Plan, late_item: Size) -> List<Reason?> {
   proved require plan.is_of(schedule.evening)
   proved require every airing in schedule.airings { airing is none }
+  proved require late_item < plan.slots.size
+    and every at in 0..late_item { schedule.slots[at] == plan.slots[at] }
+  claim succeeds == soundness.aired_within_rules(schedule.evening, plan, late_item)
   claim schedule.has_timing_of(old schedule)
   claim if succeeds {
     result.size == schedule.airings.size and every at in 0..schedule.airings.size {
@@ -255,6 +269,11 @@ fn keep_bookings(edit schedule: Schedule, plan: Plan, late_item: Size) -> List<R
     if reasons[commercial] is none {
       schedule.place(commercial, item, start) catch _ { panic("it has no fault") }
     } else if item < late_item {
+      proof less_keeps_limits(
+        schedule.evening,
+        before.with_item_at(commercial, plan.bookings[commercial]),
+        soundness.aired(plan, late_item),
+      )
       fail Problem.aired_in_breach(schedule.evening.commercials[commercial].id)
     }
 
@@ -264,6 +283,7 @@ fn keep_bookings(edit schedule: Schedule, plan: Plan, late_item: Size) -> List<R
     }
   }
 
+  proof less_keeps_limits(schedule.evening, soundness.aired(plan, late_item), schedule.airings)
   reasons
 }
 

@@ -26,12 +26,6 @@ pub spec fn joins_are_on_time(items: [Item], slots: [Span]) -> Bool {
   }
 }
 
-pub spec fn items_have_own_ids(items: [Item]) -> Bool {
-  every later in 0..items.size {
-    every earlier in 0..later { items[earlier].id() != items[later].id() }
-  }
-}
-
 // How much of the break with this id the commercials are booked for.
 pub spec fn seconds_sold(commercials: [Commercial], id: Str) -> Int {
   commercials.sum(each => if each.booked_in == id { each.length.seconds } else { 0 })

@@ -3,6 +3,7 @@ import ./clock { Seconds, Span }
 import ./evening { Item }
 import ./problem { Problem }
 import ./rules { joins_are_on_time, runs_end_to_end }
+import ./soundness { length_without_filler, still_ends_in_time, total_length }
 
 // Returns each item's new slot, when the item at `late_item` runs `extra` seconds long. What
 // follows it slides later, and each filler gives up as much as the evening is still late. A join
@@ -21,6 +22,9 @@ pub fn retime(items: [Item], planned: [Span], late_item: Size, extra: Seconds) -
     every at in 0..items.size { is_retimed(items, planned, late_item, extra, at, result[at]) }
   }
 
+  claim succeeds == still_ends_in_time(planned[0].start, items, late_item, extra)
+
+  proof lengths_give_times(items, planned)
   deadlines = next_joins(items)
   var slots = List<Span>(), now = planned[0].start
   for position, item in items {
@@ -29,6 +33,13 @@ pub fn retime(items: [Item], planned: [Span], late_item: Size, extra: Seconds) -
     invariant now == if position == 0 { planned[0].start } else { slots[position - 1].end }
     invariant position == items.size or now >= planned[position].start
     invariant position > late_item or now == planned[position].start
+    invariant position == items.size
+      or now == planned[position].start
+      or every at in late_item..position { items[at] is not :join(_) }
+    invariant if position > late_item and deadlines[late_item] is none {
+      still_ends_in_time(planned[0].start, items, late_item, extra)
+        == (now + length_without_filler(items[position..]) < 360_000)
+    }
 
     var end: Int = match item {
       :filler(_) => max(planned[position].end, now)
@@ -88,5 +99,19 @@ spec fn is_next_join(items: [Item], from: Size, time: Seconds?) -> Bool {
     items[at] is :join(join)
       and join.at.seconds == seconds
       and every earlier in from..at { items[earlier] is not :join(_) }
+  }
+}
+
+proof fn lengths_give_times(items: [Item], planned: [Span]) {
+  require items.size > 0,
+    planned.size == items.size,
+    runs_end_to_end(planned[0].start, items, planned)
+  require every at, item in items { planned[at].length() == item.length() }
+  claim every at in 0..items.size {
+    planned[at].end == planned[0].start + total_length(items[..at + 1])
+  }
+
+  claim every at in 0..items.size {
+    planned[at].end + length_without_filler(items[at + 1..]) <= planned[items.size - 1].end
   }
 }

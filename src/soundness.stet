@@ -1,0 +1,75 @@
+// Which evenings have to be accepted, and which refused. None of this runs.
+import ./evening { Commercial, Evening, Item }
+import ./plan { Airing, Plan }
+import ./rules
+
+// 99:59:59, the last time that can be written.
+const last_second = 359_999
+
+pub spec fn is_well_formed(evening: Evening) -> Bool {
+  items_have_own_ids(evening.running_order)
+    and rules.programs_have_limits(evening)
+    and are_distinct_and_current(evening.commercials, evening.start.seconds)
+    and adds_up(evening.start.seconds, evening.running_order)
+    and fit_their_breaks(evening.commercials, evening.running_order)
+}
+
+pub spec fn items_have_own_ids(items: [Item]) -> Bool {
+  every later in 0..items.size {
+    every earlier in 0..later { items[earlier].id() != items[later].id() }
+  }
+}
+
+// No two commercials have the same id, and no window is over before the evening starts.
+pub spec fn are_distinct_and_current(commercials: [Commercial], start: Int) -> Bool {
+  every at in 0..commercials.size {
+    commercials[at].window.to.seconds > start
+      and every earlier in 0..at { commercials[earlier].id != commercials[at].id }
+  }
+}
+
+// The lengths meet each join to the second, and the evening ends by 99:59:59.
+pub spec fn adds_up(start: Int, items: [Item]) -> Bool {
+  start + total_length(items) <= last_second and every at, item in items {
+    if item is :join(join) { join.at.seconds == start + total_length(items[..at]) }
+  }
+}
+
+// Each commercial is booked in a break, and no break is overbooked.
+pub spec fn fit_their_breaks(commercials: [Commercial], items: [Item]) -> Bool {
+  every commercial in commercials {
+    any item in items {
+      item is :ad_break(ad_break)
+        and ad_break.id == commercial.booked_in
+        and rules.seconds_sold(commercials, ad_break.id) <= ad_break.length.seconds
+    }
+  }
+}
+
+pub spec fn total_length(items: [Item]) -> Int { items.sum(item => item.length()) }
+
+pub spec fn length_without_filler(items: [Item]) -> Int {
+  items.sum(item => if item is :filler(_) { 0 } else { item.length() })
+}
+
+// A join takes up the overrun, or else dropping the filler after it ends the evening by 99:59:59.
+pub spec fn still_ends_in_time(start: Int, items: [Item], late_item: Int, extra: Int) -> Bool {
+  if not 0 <= late_item < items.size { return false }
+  (any at in late_item..items.size { items[at] is :join(_) })
+    or start
+        + total_length(items[..late_item + 1])
+        + extra
+        + length_without_filler(items[late_item + 1..])
+      <= last_second
+}
+
+// The commercials before the overrun were in their windows and within every limit.
+pub spec fn aired_within_rules(evening: Evening, plan: Plan, late_item: Int) -> Bool {
+  rules.are_well_placed(evening, plan.slots, aired(plan, late_item))
+    and rules.keeps_hour_limits(evening, aired(plan, late_item))
+    and rules.keeps_program_limits(evening, aired(plan, late_item))
+}
+
+pub spec fn aired(plan: Plan, late_item: Int) -> [Airing?] {
+  plan.bookings.map(booking => if booking.item < late_item { some(booking) } else { none })
+}
