@@ -12,6 +12,8 @@ import ./schedule { Schedule }
 // that has a place may be given another, but never loses it. For the claims, it returns the airings
 // as they were before any swap.
 pub fn place_displaced(edit schedule: Schedule, late_item: Size) -> ProofOnly<List<Airing?>> {
+  proved require late_item < schedule.slots.size
+  claim never panics
   claim schedule.has_timing_of(old schedule)
   claim only_moves_ahead(old schedule.airings, schedule.airings, late_item)
   claim is_settled(schedule, late_item)
@@ -64,6 +66,7 @@ pub fn place_displaced(edit schedule: Schedule, late_item: Size) -> ProofOnly<Li
 // Gives each commercial that has no place the earliest that's free.
 fn place_in_order(edit schedule: Schedule, choices: [List<Size>], late_item: Size) {
   proved require are_all_choices(schedule.evening, schedule.slots, late_item, choices)
+  claim never panics
   claim schedule.has_timing_of(old schedule)
   claim only_moves_ahead(old schedule.airings, schedule.airings, late_item)
   claim rules.choose_in_turn(
@@ -118,6 +121,7 @@ fn place_in_order(edit schedule: Schedule, choices: [List<Size>], late_item: Siz
 // Tries to make room for each commercial that has no place, and returns true if it placed any.
 fn swap_in(edit schedule: Schedule, choices: [List<Size>], late_item: Size) -> Bool {
   proved require are_all_choices(schedule.evening, schedule.slots, late_item, choices)
+  claim never panics
   claim schedule.has_timing_of(old schedule)
   claim only_moves_ahead(old schedule.airings, schedule.airings, late_item)
   claim result or (schedule.airings == old schedule.airings and is_settled(schedule, late_item))
@@ -152,6 +156,8 @@ fn swap_in(edit schedule: Schedule, choices: [List<Size>], late_item: Size) -> B
 // commercials back, and returns true if there were any.
 fn move_back(edit schedule: Schedule, homes: [Airing?]) -> Bool {
   proved require rules.are_well_placed(schedule.evening, schedule.slots, homes)
+  proved require every at, home in homes { home is none or schedule.airings[at] is not none }
+  claim never panics
   claim schedule.has_timing_of(old schedule)
   claim result or schedule.airings == old schedule.airings
   claim every at in 0..homes.size {
@@ -240,6 +246,11 @@ spec fn are_all_choices(
     and every at in 0..choices.size { are_choices(evening, slots, at, late_item, choices[at]) }
 }
 
+// They're positions in the running order, earliest first.
+spec fn are_items(schedule: Schedule, breaks: [Size]) -> Bool {
+  is_ascending(breaks) and every item in breaks { item < schedule.slots.size }
+}
+
 spec fn is_ascending(positions: [Size]) -> Bool {
   every later in 0..positions.size {
     every earlier in 0..later { positions[earlier] < positions[later] }
@@ -248,6 +259,8 @@ spec fn is_ascending(positions: [Size]) -> Bool {
 
 // The breaks still to come that have enough of their time in the commercial's window.
 fn breaks_in_window(schedule: Schedule, commercial: Size, late_item: Size) -> List<Size> {
+  proved require commercial < schedule.airings.size and late_item < schedule.slots.size
+  claim never panics
   claim are_choices(schedule.evening, schedule.slots, commercial, late_item, result)
 
   Commercial { length, window, .. } = schedule.evening.commercials[commercial]
@@ -293,7 +306,9 @@ fn hardest_first(schedule: Schedule) -> List<Size> {
 
 // Returns false if the commercial qualifies in none of the breaks.
 fn place_earliest(edit schedule: Schedule, commercial: Size, breaks: [Size]) -> Bool {
-  proved require is_ascending(breaks)
+  proved require are_items(schedule, breaks)
+  proved require commercial < schedule.airings.size and schedule.airings[commercial] is none
+  claim never panics
   claim schedule.has_timing_of(old schedule)
   claim if result {
     (old schedule.airings)[commercial] is none
@@ -315,7 +330,9 @@ fn place_earliest(edit schedule: Schedule, commercial: Size, breaks: [Size]) -> 
 }
 
 fn earliest_place(schedule: Schedule, commercial: Size, breaks: [Size]) -> Airing? {
-  proved require is_ascending(breaks)
+  proved require are_items(schedule, breaks)
+  proved require commercial < schedule.airings.size
+  claim never panics
   claim if result is some(first) { breaks.has(first.item) and schedule.fits(commercial, first) }
   claim every item in breaks {
     every start: Int {
@@ -344,6 +361,7 @@ fn make_room(
 ) -> Bool {
   proved require are_all_choices(schedule.evening, schedule.slots, late_item, choices)
   proved require commercial < schedule.airings.size and schedule.airings[commercial] is none
+  claim never panics
   claim schedule.has_timing_of(old schedule)
   claim only_moves_ahead(old schedule.airings, schedule.airings, late_item)
   claim every at in 0..schedule.airings.size {
@@ -461,8 +479,9 @@ fn place_both(
   other: Size,
   other_breaks: [Size],
 ) -> Bool {
-  proved require is_ascending(breaks) and is_ascending(other_breaks)
+  proved require are_items(schedule, breaks) and are_items(schedule, other_breaks)
   proved require are_waiting(schedule, one, other)
+  claim never panics
   claim schedule.has_timing_of(old schedule)
   claim if result {
     places_two(old schedule.airings, schedule.airings, one, breaks, other, other_breaks)
@@ -495,8 +514,9 @@ fn place_in_turn(
   second: Size,
   second_breaks: [Size],
 ) -> Bool {
-  proved require is_ascending(breaks) and is_ascending(second_breaks)
+  proved require are_items(schedule, breaks) and are_items(schedule, second_breaks)
   proved require are_waiting(schedule, first, second)
+  claim never panics
   claim schedule.has_timing_of(old schedule)
   claim if result {
     places_two(old schedule.airings, schedule.airings, first, breaks, second, second_breaks)
@@ -534,7 +554,9 @@ fn place_pair(
   second: Size,
   second_breaks: [Size],
 ) -> Bool {
-  proved require schedule.fits(first, place) and is_ascending(second_breaks)
+  proved require schedule.fits(first, place) and are_items(schedule, second_breaks)
+  proved require are_waiting(schedule, first, second)
+  claim never panics
   claim schedule.has_timing_of(old schedule)
   claim if result {
     places_two(old schedule.airings, schedule.airings, first, [place.item], second, second_breaks)
@@ -556,8 +578,9 @@ fn place_pair(
 
 fn put(edit schedule: Schedule, commercial: Size, place: Airing) {
   proved require schedule.fits(commercial, place)
+  proved require schedule.airings[commercial] is none
+  claim never panics
   claim schedule.has_timing_of(old schedule)
-  claim (old schedule.airings)[commercial] is none
   claim schedule.airings == (old schedule.airings).with_item_at(commercial, place)
 
   schedule.place(commercial, place.item, place.span.start) catch _ {

@@ -5,6 +5,9 @@ import ./problem { Problem }
 import ./rules { joins_are_on_time, programs_have_limits, runs_end_to_end, seconds_sold }
 import ./soundness { items_have_own_ids, total_length }
 
+// No Set holds more ids than this, which is why no total can overflow.
+pub const most_commercials = 1 << 32
+
 // When a commercial airs. `item` is the position of its break in the running order.
 pub data Airing { item: Size, span: Span }
 
@@ -19,6 +22,7 @@ pub spec fn Plan.is_of(self, evening: Evening) -> Bool {
     and joins_are_on_time(evening.running_order, @slots)
     and (every at, item in evening.running_order { @slots[at].length() == item.length() })
     and @bookings.size == evening.commercials.size
+    and @bookings.size <= most_commercials
     and (every at, booking in @bookings { is_booking_of(evening, @slots, at, booking) })
     and are_in_listed_order(@bookings)
 }
@@ -45,9 +49,11 @@ fn check_programs(evening: Evening) {
 
 fn check_commercials(evening: Evening) {
   claim succeeds == soundness.are_distinct_and_current(evening.commercials, evening.start.seconds)
+  claim if succeeds { evening.commercials.size <= most_commercials }
 
   var ids = Set<Text>()
   for done, commercial in evening.commercials {
+    invariant ids.size == done
     invariant every id in ids {
       any at in 0..done { evening.commercials[at].id == id }
     }

@@ -57,6 +57,9 @@ pub fn recount(evening: Evening, overrun: Overrun) -> Recount fails Problem {
   spec late =
     items.find_where(item => item is :segment(segment) and segment.id == overrun.segment) else -1
 
+  claim never panics
+  claim terminates
+
   // A sound evening is always recounted, and no other is.
   claim if not soundness.is_well_formed(evening) { fails }
   claim if soundness.is_well_formed(evening) {
@@ -207,6 +210,7 @@ fn keep_bookings(edit schedule: Schedule, plan: Plan, late_item: Size) -> List<R
   proved require every airing in schedule.airings { airing is none }
   proved require late_item < plan.slots.size
     and every at in 0..late_item { schedule.slots[at] == plan.slots[at] }
+  claim never panics
   claim succeeds == soundness.aired_within_rules(schedule.evening, plan, late_item)
   claim schedule.has_timing_of(old schedule)
   claim if succeeds {
@@ -291,6 +295,17 @@ fn keep_bookings(edit schedule: Schedule, plan: Plan, late_item: Size) -> List<R
 fn first_fault(schedule: Schedule, commercial: Size, item: Size, start: Int) -> Reason? {
   proved require item < schedule.slots.size and schedule.slots[item].start <= start
   proved require schedule.evening.running_order[item] is :ad_break(_)
+  proved require commercial < schedule.airings.size
+  proved require every other in schedule.airings {
+    not rules.clashes(
+      other,
+      item,
+      start,
+      start + schedule.evening.commercials[commercial].length.seconds,
+    )
+  }
+
+  claim never panics
   claim (result is none) == schedule.allows(commercial, item, start)
   claim if result is some(reason) {
     rules.is_first_fault(
@@ -397,12 +412,23 @@ spec fn is_where_booked(schedule: Schedule, plan: Plan, commercial: Size) -> Boo
 
 // When a commercial starts if it keeps its place in its break.
 fn slid_start(plan: Plan, slots: [Span], commercial: Size) -> Int {
+  proved require commercial < plan.bookings.size
+  proved require plan.bookings[commercial].item < min(slots.size, plan.slots.size)
+  claim never panics
+
   booking = plan.bookings[commercial]
   booking.span.start + slots[booking.item].start - plan.slots[booking.item].start
 }
 
 // The bookings that still fit in their breaks, at the times that they've slid to.
 fn slid_bookings(plan: Plan, slots: [Span]) -> List<Airing> {
+  proved require slots.size == plan.slots.size and every booking in plan.bookings {
+    booking.item < slots.size and plan.slots[booking.item].start <= booking.span.start
+  }
+
+  claim never panics
+  claim result.size <= plan.bookings.size and every airing in result { airing.item < slots.size }
+
   var slid = List<Airing>()
   for commercial, Airing { item, span } in plan.bookings {
     start = slid_start(plan, slots, commercial)
@@ -415,6 +441,10 @@ fn slid_bookings(plan: Plan, slots: [Span]) -> List<Airing> {
 
 // `reason` is why the commercial couldn't keep its booking, if it couldn't.
 fn outcome(schedule: Schedule, plan: Plan, commercial: Size, reason: Reason?) -> Outcome {
+  proved require plan.is_of(schedule.evening) and commercial < schedule.airings.size
+  proved require schedule.airings[commercial] is not none or reason is not none
+  claim never panics
+
   airing = schedule.airings[commercial]
     else return :owed(reason else panic("a swap leaves both commercials placed"))
 

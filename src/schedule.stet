@@ -89,6 +89,8 @@ pub fn Schedule.new(evening: Evening, slots: [Span]) -> Schedule {
 
 // Returns none if the commercial, which isn't placed, may start at `start` in the break at `item`.
 pub fn Schedule.obstacle(self, commercial: Size, item: Size, start: Int) -> Obstacle? {
+  proved require commercial < @airings.size and item < @slots.size
+  claim never panics
   claim (result is none) == @allows(commercial, item, start)
 
   length = @evening.commercials[commercial].length.seconds
@@ -118,6 +120,8 @@ pub fn Schedule.obstacle(self, commercial: Size, item: Size, start: Int) -> Obst
 
 // Returns the first second at which the commercial may start in the break at `item`.
 pub fn Schedule.earliest_start(self, commercial: Size, item: Size) -> Int? {
+  proved require commercial < @airings.size and item < @slots.size
+  claim never panics
   claim if result is some(first) { @allows(commercial, item, first) }
   claim if result is some(first) {
     every second: Int { second >= first or not @allows(commercial, item, second) }
@@ -147,6 +151,8 @@ fn Schedule.hour_room(self, hour: Size) -> Int {
 // Places a commercial, or else fails with what's in its way and changes nothing.
 pub fn Schedule.place(edit self, commercial: Size, item: Size, start: Int) fails Obstacle {
   require @airings[commercial] is none
+  proved require commercial < @airings.size and item < @slots.size
+  claim never panics
   claim @has_timing_of(old self)
   claim succeeds == (old self).allows(commercial, item, start)
   claim if fails { @airings == old @airings }
@@ -170,6 +176,8 @@ pub fn Schedule.place(edit self, commercial: Size, item: Size, start: Int) fails
 
 // Takes a commercial off the air. The others stay where they are.
 pub fn Schedule.remove(edit self, commercial: Size) {
+  proved require commercial < @airings.size
+  claim never panics
   claim @has_timing_of(old self)
   claim @airings == (old @airings).with_item_at(commercial, none)
   claim if (old @airings)[commercial] is some(airing) { @fits(commercial, airing) }

@@ -13,6 +13,7 @@ pub fn retime(items: [Item], planned: [Span], late_item: Size, extra: Seconds) -
   proved require runs_end_to_end(planned[0].start, items, planned)
   proved require joins_are_on_time(items, planned)
   proved require every at, item in items { planned[at].length() == item.length() }
+  claim never panics
 
   claim if succeeds {
     runs_end_to_end(planned[0].start, items, result) and joins_are_on_time(items, result)
@@ -32,6 +33,10 @@ pub fn retime(items: [Item], planned: [Span], late_item: Size, extra: Seconds) -
     invariant joins_are_on_time(items[..position], slots)
     invariant now == if position == 0 { planned[0].start } else { slots[position - 1].end }
     invariant position == items.size or now >= planned[position].start
+    invariant every at in position..items.size {
+      if items[at] is :join(join) { now <= join.at.seconds }
+    }
+
     invariant position > late_item or now == planned[position].start
     invariant position == items.size
       or now == planned[position].start
