@@ -48,6 +48,7 @@ pub data Recount {
   // The steps on the way, for the claims. Each has an entry for each commercial.
   standing: ProofOnly<List<Airing?>>,      // The bookings that still qualify where they've slid to.
   before_swaps: ProofOnly<List<Airing?>>,  // Those, and the free places that the others then took.
+  stages: ProofOnly<Stages>,               // What the totals add up.
 }
 
 pub spec fn Recount.airings(self) -> [Airing?] { @outcomes.map(each => each.airing()) }
@@ -169,6 +170,21 @@ pub fn recount(evening: Evening, overrun: Overrun) -> Recount fails Problem {
     }
   }
 
+  // The totals are those of the bookings, of the bookings as they've slid, and of the outcomes.
+  claim if succeeds {
+    result.stages.booked == result.plan.bookings.map(booking => some(booking))
+      and are_slid(result.plan, result.slots, result.stages.slid)
+      and result.stages.placed == result.airings()
+      and totals.are_by_hour(
+        evening,
+        result.stages,
+        evening.start.seconds,
+        result.slots[items.size - 1].end,
+        result.hours,
+      )
+      and totals.are_by_program(evening, result.stages, result.programs)
+  }
+
   plan = Plan(evening)
   late_item = evening.running_order.find_where(item => {
     item is :segment(segment) and segment.id == overrun.segment
@@ -184,9 +200,9 @@ pub fn recount(evening: Evening, overrun: Overrun) -> Recount fails Problem {
   prove outcomes.map(each => each.airing()) == schedule.airings
 
   stages = Stages {
-    booked: plan.bookings,
+    booked: plan.bookings.map(booking => some(booking)),
     slid: slid_bookings(plan, slots),
-    placed: outcomes.filter_map(each => each.airing()),
+    placed: schedule.airings,
   }
 
   whole = Span { start: evening.start.seconds, end: slots[slots.size - 1].end }
@@ -199,6 +215,7 @@ pub fn recount(evening: Evening, overrun: Overrun) -> Recount fails Problem {
     programs: totals.by_program(evening, stages),
     standing: proof_only(standing),
     before_swaps,
+    stages: proof_only(stages),
   }
 }
 
@@ -421,22 +438,35 @@ fn slid_start(plan: Plan, slots: [Span], commercial: Size) -> Int {
 }
 
 // The bookings that still fit in their breaks, at the times that they've slid to.
-fn slid_bookings(plan: Plan, slots: [Span]) -> List<Airing> {
+fn slid_bookings(plan: Plan, slots: [Span]) -> List<Airing?> {
   proved require slots.size == plan.slots.size and every booking in plan.bookings {
     booking.item < slots.size and plan.slots[booking.item].start <= booking.span.start
   }
 
   claim never panics
-  claim result.size <= plan.bookings.size and every airing in result { airing.item < slots.size }
+  claim are_slid(plan, slots, result)
 
-  var slid = List<Airing>()
-  for commercial, Airing { item, span } in plan.bookings {
+  List.filled_by(plan.bookings.size, commercial => {
+    Airing { item, span } = plan.bookings[commercial]
     start = slid_start(plan, slots, commercial)
     end = start + span.length()
-    if end <= slots[item].end { slid.push(Airing { item, span: Span { start, end } }) }
-  }
+    if end <= slots[item].end { some(Airing { item, span: Span { start, end } }) } else { none }
+  })
+}
 
-  slid
+pub spec fn are_slid(plan: Plan, slots: [Span], slid: [Airing?]) -> Bool {
+  slid.size == plan.bookings.size and every at, booking in plan.bookings {
+    start = booked_start(plan, slots, booking)
+    end = start + booking.span.length()
+    if booking.item < slots.size and end <= slots[booking.item].end {
+      slid[at] is some(airing)
+        and airing.item == booking.item
+        and airing.span.start == start
+        and airing.span.end == end
+    } else {
+      slid[at] is none
+    }
+  }
 }
 
 // `reason` is why the commercial couldn't keep its booking, if it couldn't.
