@@ -41,8 +41,6 @@ pub fn place_displaced(edit schedule: Schedule, late_item: Size) -> ProofOnly<Li
   // A move can free a place that another commercial had been refused, so each one starts a new
   // round.
   loop {
-    invariant schedule.has_timing_of(old schedule)
-    invariant only_moves_ahead(homes, schedule.airings, late_item)
     invariant rules.moves_only_to_save(before_swaps, schedule.airings)
     decreases (rules.count_unplaced(schedule.airings), rules.count_moved(homes, schedule.airings))
 
@@ -81,8 +79,6 @@ fn place_in_order(edit schedule: Schedule, choices: [List<Size>], late_item: Siz
   spec before = schedule.airings
   waiting = hardest_first(schedule)
   for done, commercial in waiting {
-    invariant schedule.has_timing_of(old schedule)
-    invariant only_moves_ahead(before, schedule.airings, late_item)
     invariant every at in 0..before.size {
       schedule.airings[at] == before[at]
         or (before[at] is none
@@ -101,7 +97,6 @@ fn place_in_order(edit schedule: Schedule, choices: [List<Size>], late_item: Siz
     }
 
     spec so_far = schedule.airings
-    prove rules.at_turn_of(evening, before, so_far, commercial) == so_far
     _ = place_earliest(edit schedule, commercial, choices[commercial])
     prove rules.is_earliest(
       evening,
@@ -134,12 +129,7 @@ fn swap_in(edit schedule: Schedule, choices: [List<Size>], late_item: Size) -> B
   waiting = hardest_first(schedule)
   for done, commercial in waiting {
     invariant every at in done..waiting.size { schedule.airings[waiting[at]] is none }
-    invariant rules.moves_only_to_save(old schedule.airings, schedule.airings)
-    invariant if has_swapped {
-      rules.count_unplaced(schedule.airings) < rules.count_unplaced(old schedule.airings)
-    }
 
-    invariant has_swapped or schedule.airings == old schedule.airings
     invariant has_swapped or every at in 0..done { is_stuck(schedule, waiting[at], late_item) }
 
     spec before = schedule.airings
@@ -377,25 +367,10 @@ fn make_room(
     or (schedule.airings == old schedule.airings and is_stuck(schedule, commercial, late_item))
 
   // An earlier swap may have left a place free, and then nobody has to move.
-  if place_earliest(edit schedule, commercial, choices[commercial]) {
-    proof saves_one(old schedule.airings, schedule.airings, commercial, commercial)
-    return true
-  }
+  if place_earliest(edit schedule, commercial, choices[commercial]) { return true }
 
   for other in 0..schedule.airings.size {
     invariant schedule.has_timing_of(old schedule) and schedule.airings == old schedule.airings
-    invariant every at in 0..other {
-      if schedule.airings[at] is some(tried) and tried.item > late_item {
-        rules.never_both(
-          schedule.evening,
-          schedule.slots,
-          schedule.airings.with_item_at(at, none),
-          commercial,
-          at,
-          late_item,
-        )
-      }
-    }
 
     airing = schedule.airings[other] else continue
     if airing.item < late_item { continue }
@@ -405,7 +380,6 @@ fn make_room(
     prove every place: Airing {
       if place.item > late_item and schedule.fits(commercial, place) { freed.has(place.item) }
     } by {
-      prove not (old schedule).allows(commercial, place.item, place.span.start)
       removal_is_local(old schedule, schedule, other, airing, commercial, place)
     }
 

@@ -58,8 +58,6 @@ fn check_commercials(evening: Evening) {
       any at in 0..done { evening.commercials[at].id == id }
     }
 
-    invariant every at in 0..done { ids.has(evening.commercials[at].id) }
-
     if ids.has(commercial.id) { fail Problem.repeated_commercial(commercial.id) }
     ids.add(commercial.id)
 
@@ -81,9 +79,7 @@ fn time_items(start: Time, items: [Item]) -> List<Span> {
   }
 
   var slots = List<Span>(), now = start.seconds
-  for done, item in items {
-    invariant now == start.seconds + total_length(items[..done])
-
+  for item in items {
     if item is :join(join) and join.at.seconds != now {
       fail Problem.mistimed_join(join.id, Time { seconds: now })
     }
@@ -113,16 +109,10 @@ fn book(evening: Evening, slots: [Span]) -> List<Airing> {
   positions = positions_by_id(evening.running_order)
   var bookings = List<Airing>(), sold_until = slots.map(slot => slot.start)
   for done, commercial in evening.commercials {
-    invariant bookings.size == done and sold_until.size == slots.size
     invariant every at in 0..min(slots.size, evening.running_order.size) {
       sold_until[at]
         == slots[at].start
           + seconds_sold(evening.commercials[..done], evening.running_order[at].id())
-    }
-
-    invariant every at in 0..slots.size { slots[at].start <= sold_until[at] <= slots[at].end }
-    invariant every booking in bookings {
-      booking.item < slots.size and booking.span.end <= sold_until[booking.item]
     }
 
     item = positions.get(commercial.booked_in)
@@ -179,10 +169,6 @@ fn positions_by_id(items: [Item]) -> Map<Text, Size> {
   var positions = Map<Text, Size>()
   for position, item in items {
     invariant every id, at in positions { at < position and items[at].id() == id }
-
-    prove if positions.get(item.id()) is some(earlier) {
-      earlier < position and items[earlier].id() == items[position].id()
-    }
 
     if positions.has(item.id()) { fail Problem.repeated_item(item.id()) }
     positions[item.id()] = position

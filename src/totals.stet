@@ -62,7 +62,6 @@ pub fn by_program(evening: Evening, stages: Stages) -> Map<Text, Total> {
   var totals = Map<Text, Total>()
   for program, limit in evening.limits.programs {
     invariant every done, total in totals { is_of_program(evening, stages, done, total) }
-    invariant every name, _ in evening.limits.programs { _rest.has(name) or totals.has(name) }
 
     totals[program] = Total {
       booked: seconds_in_program(evening, stages.booked, program),

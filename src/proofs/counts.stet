@@ -8,9 +8,6 @@ proof fn saves_one(before: [Airing?], after: [Airing?], saved: Size, other: Size
   require every at in 0..before.size { at == saved or at == other or after[at] == before[at] }
   claim rules.count_moved(before, after) <= 1
   claim rules.count_unplaced(after) == rules.count_unplaced(before) - 1
-
-  prove after == before.with_item_at(other, after[other]).with_item_at(saved, after[saved])
-  prove rules.count_moved(before, after) <= range_list(0, before.size).count(at => at == other)
 }
 
 proof fn savings_add_up(first: [Airing?], second: [Airing?], third: [Airing?]) {

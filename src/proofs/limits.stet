@@ -16,18 +16,10 @@ proof fn less_keeps_limits(evening: Evening, part: [Airing?], whole: [Airing?]) 
   claim every program, _ in evening.limits.programs {
     rules.program_total(evening.running_order, part, program)
       <= rules.program_total(evening.running_order, whole, program)
-  } by {
-    less_in_program(evening, part, whole, program)
   }
 }
 
 proof fn less_in_hour(part: [Airing?], whole: [Airing?], hour: Int) {
   require is_part_of(part, whole)
   claim rules.hour_total(part, hour) <= rules.hour_total(whole, hour)
-}
-
-proof fn less_in_program(evening: Evening, part: [Airing?], whole: [Airing?], program: Text) {
-  require is_part_of(part, whole)
-  claim rules.program_total(evening.running_order, part, program)
-    <= rules.program_total(evening.running_order, whole, program)
 }

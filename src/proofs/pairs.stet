@@ -46,6 +46,7 @@ proof fn either_airs_first(schedule: Schedule, one: Size, other: Size) {
       }
     }
   } by {
+    // Leaving room reads the same from either side.
     together_means_leaving_room(schedule, one, place, other, other_place)
     together_means_leaving_room(schedule, other, other_place, one, place)
   }
@@ -69,6 +70,7 @@ proof fn earlier_is_no_worse(schedule: Schedule, first: Size, earlier: Airing, s
       }
     }
   } by {
+    // Both pairs come down to leaving room, and an earlier place has no more of the other's hours.
     together_means_leaving_room(schedule, first, place, second, second_place)
     together_means_leaving_room(schedule, first, earlier, second, second_place)
   }
