@@ -129,7 +129,6 @@ fn swap_in(edit schedule: Schedule, choices: [List<Size>], late_item: Size) -> B
   waiting = hardest_first(schedule)
   for done, commercial in waiting {
     invariant every at in done..waiting.size { schedule.airings[waiting[at]] is none }
-
     invariant has_swapped or every at in 0..done { is_stuck(schedule, waiting[at], late_item) }
 
     spec before = schedule.airings
@@ -142,8 +141,8 @@ fn swap_in(edit schedule: Schedule, choices: [List<Size>], late_item: Size) -> B
   has_swapped
 }
 
-// One that made room needn't have, if later swaps freed its old place. This puts such
-// commercials back, and returns true if there were any.
+// Later swaps can free the booked place of a commercial that made room. This puts each such one
+// back, and returns true if there were any.
 fn move_back(edit schedule: Schedule, homes: [Airing?]) -> Bool {
   proved require rules.are_well_placed(schedule.evening, schedule.slots, homes)
   proved require every at, home in homes { home is none or schedule.airings[at] is not none }

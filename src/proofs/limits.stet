@@ -1,5 +1,5 @@
 // Leaving commercials out never breaks a limit.
-part of recount
+part of bookings
 
 spec fn is_part_of(part: [Airing?], whole: [Airing?]) -> Bool {
   part.size == whole.size and every at in 0..part.size { part[at] is none or part[at] == whole[at] }
