@@ -48,6 +48,8 @@ proof fn either_airs_first(schedule: Schedule, one: Size, other: Size) {
   } by {
     // Leaving room reads the same from either side.
     together_means_leaving_room(schedule, one, place, other, other_place)
+
+    // With the two exchanged.
     together_means_leaving_room(schedule, other, other_place, one, place)
   }
 }
