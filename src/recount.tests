@@ -187,6 +187,7 @@ test "a commercial shifts to the top of its break, when its window ends too soon
 
 // Either commercial fills the quiz's limit, and the hour has room for only one of them.
 test "a swap passes over the first break, if that would use up the other commercial's program" {
+  wide_from = each("18:00", "18:30:30")  // The second keeps it out of the first break.
   var evening = evening_of(
     [
       segment("news", "29:00"),
@@ -197,7 +198,7 @@ test "a swap passes over the first break, if that would use up the other commerc
       segment("quiz", "30:00"),
       ad_break("quiz-2", "0:30", "Quiz"),
     ],
-    [spot("cut", "0:30", "lost", to: "19:00"), spot("wide", "0:30", "between")],
+    [spot("cut", "0:30", "lost", to: "19:00"), spot("wide", "0:30", "between", wide_from)],
     per_hour: "0:30",
   )
   evening.limits.programs["Quiz"] = length("0:30")
