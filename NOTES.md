@@ -10,6 +10,9 @@
   could keep the rules below. For now the evening is refused, and the message names the commercial.
 - **Does "time of day" mean named dayparts?** The station supplies none, so it's taken to mean each
   commercial's window, and limits that differ from one clock hour to another.
+- **How hard should it try before a commercial is owed?** The spec says that it "moves those it can".
+  For now that means any free place, or any that moving one other commercial would make. It may move
+  one that still qualifies to do so.
 
 ## Rules that must always hold
 1. A network join never moves by even a second, and nothing runs over it.
@@ -30,8 +33,9 @@
 - A commercial keeps its offset in its break when another is taken out. Promos fill the gap.
 - When a limit is passed, the commercial that airs later is the one that's displaced. A booking after
   the overrun that was wrong to begin with is displaced in the same way, even by an overrun of 0:00.
-- Displaced commercials choose in the order that their windows close, then longest first, then as listed.
-  Each takes the earliest second at which it qualifies, which may be in its own break.
+- Displaced commercials choose in the order that their windows close, then longest first, then as
+  listed. Each takes the earliest free second at which it qualifies, which may be in its own break.
+  Swaps come after that, and can move it again.
 - A commercial that still qualifies is moved, within its window, only to make room for one that
   would be owed. If later moves free its booked place, it goes back there.
 - A commercial with several faults is reported with the first of these: the join, its window, its

@@ -56,23 +56,65 @@ case grows with the cube of the size, so the same over 99 hours takes about 11.
 
 ## What's proved, and what's only tested
 
-These are proved of every recount that the library returns:
+The claims are at the top of `recount`, in [src/recount.stet](src/recount.stet). They hold for every
+`Evening` and every overrun.
+
+**Which evenings are accepted**
+
+- A recount always finishes, and never panics, unless memory runs out.
+- Every sound evening is recounted, and every other is refused.
+  [src/soundness.stet](src/soundness.stet) says what's sound: no id is repeated, the lengths meet
+  each join, every commercial fits the break that it's booked in, every program has a limit, no
+  window is over before the evening starts, the overrun names a segment, the evening still ends by
+  99:59:59, and what has aired broke no rule.
+
+**The running order**
 
 - Every network join is at its exact second. The items run end to end, so nothing runs over one.
-- After the overrun, a filler airs only if it ends on time, and only a join shortens anything else.
+- A filler gives up just as much as the evening is late, and only a join shortens anything else.
+- What came before the overrun keeps its time, and no commercial is moved there.
+
+**The commercials**
+
 - No clock hour and no program has more advertising than its limit. A commercial that straddles the
   hour counts in each by its actual seconds.
 - Each commercial is owed or else placed once: whole, inside a break, within its window, and never
   at the same time as another.
-- What came before the overrun keeps its time, and no commercial is moved there.
-- No owed commercial could be added at any second of any break after the overrun, with the others
-  left where they are.
+- A break's commercials are booked end to end from its top, as they're listed. One is `kept` just if
+  it has that place in its break.
+- A commercial is displaced just if it doesn't qualify in its booked place, beside the earlier ones
+  that do. So it's the later one that a limit displaces. If it's moved or owed, the reason given is
+  its first fault: the join, its window, its program, its hour.
+- The displaced commercials choose in the order that their windows close, then longest first, then as
+  listed. Each takes the earliest second that's left to it, before any swaps.
+- A commercial that still qualified where it was booked is never owed, and nor is one that found a
+  free place. Swaps move no more of those than they save from being owed.
+- If one that still qualified is moved, the reason given is that it makes room, and it couldn't go
+  back with the others left where they are.
+- No owed commercial could be added at any second of any break after the overrun, even by moving any
+  one other commercial to any place where that one qualifies.
+- The totals for each hour and program are the true ones: as booked, after the overrun and after the
+  moves.
 
-Another arrangement of several commercials may still owe fewer. The search only moves one out of
-the way at a time.
+**Where the proofs stop**
 
-These are only tested, by examples and against a model that plays random evenings second by second:
-that a sound evening is accepted, that commercials stay in their booked places when all of them still
-qualify, and the totals that are reported. Examples alone test the reading of the file, the refusal
-of mistakes in it, the reasons that are given, the choice among places, and the printed report. That
-a recount always finishes without a panic is tested, and not proved.
+- Moving two or more commercials at once may owe fewer, and another choice of swaps may move fewer.
+  No claim says which commercial gives way when several could, or which of its places it takes.
+- They start from an `Evening` and end at a `Recount`, so reading the file, the command line and the
+  printed report are only tested. So is which mistake a refusal names, and how long a recount takes.
+- They rely on Stet's own library, such as its sort, and share three short functions with the code:
+  `Item.id`, `Item.length` and `Span.length`.
+
+**The tests**
+
+- 4,000 random evenings, and more that the test runner draws, are checked against a model that plays
+  them second by second and tries every swap.
+- Their printed reports are read back. The rows under MOVED and OWED, the totals and the changes have
+  to agree with the printed running order, and that with the recount. Random evenings also go through
+  the command as JSON.
+- Examples test the reading of the file, the messages and the exit codes, and damaged copies of the
+  example evening mustn't cause a panic. The built program is run on a log of 99 hours.
+
+**Checked at run time:** that a time is within the clock, a commercial isn't 0:00 long, and a window
+ends after it begins. A file that breaks one of these is refused, and code that builds such a record
+panics.
