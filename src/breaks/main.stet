@@ -1,11 +1,8 @@
 // The command that drives the library: breaks FILE SEGMENT LENGTH
+import breaks { Evening, Length, Overrun, recount, report }
 import cli
 import io
 import system
-import ./clock { Length }
-import ./evening { Evening }
-import ./recount { Overrun, recount }
-import ./report { report }
 
 // Retimes an evening after a segment runs long, and moves the commercials that it displaces.
 data Options {

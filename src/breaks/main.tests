@@ -1,10 +1,10 @@
 // These tests run the real main on a simulated machine.
 import json
 import server/scenarios { CommandResult, run_command, start_command }
-import ./drawn { Kind, draw }
+import ../drawn { Kind, draw }
 
-const example: Str = embed "../examples/evening.json"
-const example_report: Str = embed "../examples/report.txt"
+const example: Str = embed "../../examples/evening.json"
+const example_report: Str = embed "../../examples/report.txt"
 
 fn with_tool(scene: fn()) {
   scenarios.run(main, autostart: false, files: [("evening.json", example)], scene)
