@@ -6,7 +6,7 @@ windows or that break a limit. It moves those it can, and lists the rest as owed
 
 ## The command
 
-    stet build -o tmp/breaks
+    stet build src/breaks/main.stet -o tmp/breaks
     tmp/breaks examples/evening.json news-2 3:45
 
 That recounts [the example evening](examples/evening.json) when the segment `news-2` runs 3 minutes
@@ -31,15 +31,14 @@ A time is `18:30` or `18:30:15`, and goes on past midnight, so 1 a.m. is `25:00`
 
 ## The library
 
-`recount`, in [src/recount.stet](src/recount.stet), does no input or output. An `Evening` can be
-read from JSON or built as a record. In a module beside it:
+Add it to your project with `stet add DIR station/breaks`, where DIR is this folder.
+[breaks.stet](breaks.stet) lists what you can import. `recount` does no input or output, and an
+`Evening` can be read from JSON or built as a record.
 
 ```stet
-import ./clock { Length }
-import ./evening { Evening }
-import ./recount { Overrun, recount }
+import station/breaks { Evening, Length, Overrun, recount }
 
-pub fn owed_advertisers(source: Str) -> List<Text> {
+pub fn owed_advertisers(source: [u8]) -> List<Text> {
   evening = Evening.from_json(source)
   result = recount(evening, Overrun { segment: "news-2", extra: Length { seconds: 225 } })
   var owed = List<Text>()

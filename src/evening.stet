@@ -92,4 +92,6 @@ pub ClockHour is FromText {
 }
 
 // An unknown field is refused, since a misspelled limit would otherwise go unenforced.
-pub fn Evening.from_json(source: [u8]) -> Evening { json.decode_strict<Evening>(source) }
+pub fn Evening.from_json(source: [u8]) -> Evening fails json.Error {
+  json.decode_strict<Evening>(source)
+}

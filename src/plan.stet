@@ -27,7 +27,7 @@ pub spec fn Plan.is_of(self, evening: Evening) -> Bool {
     and are_in_listed_order(@bookings)
 }
 
-pub fn Plan.new(evening: Evening) -> Plan {
+pub fn Plan.new(evening: Evening) -> Plan fails Problem {
   claim if succeeds { result.is_of(evening) }
   claim succeeds == soundness.is_well_formed(evening)
 

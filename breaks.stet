@@ -1,0 +1,49 @@
+// Recounts an evening's advertising after a segment runs long. This is all that a caller imports.
+pub module
+
+import ./src/clock
+import ./src/evening as supplied
+import ./src/plan
+import ./src/problem
+import ./src/recount as recounting
+import ./src/report as reporting
+import ./src/totals
+
+// Says what becomes of every item and every commercial. Its claims are in src/recount.stet.
+pub fn recount(evening: Evening, overrun: Overrun) -> Recount fails Problem {
+  recounting.recount(evening, overrun)
+}
+
+// Writes out what `recount` returned for this evening and overrun, as the command prints it.
+pub fn report(evening: Evening, overrun: Overrun, recounted: Recount) -> Text {
+  reporting.report(evening, overrun, recounted)
+}
+
+// Times and lengths.
+pub type Seconds = clock.Seconds
+pub type Time = clock.Time
+pub type Length = clock.Length
+pub type Span = clock.Span
+
+// What the station supplies.
+pub type Evening = supplied.Evening
+pub type Item = supplied.Item
+pub type Segment = supplied.Segment
+pub type Break = supplied.Break
+pub type Join = supplied.Join
+pub type Commercial = supplied.Commercial
+pub type Window = supplied.Window
+pub type Limits = supplied.Limits
+pub type ClockHour = supplied.ClockHour
+pub type HourOfDay = supplied.HourOfDay
+pub type Overrun = recounting.Overrun
+
+// What it gets back.
+pub type Recount = recounting.Recount
+pub type Outcome = recounting.Outcome
+pub type Reason = recounting.Reason
+pub type Plan = plan.Plan
+pub type Airing = plan.Airing
+pub type Total = totals.Total
+pub type Stages = totals.Stages
+pub type Problem = problem.Problem
