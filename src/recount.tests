@@ -222,6 +222,26 @@ test "a commercial that made room goes back, if a later swap frees its booked pl
     == ["kept at 18:30:00", "moved to 18:32:15, room", "kept at 18:31:00", "kept at 18:31:15"]
 }
 
+// "short" chooses first, and splits the only gap that "long" could have.
+test "a commercial keeps its booking, if one that's moved anyway can make the room" {
+  evening = evening_of(
+    [
+      segment("news", "28:30"),
+      ad_break("lost", "1:30"),
+      join("net", "18:30"),
+      ad_break("empty", "1:00"),
+      ad_break("half", "1:00"),
+    ],
+    [
+      spot("sound", "0:30", "half"),
+      spot("short", "0:30", "lost", to: "19:00"),
+      spot("long", "1:00", "lost"),
+    ],
+  )
+  expect after(evening, "1:30")
+    == ["kept at 18:31:00", "moved to 18:31:30, cut", "moved to 18:30:00, cut"]
+}
+
 test "a commercial that has aired doesn't make room" {
   evening = evening_of(
     [
