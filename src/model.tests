@@ -175,11 +175,11 @@ fn Board.places(self, at: Int) -> List<Run> {
   places
 }
 
-// Tries every way to add a commercial by moving one other that hasn't aired.
-fn Board.swapped(self, at: Int) -> Board? {
+// Tries every way to add a commercial by moving one other that hasn't aired, and that may move.
+fn Board.swapped(self, at: Int, may_move: fn(Int) -> Bool) -> Board? {
   for other, placed in @runs {
     run = placed else continue
-    if run.item < @late_item { continue }
+    if run.item < @late_item or not may_move(other) { continue }
     without = @with_run(other, none)
     for place in without.places(at) {
       board = without.with_run(at, place)
@@ -235,6 +235,17 @@ fn check_swaps(before: Board, after: Board) {
   expect moved <= saved
 }
 
+// If a single swap was made, and one that had left its booking could have given way, then no other
+// has left its own.
+fn check_who_gave_way(before: Board, after: Board, booked: [Run]) {
+  commercials = List.filled_by(booked.size, at => at)
+  saved = commercials.filter(at => before.runs[at] is none and after.runs[at] is not none)
+  [only] = saved else return
+  if before.swapped(only, other => before.runs[other] != booked[other]) is none { return }
+
+  expect commercials.all(at => before.runs[at] != booked[at] or after.runs[at] == booked[at])
+}
+
 fn run_of(outcome: Outcome) -> Run? {
   (:kept(airing) | :moved(airing, _)) = outcome else return none
   Run { item: airing.item, start: airing.span.start, end: airing.span.end }
@@ -267,10 +278,12 @@ fn audited(drawn: Drawn) -> Recount? {
   }
 
   board = Board { evening, slots, late_item, runs: result.outcomes.map(each => run_of(each)) }
-  check_swaps(before_swaps(evening, slots, late_item), board)
+  unswapped = before_swaps(evening, slots, late_item)
+  check_swaps(unswapped, board)
+  check_who_gave_way(unswapped, board, booked)
   for at, outcome in result.outcomes {
     if outcome is :owed(_) {
-      expect board.places(at).is_empty() and board.swapped(at) is none
+      expect board.places(at).is_empty() and board.swapped(at, _ => true) is none
     }
 
     if outcome is :moved(_, :makes_room) {

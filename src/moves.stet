@@ -45,7 +45,7 @@ pub fn place_displaced(edit schedule: Schedule, late_item: Size) -> ProofOnly<Li
     decreases (rules.count_unplaced(schedule.airings), rules.count_moved(homes, schedule.airings))
 
     spec before = schedule.airings
-    if swap_in(edit schedule, choices, late_item) {
+    if swap_in(edit schedule, homes, choices, late_item) {
       proof savings_add_up(before_swaps, before, schedule.airings)
     } else if move_back(edit schedule, homes) {
       proof settling_is_no_loss(before_swaps, before, schedule.airings)
@@ -114,7 +114,13 @@ fn place_in_order(edit schedule: Schedule, choices: [List<Size>], late_item: Siz
 }
 
 // Tries to make room for each commercial that has no place, and returns true if it placed any.
-fn swap_in(edit schedule: Schedule, choices: [List<Size>], late_item: Size) -> Bool {
+fn swap_in(
+  edit schedule: Schedule,
+  homes: [Airing?],
+  choices: [List<Size>],
+  late_item: Size,
+) -> Bool {
+  proved require homes.size == schedule.airings.size
   proved require are_all_choices(schedule.evening, schedule.slots, late_item, choices)
   claim never panics
   claim schedule.has_timing_of(old schedule)
@@ -132,7 +138,7 @@ fn swap_in(edit schedule: Schedule, choices: [List<Size>], late_item: Size) -> B
     invariant has_swapped or every at in 0..done { is_stuck(schedule, waiting[at], late_item) }
 
     spec before = schedule.airings
-    if make_room(edit schedule, commercial, choices, late_item) {
+    if make_room(edit schedule, commercial, homes, choices, late_item) {
       proof savings_add_up(old schedule.airings, before, schedule.airings)
       has_swapped = true
     }
@@ -345,9 +351,11 @@ fn earliest_place(schedule: Schedule, commercial: Size, breaks: [Size]) -> Airin
 fn make_room(
   edit schedule: Schedule,
   commercial: Size,
+  homes: [Airing?],
   choices: [List<Size>],
   late_item: Size,
 ) -> Bool {
+  proved require homes.size == schedule.airings.size
   proved require are_all_choices(schedule.evening, schedule.slots, late_item, choices)
   proved require commercial < schedule.airings.size and schedule.airings[commercial] is none
   claim never panics
@@ -364,6 +372,16 @@ fn make_room(
 
   claim result
     or (schedule.airings == old schedule.airings and is_stuck(schedule, commercial, late_item))
+
+  // One only leaves its booked place if none that has left its own could make the room.
+  claim every at, home in homes {
+    if home is not none and (old schedule.airings)[at] == home and schedule.airings[at] != home {
+      every other in 0..homes.size {
+        (old schedule.airings)[other] == homes[other]
+          or cannot_give_way(old schedule, other, commercial, late_item)
+      }
+    }
+  }
 
   // An earlier swap may have left a place free, and then nobody has to move.
   if place_earliest(edit schedule, commercial, choices[commercial]) { return true }
@@ -395,6 +413,16 @@ fn make_room(
   }
 
   false
+}
+
+// Moving `other` never leaves a place for the commercial.
+spec fn cannot_give_way(schedule: Schedule, other: Int, commercial: Int, late_item: Int) -> Bool {
+  if 0 <= other < schedule.airings.size
+      and schedule.airings[other] is some(airing)
+      and airing.item > late_item {
+    without = schedule.airings.with_item_at(other, none)
+    rules.never_both(schedule.evening, schedule.slots, without, commercial, other, late_item)
+  }
 }
 
 // Taking a commercial off the air only helps the breaks that share one of its hours or its program.
