@@ -386,32 +386,83 @@ fn make_room(
   // An earlier swap may have left a place free, and then nobody has to move.
   if place_earliest(edit schedule, commercial, choices[commercial]) { return true }
 
-  for other in 0..schedule.airings.size {
+  // Those that are moved anyway are asked first, since that disturbs nobody else.
+  for other, home in homes {
     invariant schedule.has_timing_of(old schedule) and schedule.airings == old schedule.airings
-
-    airing = schedule.airings[other] else continue
-    if airing.item < late_item { continue }
-
-    schedule.remove(other)
-    freed = choices[commercial].filter(item => gains_room(schedule, item, airing))
-    prove every place: Airing {
-      if place.item > late_item and schedule.fits(commercial, place) { freed.has(place.item) }
-    } by {
-      removal_is_local(old schedule, schedule, other, airing, commercial, place)
+    invariant every at in 0..other {
+      schedule.airings[at] == homes[at] or cannot_give_way(old schedule, at, commercial, late_item)
     }
 
-    spec without = schedule
-    if place_both(edit schedule, commercial, freed, other, choices[other]) {
-      proof saves_one(old schedule.airings, schedule.airings, commercial, other)
-      return true
-    }
-
-    prove rules.never_both(
-      without.evening, without.slots, without.airings, commercial, other, late_item,
-    )
-    put(edit schedule, other, airing)
+    if schedule.airings[other] == home { continue }
+    if give_way(edit schedule, other, commercial, choices, late_item) { return true }
   }
 
+  for other, home in homes {
+    invariant schedule.has_timing_of(old schedule) and schedule.airings == old schedule.airings
+    invariant every at in 0..other { cannot_give_way(old schedule, at, commercial, late_item) }
+
+    if schedule.airings[other] != home { continue }
+    if give_way(edit schedule, other, commercial, choices, late_item) { return true }
+  }
+
+  false
+}
+
+// Moves `other` so that the commercial has a place, or else returns false and changes nothing.
+fn give_way(
+  edit schedule: Schedule,
+  other: Size,
+  commercial: Size,
+  choices: [List<Size>],
+  late_item: Size,
+) -> Bool {
+  proved require are_all_choices(schedule.evening, schedule.slots, late_item, choices)
+  proved require max(other, commercial) < schedule.airings.size
+    and schedule.airings[commercial] is none
+  proved require rules.qualifies_nowhere(
+    schedule.evening, schedule.slots, schedule.airings, commercial, late_item,
+  )
+  claim never panics
+  claim schedule.has_timing_of(old schedule)
+  claim only_moves_ahead(old schedule.airings, schedule.airings, late_item)
+  claim if result {
+    (old schedule.airings)[other] is not none
+      and schedule.airings[other] is not none
+      and schedule.airings[commercial] is not none
+      and every at in 0..schedule.airings.size {
+        at == other or at == commercial or schedule.airings[at] == (old schedule.airings)[at]
+      }
+  } else {
+    schedule.airings == old schedule.airings
+      and cannot_give_way(old schedule, other, commercial, late_item)
+  }
+
+  claim if result {
+    rules.count_moved(old schedule.airings, schedule.airings) <= 1
+      and rules.count_unplaced(schedule.airings) == rules.count_unplaced(old schedule.airings) - 1
+  }
+
+  airing = schedule.airings[other] else return false
+  if airing.item < late_item { return false }
+
+  schedule.remove(other)
+  freed = choices[commercial].filter(item => gains_room(schedule, item, airing))
+  prove every place: Airing {
+    if place.item > late_item and schedule.fits(commercial, place) { freed.has(place.item) }
+  } by {
+    removal_is_local(old schedule, schedule, other, airing, commercial, place)
+  }
+
+  spec without = schedule
+  if place_both(edit schedule, commercial, freed, other, choices[other]) {
+    proof saves_one(old schedule.airings, schedule.airings, commercial, other)
+    return true
+  }
+
+  prove rules.never_both(
+    without.evening, without.slots, without.airings, commercial, other, late_item,
+  )
+  put(edit schedule, other, airing)
   false
 }
 
