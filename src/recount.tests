@@ -222,6 +222,23 @@ test "a commercial that made room goes back, if a later swap frees its booked pl
     == ["kept at 18:30:00", "moved to 18:32:15, room", "kept at 18:31:00", "kept at 18:31:15"]
 }
 
+// Once "wide" has left the hour, "narrow" could be in either break.
+test "a displaced commercial stays in its booked place, if a swap lets it qualify there" {
+  evening = evening_of(
+    [
+      segment("news", "59:00"),
+      ad_break("b1", "0:30"),
+      segment("quiz", "30:00"),
+      ad_break("b2", "0:30"),
+      segment("film", "60:00"),
+      ad_break("b3", "0:30"),
+    ],
+    [spot("wide", "0:30", "b1"), spot("narrow", "0:30", "b2", "19:00", "20:00")],
+    per_hour: "0:30",
+  )
+  expect after(evening, "1:00") == ["moved to 20:31:00, room", "kept at 19:30:30"]
+}
+
 // "short" chooses first, and splits the only gap that "long" could have.
 test "a commercial keeps its booking, if one that's moved anyway can make the room" {
   evening = evening_of(
