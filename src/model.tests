@@ -286,7 +286,7 @@ fn audited(drawn: Drawn) -> Recount? {
       expect board.places(at).is_empty() and board.swapped(at, _ => true) is none
     }
 
-    if outcome is :moved(_, :makes_room) {
+    if outcome is :moved(_, _) {
       expect not board.with_run(at, none).places(at).has(booked[at])
     }
   }

@@ -128,14 +128,14 @@ pub fn recount(evening: Evening, overrun: Overrun) -> Recount fails Problem {
     rules.choose_in_turn(evening, result.slots, result.standing, result.before_swaps, late)
   }
 
-  // After that, one is only moved to save one that would be owed, and it doesn't stay away from a
-  // booking that it could have.
+  // After that, one is only moved to save one that would be owed.
   claim if succeeds {
     rules.moves_only_to_save(result.before_swaps, result.airings())
   }
 
+  // Whatever moved it, none stays away from a booked place that it could have.
   claim if succeeds {
-    rules.cannot_go_back(evening, result.slots, result.standing, result.airings())
+    rules.cannot_go_back(evening, result.slots, result.stages.slid, result.airings())
   }
 
   // No hour and no program is over its limit.
