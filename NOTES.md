@@ -37,8 +37,8 @@
   listed. Each takes the earliest free second at which it qualifies, which may be in its own break.
   Swaps come after that, and can move it again.
 - A commercial that still qualifies is moved, within its window, only to make room for one that
-  would be owed, and only if none that's moved anyway could make the room. If later moves free its
-  booked place, it goes back there.
+  would be owed, and only if none that's moved anyway could make the room.
+- If later moves let any moved commercial qualify in its booked place, it goes back there.
 - A commercial with several faults is reported with the first of these: the join, its window, its
   program, its hour. For an owed one, that's why it lost its booking.
 - A break with no program counts only toward its hours. A program that a break names needs a limit.

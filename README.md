@@ -87,9 +87,10 @@ The claims are at the top of `recount`, in [src/recount.stet](src/recount.stet).
 - The displaced commercials choose in the order that their windows close, then longest first, then as
   listed. Each takes the earliest second that's left to it, before any swaps.
 - A commercial that still qualified where it was booked is never owed, and nor is one that found a
-  free place. Swaps move no more of those than they save from being owed.
-- If one that still qualified is moved, the reason given is that it makes room, and it couldn't go
-  back with the others left where they are.
+  free place. Swaps move no more of those than they save from being owed, not counting any that go
+  back to their booked places.
+- If one that still qualified is moved, the reason given is that it makes room.
+- No moved commercial could go back to its booked place, with the others left where they are.
 - No owed commercial could be added at any second of any break after the overrun, even by moving any
   one other commercial to any place where that one qualifies.
 - The totals for each hour and program are the true ones: as booked, after the overrun and after the

@@ -219,20 +219,21 @@ fn chooses_sooner(one: Commercial, other: Commercial) -> Bool {
   one.length.seconds > other.length.seconds
 }
 
-// Nothing that had a place before the swaps loses it, and each one that they move saves another. So
-// if they save none, every commercial is just where the model put it.
-fn check_swaps(before: Board, after: Board) {
+// Nothing that had a place before the swaps loses it, and each one that they move saves another,
+// unless it goes back to its booked place.
+fn check_swaps(before: Board, after: Board, booked: [Run]) {
   var saved = 0, moved = 0
   for at, run in before.runs {
     if run is none {
       if after.runs[at] is not none { saved += 1 }
     } else {
       expect after.runs[at] is not none
-      if after.runs[at] != run { moved += 1 }
+      if after.runs[at] != run and after.runs[at] != booked[at] { moved += 1 }
     }
   }
 
   expect moved <= saved
+  if saved == 0 { expect after.runs == before.runs }
 }
 
 // If a single swap was made, and one that had left its booking could have given way, then no other
@@ -279,7 +280,7 @@ fn audited(drawn: Drawn) -> Recount? {
 
   board = Board { evening, slots, late_item, runs: result.outcomes.map(each => run_of(each)) }
   unswapped = before_swaps(evening, slots, late_item)
-  check_swaps(unswapped, board)
+  check_swaps(unswapped, board, booked)
   check_who_gave_way(unswapped, board, booked)
   for at, outcome in result.outcomes {
     if outcome is :owed(_) {

@@ -9,10 +9,25 @@ import ./rules
 import ./schedule { Schedule }
 
 // Places as many as it can of the commercials that have no place, in breaks after `late_item`. One
-// that has a place may be given another, but never loses it. For the claims, it returns the airings
-// as they were before any swap.
-pub fn place_displaced(edit schedule: Schedule, late_item: Size) -> ProofOnly<List<Airing?>> {
-  proved require late_item < schedule.slots.size
+// that has a place may be given another, but never loses it. `homes` has each one's booked place,
+// or none if a join cuts that off. For the claims, it returns the airings as they were before any
+// swap.
+pub fn place_displaced(
+  edit schedule: Schedule,
+  homes: [Airing?],
+  late_item: Size,
+) -> ProofOnly<List<Airing?>> {
+  proved require late_item < schedule.slots.size and are_homes(schedule.evening, homes)
+  proved require every at, home in homes {
+    schedule.airings[at] is none or schedule.airings[at] == home
+  }
+
+  proved require every at, place in homes {
+    if place is some(home) {
+      home.item > late_item or (home.item < late_item and schedule.airings[at] == home)
+    }
+  }
+
   claim never panics
   claim schedule.has_timing_of(old schedule)
   claim only_moves_ahead(old schedule.airings, schedule.airings, late_item)
@@ -24,40 +39,38 @@ pub fn place_displaced(edit schedule: Schedule, late_item: Size) -> ProofOnly<Li
     result,
     late_item,
   )
-  claim rules.moves_only_to_save(result, schedule.airings)
-  claim rules.cannot_go_back(
-    schedule.evening,
-    schedule.slots,
-    old schedule.airings,
-    schedule.airings,
-  )
+  claim rules.moves_only_to_save(homes, result, schedule.airings)
+  claim rules.cannot_go_back(schedule.evening, schedule.slots, homes, schedule.airings)
   claim terminates
 
   choices = List.filled_by(schedule.airings.size, at => breaks_in_window(schedule, at, late_item))
-  homes = copy schedule.airings
   place_in_order(edit schedule, choices, late_item)
   spec before_swaps = schedule.airings
 
   // A move can free a place that another commercial had been refused, so each one starts a new
   // round.
   loop {
-    invariant rules.moves_only_to_save(before_swaps, schedule.airings)
-    decreases (rules.count_unplaced(schedule.airings), rules.count_moved(homes, schedule.airings))
+    invariant only_moves_ahead(old schedule.airings, schedule.airings, late_item)
+    invariant rules.moves_only_to_save(homes, before_swaps, schedule.airings)
+    decreases (
+      rules.count_unplaced(schedule.airings),
+      rules.count_moved(homes, homes, schedule.airings),
+    )
 
     spec before = schedule.airings
     if swap_in(edit schedule, homes, choices, late_item) {
-      proof savings_add_up(before_swaps, before, schedule.airings)
+      proof savings_add_up(homes, before_swaps, before, schedule.airings)
     } else if move_back(edit schedule, homes) {
-      proof settling_is_no_loss(before_swaps, before, schedule.airings)
-      proof settling_is_no_loss(homes, before, schedule.airings)
+      proof settling_is_no_loss(homes, before_swaps, before, schedule.airings)
+      proof settling_is_no_loss(homes, homes, before, schedule.airings)
     } else {
       return proof_only(before_swaps)
     }
 
     spec moved = schedule.airings
     place_in_order(edit schedule, choices, late_item)
-    proof settling_is_no_loss(before_swaps, moved, schedule.airings)
-    proof settling_is_no_loss(homes, moved, schedule.airings)
+    proof settling_is_no_loss(homes, before_swaps, moved, schedule.airings)
+    proof settling_is_no_loss(homes, homes, moved, schedule.airings)
   }
 }
 
@@ -126,7 +139,7 @@ fn swap_in(
   claim schedule.has_timing_of(old schedule)
   claim only_moves_ahead(old schedule.airings, schedule.airings, late_item)
   claim result or (schedule.airings == old schedule.airings and is_settled(schedule, late_item))
-  claim rules.moves_only_to_save(old schedule.airings, schedule.airings)
+  claim rules.moves_only_to_save(homes, old schedule.airings, schedule.airings)
   claim if result {
     rules.count_unplaced(schedule.airings) < rules.count_unplaced(old schedule.airings)
   }
@@ -139,7 +152,7 @@ fn swap_in(
 
     spec before = schedule.airings
     if make_room(edit schedule, commercial, homes, choices, late_item) {
-      proof savings_add_up(old schedule.airings, before, schedule.airings)
+      proof savings_add_up(homes, old schedule.airings, before, schedule.airings)
       has_swapped = true
     }
   }
@@ -147,11 +160,14 @@ fn swap_in(
   has_swapped
 }
 
-// Later swaps can free the booked place of a commercial that made room. This puts each such one
-// back, and returns true if there were any.
+// A swap can let a commercial that was moved qualify in its booked place again. This puts each such
+// one back, and returns true if there were any.
 fn move_back(edit schedule: Schedule, homes: [Airing?]) -> Bool {
-  proved require rules.are_well_placed(schedule.evening, schedule.slots, homes)
-  proved require every at, home in homes { home is none or schedule.airings[at] is not none }
+  proved require are_homes(schedule.evening, homes)
+  proved require every at, place in homes {
+    if place is some(home) and schedule.airings[at] is none { not schedule.fits(at, home) }
+  }
+
   claim never panics
   claim schedule.has_timing_of(old schedule)
   claim result or schedule.airings == old schedule.airings
@@ -166,7 +182,7 @@ fn move_back(edit schedule: Schedule, homes: [Airing?]) -> Bool {
 
   claim if result {
     any at in 0..homes.size {
-      rules.has_moved(homes, old schedule.airings, at) and schedule.airings[at] == homes[at]
+      rules.has_moved(homes, homes, old schedule.airings, at) and schedule.airings[at] == homes[at]
     }
   } else {
     rules.cannot_go_back(schedule.evening, schedule.slots, homes, schedule.airings)
@@ -175,7 +191,7 @@ fn move_back(edit schedule: Schedule, homes: [Airing?]) -> Bool {
   var has_moved = false
   for commercial, place in homes {
     home = place else continue
-    airing = schedule.airings[commercial] else panic("a swap leaves both commercials placed")
+    airing = schedule.airings[commercial] else continue
     if airing == home { continue }
 
     schedule.remove(commercial)
@@ -185,6 +201,16 @@ fn move_back(edit schedule: Schedule, homes: [Airing?]) -> Bool {
   }
 
   has_moved
+}
+
+// Each is in the running order and as long as its commercial, which needn't qualify there.
+spec fn are_homes(evening: Evening, homes: [Airing?]) -> Bool {
+  homes.size == evening.commercials.size and every at, place in homes {
+    if place is some(home) {
+      home.item < evening.running_order.size
+        and home.span.length() == evening.commercials[at].length.seconds
+    }
+  }
 }
 
 // Each commercial is where it was, or else it hadn't aired and is now in a break that's still to
@@ -366,7 +392,7 @@ fn make_room(
   }
 
   claim if result {
-    rules.count_moved(old schedule.airings, schedule.airings) <= 1
+    rules.count_moved(homes, old schedule.airings, schedule.airings) <= 1
       and rules.count_unplaced(schedule.airings) == rules.count_unplaced(old schedule.airings) - 1
   }
 
@@ -394,7 +420,10 @@ fn make_room(
     }
 
     if schedule.airings[other] == home { continue }
-    if give_way(edit schedule, other, commercial, choices, late_item) { return true }
+    if give_way(edit schedule, other, commercial, choices, late_item) {
+      proof saves_one(homes, old schedule.airings, schedule.airings, commercial, other)
+      return true
+    }
   }
 
   for other, home in homes {
@@ -402,7 +431,10 @@ fn make_room(
     invariant every at in 0..other { cannot_give_way(old schedule, at, commercial, late_item) }
 
     if schedule.airings[other] != home { continue }
-    if give_way(edit schedule, other, commercial, choices, late_item) { return true }
+    if give_way(edit schedule, other, commercial, choices, late_item) {
+      proof saves_one(homes, old schedule.airings, schedule.airings, commercial, other)
+      return true
+    }
   }
 
   false
@@ -437,11 +469,6 @@ fn give_way(
       and cannot_give_way(old schedule, other, commercial, late_item)
   }
 
-  claim if result {
-    rules.count_moved(old schedule.airings, schedule.airings) <= 1
-      and rules.count_unplaced(schedule.airings) == rules.count_unplaced(old schedule.airings) - 1
-  }
-
   airing = schedule.airings[other] else return false
   if airing.item < late_item { return false }
 
@@ -454,10 +481,7 @@ fn give_way(
   }
 
   spec without = schedule
-  if place_both(edit schedule, commercial, freed, other, choices[other]) {
-    proof saves_one(old schedule.airings, schedule.airings, commercial, other)
-    return true
-  }
+  if place_both(edit schedule, commercial, freed, other, choices[other]) { return true }
 
   prove rules.never_both(
     without.evening, without.slots, without.airings, commercial, other, late_item,

@@ -128,9 +128,9 @@ pub fn recount(evening: Evening, overrun: Overrun) -> Recount fails Problem {
     rules.choose_in_turn(evening, result.slots, result.standing, result.before_swaps, late)
   }
 
-  // After that, one is only moved to save one that would be owed.
+  // After that, one is only moved to save one that would be owed, or back to its booked place.
   claim if succeeds {
-    rules.moves_only_to_save(result.before_swaps, result.airings())
+    rules.moves_only_to_save(result.stages.slid, result.before_swaps, result.airings())
   }
 
   // Whatever moved it, none stays away from a booked place that it could have.
@@ -194,13 +194,14 @@ pub fn recount(evening: Evening, overrun: Overrun) -> Recount fails Problem {
   var schedule = Schedule(evening, slots)
   reasons = keep_bookings(edit schedule, plan, late_item)
   spec standing = schedule.airings
-  before_swaps = moves.place_displaced(edit schedule, late_item)
+  slid = slid_bookings(plan, slots)
+  before_swaps = moves.place_displaced(edit schedule, slid, late_item)
   outcomes = List.filled_by(reasons.size, at => outcome(schedule, plan, at, reasons[at]))
   prove outcomes.map(each => each.airing()) == schedule.airings
 
   stages = Stages {
     booked: plan.bookings.map(booking => some(booking)),
-    slid: slid_bookings(plan, slots),
+    slid,
     placed: schedule.airings,
   }
 

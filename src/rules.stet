@@ -340,20 +340,25 @@ pub spec fn choose_in_turn(
 
 pub spec fn count_unplaced(airings: [Airing?]) -> Int { airings.count(each => each is none) }
 
-// How many of the commercials that had a place no longer have that one.
-pub spec fn count_moved(before: [Airing?], after: [Airing?]) -> Int {
-  range_list(0, before.size).count(at => has_moved(before, after, at))
+// How many of the commercials that had a place have left it, other than to go home. A commercial's
+// home is its booked place, wherever that has slid to.
+pub spec fn count_moved(homes: [Airing?], before: [Airing?], after: [Airing?]) -> Int {
+  range_list(0, before.size).count(at => has_moved(homes, before, after, at))
 }
 
-pub spec fn has_moved(before: [Airing?], after: [Airing?], at: Int) -> Bool {
-  0 <= at < min(before.size, after.size) and before[at] is not none and after[at] != before[at]
+pub spec fn has_moved(homes: [Airing?], before: [Airing?], after: [Airing?], at: Int) -> Bool {
+  0 <= at < min(homes.size, min(before.size, after.size))
+    and before[at] is not none
+    and after[at] != before[at]
+    and (homes[at] is none or after[at] != homes[at])
 }
 
 // None loses its place, and for each one that's moved, another that had no place has gained one.
-pub spec fn moves_only_to_save(before: [Airing?], after: [Airing?]) -> Bool {
-  before.size == after.size
+pub spec fn moves_only_to_save(homes: [Airing?], before: [Airing?], after: [Airing?]) -> Bool {
+  homes.size == before.size
+    and before.size == after.size
     and (every at in 0..before.size { before[at] is none or after[at] is not none })
-    and count_moved(before, after) <= count_unplaced(before) - count_unplaced(after)
+    and count_moved(homes, before, after) <= count_unplaced(before) - count_unplaced(after)
 }
 
 // Each commercial that has left its home couldn't go back, with the others left where they are.
