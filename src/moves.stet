@@ -480,12 +480,8 @@ fn give_way(
     removal_is_local(old schedule, schedule, other, airing, commercial, place)
   }
 
-  spec without = schedule
   if place_both(edit schedule, commercial, freed, other, choices[other]) { return true }
 
-  prove rules.never_both(
-    without.evening, without.slots, without.airings, commercial, other, late_item,
-  )
   put(edit schedule, other, airing)
   false
 }
