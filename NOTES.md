@@ -3,16 +3,26 @@
 ## Open questions about the spec
 - **What gives way when the filler isn't enough?** The spec only says that a join never moves. For
   now the join cuts off whatever is on the air, and what hasn't started is lost. A break isn't
-  shortened to save the end of a program, even if some of its time is unsold.
+  shortened to save the end of a program, even if some of its time is unsold. So an empty break of
+  2:00 still airs in full while the join cuts off a paid commercial, which is then owed.
 - **Is a program's limit a total or a rate?** For now it's a total for all of that program's breaks,
-  and it stays the same when the program runs long or is cut short.
+  and it stays the same when the program runs long or is cut short. So an overrun never puts a
+  program over its limit, which only restricts bookings and moves.
 - **What if a commercial before the overrun already broke a rule?** It has aired, so no new schedule
   could keep the rules below. For now the evening is refused, and the message names the commercial.
+  So one that aired a second early leaves the rest of the evening with no recount. The alternative is
+  to list it as owed, and go on.
 - **Does "time of day" mean named dayparts?** The station supplies none, so it's taken to mean each
   commercial's window, and limits that differ from one clock hour to another.
 - **How hard should it try before a commercial is owed?** The spec says that it "moves those it can".
   For now that means any free place, or any that moving one other commercial would make. It may move
-  one that still qualifies to do so.
+  one that still qualifies to do so. A 0:30 can be owed because two 0:15s took its only gap, though
+  both had room elsewhere, or because its break has the time only if several commercials shift. After
+  several swaps, one that made room can also stay moved, though moving another again would let it go
+  back. A deeper search would take longer, and could disturb more bookings.
+- **When only one of two commercials can air, which is owed?** The station gives no prices. For now
+  it's the one whose window closes later, so a 0:15 can take a gap and leave a 1:00 owed. The
+  alternative is to owe the fewest seconds.
 
 ## Rules that must always hold
 1. A network join never moves by even a second, and nothing runs over it.
@@ -37,7 +47,7 @@
   listed. Each takes the earliest free second at which it qualifies, which may be in its own break.
   Swaps come after that, and can move it again.
 - A commercial that still qualifies is moved, within its window, only to make room for one that
-  would be owed, and only if none that's moved anyway could make the room.
+  would be owed, and only if none that's moved anyway could make the room at that point.
 - If later moves let any moved commercial qualify in its booked place, it goes back there.
 - A commercial with several faults is reported with the first of these: the join, its window, its
   program, its hour. For an owed one, that's why it lost its booking.

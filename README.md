@@ -99,7 +99,8 @@ The claims are at the top of `recount`, in [src/recount.stet](src/recount.stet).
 **Where the proofs stop**
 
 - Moving two or more commercials at once may owe fewer, and another choice of swaps may move fewer.
-  No claim says which commercial gives way when several could, or which of its places it takes.
+- When several commercials could give way, one that's moved anyway does so first. That's proved of
+  each swap, and only tested of a whole recount. No claim says which of its places it takes.
 - They start from an `Evening` and end at a `Recount`, so reading the file, the command line and the
   printed report are only tested. So is which mistake a refusal names, and how long a recount takes.
 - They rely on Stet's own library, such as its sort, and share three short functions with the code:
@@ -114,6 +115,7 @@ The claims are at the top of `recount`, in [src/recount.stet](src/recount.stet).
   the command as JSON.
 - Examples test the reading of the file, the messages and the exit codes, and damaged copies of the
   example evening mustn't cause a panic. The built program is run on a log of 99 hours.
+- A new project adds the library, and runs the example above.
 
 **Checked at run time:** that a time is within the clock, a commercial isn't 0:00 long, and a window
 ends after it begins. A file that breaks one of these is refused, and code that builds such a record
