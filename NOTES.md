@@ -1,51 +1,48 @@
 # Notes
 
 ## Open questions about the spec
-- **What gives way when the filler isn't enough?** The spec only says that a join never moves. For
-  now the join cuts off whatever is on the air, and what hasn't started is lost. A break isn't
-  shortened to save the end of a program, even if some of its time is unsold. So an empty break of
-  2:00 still airs in full while the join cuts off a paid commercial, which is then owed.
-- **Is a program's limit a total or a rate?** For now it's a total for all of that program's breaks,
-  and it stays the same when the program runs long or is cut short. So an overrun never puts a
-  program over its limit, which only restricts bookings and moves.
-- **What if a commercial before the overrun already broke a rule?** It has aired, so no new schedule
-  could keep the rules below. For now the evening is refused, and the message names the commercial.
-  So one that aired a second early leaves the rest of the evening with no recount. The alternative is
-  to list it as owed, and go on.
-- **Does "time of day" mean named dayparts?** The station supplies none, so it's taken to mean each
-  commercial's window, and limits that differ from one clock hour to another.
-- **How hard should it try before a commercial is owed?** The spec says that it "moves those it can".
-  For now that means any free place, or any that moving one other commercial would make. It may move
-  one that still qualifies to do so. A 0:30 can be owed because two 0:15s took its only gap, though
-  both had room elsewhere, or because its break has the time only if several commercials shift. After
-  several swaps, one that made room can also stay moved, though moving another again would let it go
-  back. A deeper search would take longer, and could disturb more bookings.
-- **When only one of two commercials can air, which is owed?** The station gives no prices. For now
-  it's the one whose window closes later, so a 0:15 can take a gap and leave a 1:00 owed. The
-  alternative is to owe the fewest seconds.
+None.
 
 ## Rules that must always hold
 1. A network join never moves by even a second, and nothing runs over it.
 2. No clock hour has more advertising than its limit. A commercial that straddles the hour counts in
-   each hour by its actual seconds.
-3. No program has more advertising than its limit.
-4. Every commercial is either placed once, whole and within its window, or listed as owed.
+   each hour by its actual seconds. Every second that airs counts, owed or not.
+3. No program has more advertising than its limit, counting every second that airs, owed or not.
+4. Every commercial is either placed once, whole and within its window, or listed as owed. One that
+   aired outside its window is always listed as owed, and no commercial airs twice.
 5. A commercial only airs inside a break, and never at the same time as another.
 6. What aired before the overrun stays as it was, and nothing is moved into the past.
 7. No commercial is owed while a break still has a place where it qualifies, or while moving one
-   other commercial would make one.
+   other commercial would make one. The one exception is a commercial that aired outside its window.
 8. A commercial that still qualifies where it was booked is never owed.
 
 ## Other rules that a user would notice
 - A recount has one overrun, and only a segment can run long. Everything before it has aired.
+- A commercial that aired even a second outside its window is owed, and the recount goes on. It stays
+  in the running order where it aired, and is under OWED in the order that the commercials are listed.
+  Both say `aired outside its window`. Its seconds count in its hours and its program, in every
+  column. It doesn't air again that night, even if its window is still to come and a break has room.
+- If what has aired is already over a limit, the evening is refused. The message gives the limit, and
+  all that aired there before the overrun, in or out of its window. It names the earliest hour that's
+  over, as the report writes it. If no hour is, it names the first such program in the running order,
+  going by each program's first break, even an empty one.
 - The earliest filler after the overrun goes first, and it's shortened by the second, so there's never
   dead air. After the last join, an evening that runs out of filler ends late.
+- When the filler isn't enough, the join cuts off whatever is on the air, and what hasn't started is
+  lost. Unsold break time doesn't give way, since that's where displaced commercials go.
+- A program's limit is a total for all of its breaks, and stays the same when the program runs long or
+  is cut short.
+- "Time of day" means each commercial's window, and limits that differ from one clock hour to another.
 - A commercial keeps its offset in its break when another is taken out. Promos fill the gap.
 - When a limit is passed, the commercial that airs later is the one that's displaced. A booking after
   the overrun that was wrong to begin with is displaced in the same way, even by an overrun of 0:00.
 - Displaced commercials choose in the order that their windows close, then longest first, then as
   listed. Each takes the earliest free second at which it qualifies, which may be in its own break.
-  Swaps come after that, and can move it again.
+  Swaps come after that, and can move it again. That order holds even if a longer commercial is then
+  owed, so a 0:15 can take a gap and leave a 1:00 without one.
+- A displaced commercial gets any free place, or any that moving one other commercial would make. It's
+  owed if it would take more moves than that. One that made room also stays moved, if another would
+  have to move for it to go back.
 - A commercial that still qualifies is moved, within its window, only to make room for one that
   would be owed, and only if none that's moved anyway could make the room at that point.
 - If later moves let any moved commercial qualify in its booked place, it goes back there.
