@@ -32,6 +32,9 @@ pub Time is FromText {
   }
 }
 
+// The hour is counted as a Time's is, so the one after 23:00 is 24:00.
+pub fn hour_name(hour: Size) -> Text { "{hour.zero_pad(2)}:00" }
+
 // How long something runs. It's written in minutes and seconds, with or without hours.
 pub data Length { seconds: Seconds }
 

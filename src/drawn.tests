@@ -8,16 +8,17 @@ import ./recount { Overrun }
 pub data Drawn { evening: Evening, late_item: Int, extra: Int }
 
 pub fn Drawn.overrun(self) -> Overrun {
-  Overrun { segment: "item {@late_item}", extra: Length { seconds: @extra } }
+  Overrun { segment: @evening.running_order[@late_item].id(), extra: Length { seconds: @extra } }
 }
 
-pub type Kind = varied | crowded
+pub type Kind = varied | crowded | under_way
 
 pub fn draw(kind: Kind, seed: u64) -> Drawn {
   var rng = random.new(seed)
   match kind {
     :varied => varied(edit rng)
     :crowded => crowded(edit rng)
+    :under_way => under_way(edit rng)
   }
 }
 
@@ -138,4 +139,17 @@ fn crowded(edit rng: random.Rng) -> Drawn {
 
   rng.shuffle(edit evening.commercials)
   Drawn { evening, late_item: 0, extra: rng.below(8) }
+}
+
+// A crowded evening whose overrun comes later, so some of those wrong bookings have already aired.
+fn under_way(edit rng: random.Rng) -> Drawn {
+  Drawn { evening, extra, .. } = crowded(edit rng)
+  var later = evening
+  late_item = 2 + rng.below(evening.running_order.size - 1)
+  later.running_order.insert(late_item, :segment(Segment {
+    id: "live",
+    length: Length { seconds: 0 },
+  }))
+
+  Drawn { evening: later, late_item, extra }
 }

@@ -111,6 +111,32 @@ fn bookings_qualify(evening: Evening, slots: [Run], end_item: Int) -> Bool {
   true
 }
 
+// The limit that was already broken when the overrun began, if any was.
+fn broken_limit(evening: Evening, slots: [Run], late_item: Int) -> Problem? {
+  var aired = Tally {}
+  for run in bookings(evening, slots) {
+    if run.item < late_item { aired.add(evening, run) }
+  }
+
+  for hour in aired.by_hour.keys().sorted() {
+    seconds = aired.by_hour.get(hour) else 0
+    limit = limit_of(evening, hour)
+    if seconds > limit { return :aired_over_hour_limit(hour, seconds, limit) }
+  }
+
+  for item in evening.running_order {
+    :ad_break(ad_break) = item else continue
+    name = ad_break.program else continue
+    seconds = aired.by_program.get(name) else 0
+    limit = evening.limits.programs.get(name) else panic("no such program")
+    if seconds > limit.seconds {
+      return :aired_over_program_limit(name, seconds, limit.seconds)
+    }
+  }
+
+  none
+}
+
 // Plays the bookings in the order that they air, and says why each one is displaced, if it is.
 fn faults(evening: Evening, slots: [Run]) -> List<Reason?> {
   booked = bookings(evening, slots)
@@ -257,6 +283,11 @@ fn audited(drawn: Drawn) -> Recount? {
   Drawn { evening, late_item, extra } = drawn
   slots = play(evening, late_item, extra)
   overrun = drawn.overrun()
+  if broken_limit(evening, slots, late_item) is some(problem) {
+    expect recount(evening, overrun) fails problem
+    return none
+  }
+
   if not bookings_qualify(evening, slots, late_item) {
     expect recount(evening, overrun) fails Problem.aired_in_breach(_)
     return none
@@ -332,8 +363,8 @@ test "a recount agrees with the model" (kind: Kind, seed: u64) { _ = audited(dra
 test "evenings that agree with the model reach every kind of outcome" {
   set_time_limit(120s)
   var kinds = Set<Text>()
-  for seed in 0..4000 {
-    result = audited(draw(Kind.all[seed % 2], u64(seed / 2))) else {
+  for seed in 0..6000 {
+    result = audited(draw(Kind.all[seed % 3], u64(seed / 3))) else {
       kinds.add("refused")
       continue
     }

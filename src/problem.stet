@@ -1,5 +1,5 @@
 // Why an evening can't be recounted. Each Text is an id or a name from the evening.
-import ./clock { Time }
+import ./clock { Length, Seconds, Time, hour_name }
 
 pub type Problem =
   | repeated_item(Text)
@@ -11,6 +11,8 @@ pub type Problem =
   | window_before_evening(Text)
   | unknown_segment(Text)
   | aired_in_breach(Text)
+  | aired_over_hour_limit(hour: Size, aired: Int, limit: Seconds)
+  | aired_over_program_limit(program: Text, aired: Int, limit: Seconds)
   | too_long
 
 Problem is Shown {
@@ -26,9 +28,18 @@ Problem is Shown {
       :window_before_evening(id) =>
         "the window of commercial {id} ends before the evening starts (write 1 a.m. as 25:00)"
       :unknown_segment(id) => "the running order has no segment with the id {id}"
-      :aired_in_breach(id) =>
-        "commercial {id} aired before the overrun, outside its window or over a limit"
+      :aired_in_breach(id) => "commercial {id} aired before the overrun, outside its window"
+      :aired_over_hour_limit(hour, aired, limit) =>
+        over_limit("the {hour_name(hour)} hour", aired, limit)
+      :aired_over_program_limit(name, aired, limit) =>
+        over_limit("the program {name}", aired, limit)
       :too_long => "the evening runs past 99:59:59"
     }
   }
+}
+
+fn over_limit(place: Str, aired: Seconds, limit: Seconds) -> Text {
+  amount = Length { seconds: aired }
+  allowed = Length { seconds: limit }
+  "{amount} of advertising has already aired in {place}, over its limit of {allowed}"
 }

@@ -4,6 +4,7 @@ import ./bookings { are_slid, is_judged, is_reason_for, keep_bookings, slid_book
 import ./clock { Length, Span }
 import ./evening { Evening }
 import ./moves
+import ./past
 import ./plan { Airing, Plan, is_booking_of }
 import ./problem { Problem }
 import ./rules
@@ -190,6 +191,7 @@ pub fn recount(evening: Evening, overrun: Overrun) -> Recount fails Problem {
   }) else fail Problem.unknown_segment(overrun.segment)
 
   slots = timeline.retime(evening.running_order, plan.slots, late_item, overrun.extra.seconds)
+  past.check_limits(evening, plan, late_item)
 
   var schedule = Schedule(evening, slots)
   reasons = keep_bookings(edit schedule, plan, late_item)

@@ -80,15 +80,68 @@ test "only a segment can run long" {
   }) fails Problem.unknown_segment(id)
 }
 
-test "an evening is refused if what has aired already broke a rule" {
+test "an evening is refused if what has aired missed its window" {
   expect after(
     three_breaks([spot("a", "0:30", "early", from: "18:30")]),
     "1:00",
   ) fails :aired_in_breach("a")
-  expect after(
-    three_breaks([spot("a", "0:30", "early")], per_hour: "0:29"),
-    "1:00",
-  ) fails :aired_in_breach("a")
+}
+
+test "an evening is refused if what has aired is a second over a limit" {
+  spots: List<Commercial> = [spot("a", "0:30", "early"), spot("b", "0:30", "late")]
+  expect after(three_breaks(spots, per_hour: "0:29"), "0:00") fails :aired_over_hour_limit(
+    18,
+    30,
+    29,
+  )
+  expect after(three_breaks(spots, per_hour: "0:30"), "0:00")[0] == "kept at 18:00:00"
+}
+
+// Says why the evening is refused when the segment "news" runs long.
+fn refusal(evening: Evening) -> Text {
+  _ = after(evening, "1:00") catch problem { return "{problem}" }
+  "none"
+}
+
+// "first" has 0:20 before 25:00 and 0:40 after it, and "second" is in the 25:00 hour too.
+test "a refusal names the earliest hour that's over, as the report does, with all that aired in it" {
+  (per_hour, message) = each(
+    ("0:19", "0:20 of advertising has already aired in the 24:00 hour, over its limit of 0:19"),
+    ("0:20", "1:10 of advertising has already aired in the 25:00 hour, over its limit of 0:20"),
+  )
+  evening = evening_of(
+    [
+      segment("film", "6:59:40"),
+      ad_break("b1", "1:00"),
+      ad_break("b2", "0:30"),
+      segment("news", "10:00"),
+    ],
+    [spot("second", "0:30", "b2", to: "19:00"), spot("first", "1:00", "b1")],
+    per_hour,
+  )
+  expect refusal(evening) == message
+}
+
+// The film is listed first in the limits, is booked first, and is the first to go over.
+test "a refusal names the first program in the running order that's over" {
+  var evening = evening_of(
+    [
+      ad_break("empty", "1:00", "Quiz"),
+      ad_break("film", "1:00", "Film"),
+      ad_break("quiz", "1:00", "Quiz"),
+      segment("news", "10:00"),
+      ad_break("later", "1:00", "Quiz"),
+    ],
+    [
+      spot("a", "0:30", "film"),
+      spot("b", "0:30", "quiz"),
+      spot("c", "0:15", "quiz"),
+      spot("d", "0:30", "later"),
+    ],
+  )
+  for name in ["Film", "Quiz"] { evening.limits.programs[name] = length("0:20") }
+  expect refusal(evening)
+    == "0:45 of advertising has already aired in the program Quiz, over its limit of 0:20"
 }
 
 test "a commercial that a join cuts off moves to the first gap after it" {

@@ -1,6 +1,6 @@
 // Writes a recount out for the station's traffic desk.
 import unicode
-import ./clock { Length, Seconds, Span, Time }
+import ./clock { Length, Seconds, Span, Time, hour_name }
 import ./evening { Commercial, Evening, Item }
 import ./recount { Overrun, Reason, Recount }
 import ./totals { Total }
@@ -130,6 +130,5 @@ fn describe_reason(reason: Reason) -> Text {
   }
 }
 
-fn hour_name(hour: Size) -> Text { "{hour.zero_pad(2)}:00" }
 fn time(seconds: Seconds) -> Text { "{Time { seconds }}" }
 fn length(seconds: Seconds) -> Text { "{Length { seconds }}" }

@@ -237,7 +237,12 @@ fn counted(name: Str, stages: [List<Line>], limit: Int, counts: fn(Int, Int) -> 
 }
 
 fn check_report(drawn: Drawn) {
-  result = recount(drawn.evening, drawn.overrun()) catch :aired_in_breach(_) { return }
+  result = recount(drawn.evening, drawn.overrun()) catch :aired_in_breach(_)
+      | :aired_over_hour_limit(_, _, _)
+      | :aired_over_program_limit(_, _, _) {
+    return
+  }
+
   printed = read_report(drawn.evening, report(drawn.evening, drawn.overrun(), result))
 
   // The running order is the one that was recounted.
@@ -259,7 +264,7 @@ test "a report agrees with its own running order" (kind: Kind, seed: u64) {
 }
 
 // The model's tests show that these reach every kind of outcome.
-test "the reports of 4,000 evenings agree with their running orders" {
+test "the reports of 6,000 evenings agree with their running orders" {
   set_time_limit(120s)
   for seed in 0..2000 {
     for kind in Kind.all { check_report(draw(kind, u64(seed))) }

@@ -45,7 +45,7 @@ pub fn by_hour(evening: Evening, stages: Stages, whole: Span) -> Map<Size, Total
   totals
 }
 
-fn seconds_in_hour(airings: [Airing?], hour: Size) -> Int {
+pub fn seconds_in_hour(airings: [Airing?], hour: Size) -> Int {
   proved require airings.size <= most_commercials and hour < hour_count
   claim never panics
   claim result == rules.hour_total(airings, hour)
@@ -74,7 +74,7 @@ pub fn by_program(evening: Evening, stages: Stages) -> Map<Text, Total> {
   totals
 }
 
-fn seconds_in_program(evening: Evening, airings: [Airing?], program: Text) -> Int {
+pub fn seconds_in_program(evening: Evening, airings: [Airing?], program: Text) -> Int {
   proved require is_stage_of(evening, airings)
   claim never panics
   claim result == rules.program_total(evening.running_order, airings, program)

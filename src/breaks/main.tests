@@ -70,6 +70,31 @@ test "an evening with a mistake exits with 1, and says what it is" with scenario
   })
 }
 
+// The example, with another window for C1.
+fn with_first_window(from: Str, to: Str) -> Text {
+  example.replace(`"from": "18:00", "to": "19:00"`, `"from": "` + from + `", "to": "` + to + `"`)
+}
+
+test "an evening is refused if a program is already over its limit" with scenarios {
+  input = with_first_window("18:14:01", "19:00").replace(`"News": "2:30"`, `"News": "0:59"`)
+  message = "1:00 of advertising has already aired in the program News, over its limit of 0:59"
+  with_tool(() => {
+    expect run_command("- news-2 0:00", input)
+      == CommandResult { exit_code: 1, stderr: "breaks: {message}\n" }
+  })
+}
+
+test "an hour that's already over its limit is named before a program" with scenarios {
+  input = example
+    .replace(`"19:00": "0:45"`, `"18:00": "1:45", "19:00": "0:45"`)
+    .replace(`"News": "2:30"`, `"News": "0:59"`)
+  message = "2:30 of advertising has already aired in the 18:00 hour, over its limit of 1:45"
+  with_tool(() => {
+    expect run_command("- quiz 1:00", input)
+      == CommandResult { exit_code: 1, stderr: "breaks: {message}\n" }
+  })
+}
+
 test "a wrong command line or a missing file exits with 2" with scenarios {
   with_tool(() => {
     expect run_command("x news-2 1:00")

@@ -1,0 +1,42 @@
+// Refuses an evening that was over a limit before the overrun, since no recount could keep it.
+import ./clock { hour_count }
+import ./evening { Evening }
+import ./plan { Airing, Plan }
+import ./problem { Problem }
+import ./soundness
+import ./totals
+
+// Fails with the earliest hour that's already over its limit, or else the first such program in the
+// running order.
+pub fn check_limits(evening: Evening, plan: Plan, late_item: Size) fails Problem {
+  proved require plan.is_of(evening)
+  claim never panics
+  claim succeeds == soundness.aired_within_limits(evening, plan, late_item)
+
+  aired = plan.bookings.map(booking => if booking.item < late_item { some(booking) } else { none })
+  check_hours(evening, aired)
+  check_programs(evening, aired)
+}
+
+fn check_hours(evening: Evening, aired: [Airing?]) {
+  for hour in 0..hour_count {
+    seconds = totals.seconds_in_hour(aired, hour)
+    limit = evening.limits.for_hour(hour)
+    if seconds > limit { fail Problem.aired_over_hour_limit(hour, seconds, limit) }
+  }
+}
+
+fn check_programs(evening: Evening, aired: [Airing?]) {
+  var checked = Set<Text>()  // A program can have many breaks, and is only added up once.
+  for item in evening.running_order {
+    program = item.program() else continue
+    if checked.has(program) { continue }
+    checked.add(program)
+
+    seconds = totals.seconds_in_program(evening, aired, program)
+    limit = evening.limits.programs.get(program) else panic("a Plan checks that it has a limit")
+    if seconds > limit.seconds {
+      fail Problem.aired_over_program_limit(program, seconds, limit.seconds)
+    }
+  }
+}
