@@ -4,7 +4,6 @@ part proofs/limits
 import ./clock { Span, hour_count }
 import ./evening { Evening }
 import ./plan { Airing, Plan }
-import ./problem { Problem }
 import ./recount { Reason }
 import ./rules
 import ./schedule { Schedule }
@@ -12,26 +11,23 @@ import ./soundness
 
 // Places each commercial where its booking has slid to, and returns the reason for each one that
 // can't stay there. They're taken in the order that they air, so it's the later ones that a limit
-// displaces, and never one that has aired.
-pub fn keep_bookings(edit schedule: Schedule, plan: Plan, late_item: Size) -> List<Reason?> {
+// displaces. One that has aired stays where it was, even if that's outside its window.
+pub fn keep_bookings(edit schedule: Schedule, plan: Plan) -> List<Reason?> {
+  spec late_item = (old schedule).late_item
   proved require plan.is_of(schedule.evening)
   proved require every airing in schedule.airings { airing is none }
   proved require late_item < plan.slots.size
     and every at in 0..late_item { schedule.slots[at] == plan.slots[at] }
+  proved require soundness.aired_within_limits(schedule.evening, plan, late_item)
   claim never panics
-  claim succeeds == soundness.aired_within_rules(schedule.evening, plan, late_item)
   claim schedule.has_timing_of(old schedule)
-  claim if succeeds {
-    result.size == schedule.airings.size and every at in 0..schedule.airings.size {
-      is_where_booked(schedule, plan, at)
-        and (schedule.airings[at] is not none or plan.bookings[at].item >= late_item)
-    }
+  claim result.size == schedule.airings.size and every at in 0..schedule.airings.size {
+    is_where_booked(schedule, plan, at)
+      and (schedule.airings[at] is not none or plan.bookings[at].item >= late_item)
   }
 
-  claim if succeeds {
-    every at in 0..result.size {
-      is_recorded(schedule.evening, plan, schedule.slots, schedule.airings, at, result[at])
-    }
+  claim every at in 0..result.size {
+    is_recorded(schedule.evening, plan, schedule.slots, schedule.airings, late_item, at, result[at])
   }
 
   var reasons = List<Reason?>.filled(plan.bookings.size, none)
@@ -64,6 +60,7 @@ pub fn keep_bookings(edit schedule: Schedule, plan: Plan, late_item: Size) -> Li
         plan,
         schedule.slots,
         schedule.airings,
+        late_item,
         in_air_order[turn],
         reasons[in_air_order[turn]],
       )
@@ -76,17 +73,19 @@ pub fn keep_bookings(edit schedule: Schedule, plan: Plan, late_item: Size) -> Li
     spec before = schedule.airings
     prove ahead_of(plan, before, commercial) == before
     item = plan.bookings[commercial].item
-    start = slid_start(plan, schedule.slots, commercial)
-    reasons[commercial] = first_fault(schedule, commercial, item, start)
-    if reasons[commercial] is none {
-      schedule.place(commercial, item, start) catch _ { panic("it has no fault") }
-    } else if item < late_item {
+    if item < schedule.late_item {
       proof less_keeps_limits(
         schedule.evening,
         before.with_item_at(commercial, plan.bookings[commercial]),
         soundness.aired(plan, late_item),
       )
-      fail Problem.aired_in_breach(schedule.evening.commercials[commercial].id)
+      schedule.add(commercial, plan.bookings[commercial])
+    } else {
+      start = slid_start(plan, schedule.slots, commercial)
+      reasons[commercial] = first_fault(schedule, commercial, item, start)
+      if reasons[commercial] is none {
+        schedule.place(commercial, item, start) catch _ { panic("it has no fault") }
+      }
     }
 
     prove every turn in 0..done + 1 {
@@ -95,7 +94,6 @@ pub fn keep_bookings(edit schedule: Schedule, plan: Plan, late_item: Size) -> Li
     }
   }
 
-  proof less_keeps_limits(schedule.evening, soundness.aired(plan, late_item), schedule.airings)
   reasons
 }
 
@@ -154,18 +152,21 @@ spec fn booked_start(plan: Plan, slots: [Span], booking: Airing) -> Int {
   slots[booking.item].start + booking.span.start - plan.slots[booking.item].start
 }
 
-// The commercial stands in its booked place if it qualifies there, and otherwise has no place.
+// The commercial stands in its booked place if it has aired or qualifies there, and otherwise has
+// no place.
 pub spec fn is_judged(
   evening: Evening,
   plan: Plan,
   slots: [Span],
   standing: [Airing?],
+  late_item: Int,
   at: Int,
 ) -> Bool {
   booking = plan.bookings.get(at) else return false
   place = standing.get(at) else return false
   start = booked_start(plan, slots, booking)
-  if rules.qualifies(evening, slots, ahead_of(plan, standing, at), at, booking.item, start) {
+  if booking.item < late_item
+      or rules.qualifies(evening, slots, ahead_of(plan, standing, at), at, booking.item, start) {
     place is some(airing) and airing.item == booking.item and airing.span.start == start
   } else {
     place is none
@@ -198,10 +199,11 @@ pub spec fn is_recorded(
   plan: Plan,
   slots: [Span],
   standing: [Airing?],
+  late_item: Int,
   at: Int,
   fault: Reason?,
 ) -> Bool {
-  is_judged(evening, plan, slots, standing, at)
+  is_judged(evening, plan, slots, standing, late_item, at)
     and (fault is none) == (standing[at] is not none)
     and if fault is some(reason) { is_reason_for(evening, plan, slots, standing, at, reason) }
 }

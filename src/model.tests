@@ -99,11 +99,10 @@ fn bookings(evening: Evening, slots: [Run]) -> List<Run> {
   })
 }
 
-// Whether the commercials in the items before `end_item` all qualify where they're booked.
-fn bookings_qualify(evening: Evening, slots: [Run], end_item: Int) -> Bool {
+// Whether the commercials all qualify where they're booked.
+fn bookings_qualify(evening: Evening, slots: [Run]) -> Bool {
   var tally = Tally {}
   for at, run in bookings(evening, slots) {
-    if run.item >= end_item { continue }
     if not tally.allows(evening, slots, evening.commercials[at], run) { return false }
     tally.add(evening, run)
   }
@@ -138,13 +137,17 @@ fn broken_limit(evening: Evening, slots: [Run], late_item: Int) -> Problem? {
 }
 
 // Plays the bookings in the order that they air, and says why each one is displaced, if it is.
-fn faults(evening: Evening, slots: [Run]) -> List<Reason?> {
+// What has aired can't be.
+fn faults(evening: Evening, slots: [Run], late_item: Int) -> List<Reason?> {
   booked = bookings(evening, slots)
   var found = List<Reason?>.filled(booked.size, none), tally = Tally {}
   for slot in slots {
     for at, run in booked {
       if run.item != slot.item { continue }
-      found[at] = tally.fault(evening, slot, evening.commercials[at], run)
+      if run.item > late_item {
+        found[at] = tally.fault(evening, slot, evening.commercials[at], run)
+      }
+
       if found[at] is none { tally.add(evening, run) }
     }
   }
@@ -220,7 +223,7 @@ fn Board.swapped(self, at: Int, may_move: fn(Int) -> Bool) -> Board? {
 fn before_swaps(evening: Evening, slots: [Run], late_item: Int) -> Board {
   var board = Board { evening, slots, late_item, runs: [] }, waiting = List<Int>()
   booked = bookings(evening, slots)
-  for at, fault in faults(evening, slots) {
+  for at, fault in faults(evening, slots, late_item) {
     board.runs.push(if fault is none { booked[at] } else { none })
     if fault is not none { waiting.push(at) }
   }
@@ -274,7 +277,8 @@ fn check_who_gave_way(before: Board, after: Board, booked: [Run]) {
 }
 
 fn run_of(outcome: Outcome) -> Run? {
-  (:kept(airing) | :moved(airing, _)) = outcome else return none
+  (:kept(airing) | :moved(airing, _) | :owed(:aired_outside_window(airing))) =
+    outcome else return none
   Run { item: airing.item, start: airing.span.start, end: airing.span.end }
 }
 
@@ -288,11 +292,6 @@ fn audited(drawn: Drawn) -> Recount? {
     return none
   }
 
-  if not bookings_qualify(evening, slots, late_item) {
-    expect recount(evening, overrun) fails Problem.aired_in_breach(_)
-    return none
-  }
-
   result = recount(evening, overrun)
   expect result.slots.map(slot => (Int(slot.start), Int(slot.end)))
     == slots.map(slot => (slot.start, slot.end))
@@ -301,8 +300,24 @@ fn audited(drawn: Drawn) -> Recount? {
   booked = bookings(evening, slots)
   var tally = Tally {}
   for at, outcome in result.outcomes {
-    if booked[at].item < late_item { expect outcome is :kept(_) }
+    if booked[at].item > late_item { continue }
+    run = booked[at]
+    window = evening.commercials[at].window
+    expect run_of(outcome) == run
+    if window.from.seconds <= run.start and run.end <= window.to.seconds {
+      expect outcome is :kept(_)
+    } else {
+      expect outcome is :owed(:aired_outside_window(_))
+    }
+
+    tally.add(evening, run)
+  }
+
+  // The rest have to qualify beside all that has aired, owed or not.
+  for at, outcome in result.outcomes {
+    if booked[at].item < late_item { continue }
     run = run_of(outcome) else continue
+    expect outcome is not :owed(_)
     expect (outcome is :kept(_)) == (run == booked[at])
     expect outcome is :kept(_) or run.item > late_item
     expect tally.allows(evening, slots, evening.commercials[at], run)
@@ -314,7 +329,7 @@ fn audited(drawn: Drawn) -> Recount? {
   check_swaps(unswapped, board, booked)
   check_who_gave_way(unswapped, board, booked)
   for at, outcome in result.outcomes {
-    if outcome is :owed(_) {
+    if outcome is :owed(_) and booked[at].item > late_item {
       expect board.places(at).is_empty() and board.swapped(at, _ => true) is none
     }
 
@@ -324,7 +339,8 @@ fn audited(drawn: Drawn) -> Recount? {
   }
 
   // One that still qualified is never owed, and each of the others is reported with its fault.
-  for at, fault in faults(evening, slots) {
+  for at, fault in faults(evening, slots, late_item) {
+    if booked[at].item < late_item { continue }
     match result.outcomes[at] {
       :kept(_) => {}
       :moved(_, reason) => expect reason == (fault else :makes_room)
@@ -351,9 +367,7 @@ fn audited(drawn: Drawn) -> Recount? {
       == tallies.map(counted => counted.by_program.get(name) else 0)
   }
 
-  if bookings_qualify(evening, slots, slots.size) {
-    expect result.outcomes.all(outcome => outcome is :kept(_))
-  }
+  if bookings_qualify(evening, slots) { expect result.outcomes.all(outcome => outcome is :kept(_)) }
 
   result
 }
@@ -373,12 +387,14 @@ test "evenings that agree with the model reach every kind of outcome" {
       kinds.add(match outcome {
         :kept(_) => "kept"
         :moved(_, reason) => "moved {reason}"
+        :owed(:aired_outside_window(_)) => "aired"
         :owed(reason) => "owed {reason}"
       })
     }
   }
 
   expect kinds.has("kept") and kinds.has("refused") and kinds.has("moved makes_room")
+  expect kinds.has("aired")
   for reason in ["cut_by_join", "misses_window", "over_program_limit", "over_hour_limit(24)"] {
     expect kinds.has("moved {reason}") and kinds.has("owed {reason}")
   }

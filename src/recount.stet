@@ -16,24 +16,26 @@ import ./totals { Stages, Total }
 // The segment with this id runs longer than planned.
 pub data Overrun { segment: Text, extra: Length }
 
-// Why a commercial lost the place that it was booked in.
+// Why a commercial is moved or owed.
 pub type Reason =
   | cut_by_join
   | misses_window
   | over_program_limit
   | over_hour_limit(hour: Size)
   | makes_room
+  | aired_outside_window(Airing)  // It's owed, though it aired there before the overrun.
 
 pub type Outcome =
   | kept(Airing)  // It has its booked place in its break, which may have slid.
   | moved(Airing, Reason)
   | owed(Reason)
 
+// When the commercial is on the air. An owed one has an airing only if it aired outside its window.
 pub fn Outcome.airing(self) -> Airing? {
-  claim (result is none) == (self is :owed(_))
+  claim (result is none) == (self is :owed(reason) and reason is not :aired_outside_window(_))
 
   match self {
-    :kept(airing) | :moved(airing, _) => airing
+    :kept(airing) | :moved(airing, _) | :owed(:aired_outside_window(airing)) => airing
     :owed(_) => none
   }
 }
@@ -46,7 +48,7 @@ pub data Recount {
   programs: Map<Text, Total>,
 
   // The steps on the way, for the claims.
-  standing: ProofOnly<List<Airing?>>,      // The bookings that still qualify where they've slid to.
+  standing: ProofOnly<List<Airing?>>,      // The bookings that have aired, or still qualify.
   before_swaps: ProofOnly<List<Airing?>>,  // Those, and the free places that the others then took.
   stages: ProofOnly<Stages>,               // What the totals add up.
 }
@@ -66,7 +68,7 @@ pub fn recount(evening: Evening, overrun: Overrun) -> Recount fails Problem {
   claim if soundness.is_well_formed(evening) {
     succeeds
       == (soundness.still_ends_in_time(evening.start.seconds, items, late, overrun.extra.seconds)
-        and soundness.aired_within_rules(evening, Plan(evening), late))
+        and soundness.aired_within_limits(evening, Plan(evening), late))
   }
 
   // The plan, which later claims compare with, is the evening that the station supplied.
@@ -84,27 +86,38 @@ pub fn recount(evening: Evening, overrun: Overrun) -> Recount fails Problem {
     }
   }
 
-  // Each commercial has one outcome. If it isn't owed, it airs alone, in a break and in its window.
+  // Each commercial has one outcome. If it airs, it's alone and in a break, and unless that was
+  // before the overrun, it's in its window.
   claim if succeeds {
-    rules.are_well_placed(evening, result.slots, result.airings())
+    rules.are_well_placed(evening, result.slots, result.airings(), late)
   }
 
   claim if succeeds { rules.are_apart(result.airings()) }
 
-  // It's called kept just if it has its booked place in its break, wherever the break now is.
+  // An advertiser is owed just if it doesn't get an airing in the window that it bought.
   claim if succeeds {
     every at, each in result.outcomes {
-      if each.airing() is some(airing) {
+      (each is not :owed(_))
+        == (each.airing() is some(airing)
+          and rules.is_in_window(evening, at, airing.span.start, airing.span.end))
+    }
+  }
+
+  // One that isn't owed is called kept just if it has its booked place in its break, wherever the
+  // break now is.
+  claim if succeeds {
+    every at, each in result.outcomes {
+      if each is :kept(airing) | :moved(airing, _) {
         (each is :kept(_)) == is_booking_of(evening, result.slots, at, airing)
       }
     }
   }
 
-  // A booking stands just if it qualifies beside those that stand ahead of it, so it's the later
-  // commercial that a limit displaces.
+  // A booking that hasn't aired stands just if it qualifies beside those that stand ahead of it, so
+  // it's the later commercial that a limit displaces.
   claim if succeeds {
     result.standing.size == result.outcomes.size and every at in 0..result.standing.size {
-      is_judged(evening, result.plan, result.slots, result.standing, at)
+      is_judged(evening, result.plan, result.slots, result.standing, late, at)
     }
   }
 
@@ -117,10 +130,13 @@ pub fn recount(evening: Evening, overrun: Overrun) -> Recount fails Problem {
     }
   }
 
-  // One whose booking stands is never owed, and if it moves, that's reported as making room.
+  // One that hasn't aired and whose booking stands is never owed, and if it moves, that's reported
+  // as making room.
   claim if succeeds {
     every at, each in result.outcomes {
-      if result.standing[at] is not none { each is :kept(_) | :moved(_, :makes_room) }
+      if result.standing[at] is some(booking) and booking.item >= late {
+        each is :kept(_) | :moved(_, :makes_room)
+      }
     }
   }
 
@@ -139,26 +155,32 @@ pub fn recount(evening: Evening, overrun: Overrun) -> Recount fails Problem {
     rules.cannot_go_back(evening, result.slots, result.stages.slid, result.airings())
   }
 
-  // No hour and no program is over its limit.
+  // No hour and no program is over its limit, counting every second that airs, owed or not.
   claim if succeeds { rules.keeps_hour_limits(evening, result.airings()) }
   claim if succeeds { rules.keeps_program_limits(evening, result.airings()) }
 
-  // What has aired stays as it was, and nothing else is put in the past.
+  // What has aired stays as it was, and is owed if it missed its window. Nothing else is put in the
+  // past.
   claim if succeeds {
     result.plan.bookings.size == result.outcomes.size
       and every at, booking in result.plan.bookings {
         if booking.item < late {
-          result.outcomes[at] == :kept(booking)
+          if rules.is_in_window(evening, at, booking.span.start, booking.span.end) {
+            result.outcomes[at] == :kept(booking)
+          } else {
+            result.outcomes[at] == :owed(:aired_outside_window(booking))
+          }
         } else {
           if result.outcomes[at].airing() is some(airing) { airing.item > late }
         }
       }
   }
 
-  // Nothing is owed while there's a place for it.
+  // Nothing is owed while there's a place for it, unless it has aired.
   claim if succeeds {
     every at, each in result.outcomes {
       each is not :owed(_)
+        or each is :owed(:aired_outside_window(_))
         or rules.qualifies_nowhere(evening, result.slots, result.airings(), at, late)
     }
   }
@@ -166,7 +188,9 @@ pub fn recount(evening: Evening, overrun: Overrun) -> Recount fails Problem {
   // Nor while moving one other commercial would make a place for it.
   claim if succeeds {
     every at, each in result.outcomes {
-      each is not :owed(_) or rules.no_swap_saves(evening, result.slots, result.airings(), at, late)
+      each is not :owed(_)
+        or each is :owed(:aired_outside_window(_))
+        or rules.no_swap_saves(evening, result.slots, result.airings(), at, late)
     }
   }
 
@@ -193,8 +217,8 @@ pub fn recount(evening: Evening, overrun: Overrun) -> Recount fails Problem {
   slots = timeline.retime(evening.running_order, plan.slots, late_item, overrun.extra.seconds)
   past.check_limits(evening, plan, late_item)
 
-  var schedule = Schedule(evening, slots)
-  reasons = keep_bookings(edit schedule, plan, late_item)
+  var schedule = Schedule(evening, slots, late_item)
+  reasons = keep_bookings(edit schedule, plan)
   spec standing = schedule.airings
   slid = slid_bookings(plan, slots)
   before_swaps = moves.place_displaced(edit schedule, slid, late_item)
@@ -227,12 +251,17 @@ fn outcome(schedule: Schedule, plan: Plan, commercial: Size, reason: Reason?) ->
   proved require schedule.airings[commercial] is not none or reason is not none
   proved require soundness.items_have_own_ids(schedule.evening.running_order)
   claim never panics
-  claim if result.airing() is some(airing) {
+  claim if result is :kept(airing) | :moved(airing, _) {
     (result is :kept(_)) == is_booking_of(schedule.evening, schedule.slots, commercial, airing)
   }
 
   airing = schedule.airings[commercial]
     else return :owed(reason else panic("a swap leaves both commercials placed"))
+
+  // A schedule has nothing outside its window, apart from what aired before the overrun.
+  if not schedule.evening.commercials[commercial].window.holds(airing.span) {
+    return :owed(:aired_outside_window(airing))
+  }
 
   // A swap may have freed the booked place of one that was displaced.
   if airing.item == plan.bookings[commercial].item

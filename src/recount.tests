@@ -19,6 +19,7 @@ fn describe(reason: Reason) -> Text {
     :over_program_limit => "program"
     :over_hour_limit(hour) => "hour {hour}"
     :makes_room => "room"
+    :aired_outside_window(airing) => "aired at {Time { seconds: airing.span.start }}"
   }
 }
 
@@ -80,11 +81,24 @@ test "only a segment can run long" {
   }) fails Problem.unknown_segment(id)
 }
 
-test "an evening is refused if what has aired missed its window" {
-  expect after(
-    three_breaks([spot("a", "0:30", "early", from: "18:30")]),
-    "1:00",
-  ) fails :aired_in_breach("a")
+test "a commercial that aired outside its window is owed, and doesn't air again" {
+  (from, to) = each(("18:00:01", "26:00"), ("18:30", "26:00"), ("17:00", "18:00:29"))
+  evening = three_breaks([spot("a", "0:30", "early", from, to), spot("b", "0:30", "late")])
+  expect after(evening, "1:00") == ["owed, aired at 18:00:00", "kept at 18:59:00"]
+}
+
+// "aired" could be in "next", and "b" would then have the hour's room.
+test "a commercial that aired outside its window uses up its hour, and doesn't make room" {
+  evening = three_breaks(
+    [spot("aired", "0:30", "early", from: "19:00"), spot("b", "0:30", "late", to: "19:00")],
+    per_hour: "0:30",
+  )
+  expect after(evening, "0:00") == ["owed, aired at 18:00:00", "owed, hour 18"]
+}
+
+test "a window that ends before the evening starts is refused, even if its commercial has aired" {
+  evening = three_breaks([spot("a", "0:30", "early", "17:00", "18:00")])
+  expect after(evening, "1:00") fails :window_before_evening("a")
 }
 
 test "an evening is refused if what has aired is a second over a limit" {

@@ -45,7 +45,12 @@ fn running_order_rows(evening: Evening, overrun: Overrun, recount: Recount) -> L
   for at, outcome in recount.outcomes {
     airing = outcome.airing() else continue
     Commercial { id, advertiser, booked_in, .. } = evening.commercials[at]
-    change = if outcome is :moved(_, _) { "moved from {booked_in}" } else { "" }
+    change = match outcome {
+      :kept(_) => ""
+      :moved(_, _) => "moved from {booked_in}"
+      :owed(reason) => describe_reason(reason)
+    }
+
     aired[airing.item].push(
       (airing.span.start, timed_row(airing.span, "  {id} {advertiser}", change))
     )
@@ -127,6 +132,7 @@ fn describe_reason(reason: Reason) -> Text {
     :over_program_limit => "over its program's limit"
     :over_hour_limit(hour) => "over the {hour_name(hour)} hour's limit"
     :makes_room => "makes room for another"
+    :aired_outside_window(_) => "aired outside its window"
   }
 }
 

@@ -134,8 +134,13 @@ fn check_items(drawn: Drawn, printed: Printed) {
   }
 }
 
-// Each commercial is listed in its turn below its break, whole and within its window.
-fn check_aired(evening: Evening, printed: Printed) {
+fn is_in_window(spot: Commercial, line: Line) -> Bool {
+  spot.window.from.seconds <= line.start and line.end <= spot.window.to.seconds
+}
+
+// Each commercial is listed in its turn below its break, whole, and within its window unless it
+// aired before the overrun.
+fn check_aired(evening: Evening, late_item: Int, printed: Printed) {
   var now = 0
   for at, line in printed.aired {
     spot = evening.commercials[at]
@@ -143,24 +148,28 @@ fn check_aired(evening: Evening, printed: Printed) {
     expect line.end - line.start == spot.length.seconds
     expect max(now, printed.items[line.item].start) <= line.start
     expect line.end <= printed.items[line.item].end
-    expect spot.window.from.seconds <= line.start and line.end <= spot.window.to.seconds
+    expect line.item < late_item or is_in_window(spot, line)
     now = line.end
   }
 }
 
 // MOVED has just those that the running order shows out of their booked places, and OWED just those
-// that it leaves out.
+// that it leaves out or shows outside their windows.
 fn check_moved_and_owed(evening: Evening, printed: Printed, outcomes: [Outcome]) {
   var moved = List<Row>(), owed = List<Row>()
   for at, spot in evening.commercials {
+    window = "{clock(spot.window.from.seconds)} to {clock(spot.window.to.seconds)}"
+    bought: Row = [spot.id, spot.advertiser, minutes(spot.length.seconds), window]
     line = printed.aired.get(at) else {
-      window = "{clock(spot.window.from.seconds)} to {clock(spot.window.to.seconds)}"
-      owed.push([spot.id, spot.advertiser, minutes(spot.length.seconds), window, why(outcomes[at])])
+      owed.push(bought + [why(outcomes[at])])
       continue
     }
 
     booked = booking(evening, printed.items, at)
-    if (line.item, line.start) == (booked.item, booked.start) {
+    if not is_in_window(spot, line) {
+      expect line == Line { ..booked, change: "aired outside its window" }
+      owed.push(bought + ["aired outside its window"])
+    } else if (line.item, line.start) == (booked.item, booked.start) {
       expect line.change == ""
     } else {
       expect line.change == "moved from {spot.booked_in}"
@@ -188,6 +197,7 @@ fn why(outcome: Outcome) -> Text {
     :over_program_limit => "over its program's limit"
     :over_hour_limit(hour) => "over the {clock(hour * 3600)[..5]} hour's limit"
     :makes_room => "makes room for another"
+    :aired_outside_window(_) => panic("the running order should show it where it aired")
   }
 }
 
@@ -237,8 +247,7 @@ fn counted(name: Str, stages: [List<Line>], limit: Int, counts: fn(Int, Int) -> 
 }
 
 fn check_report(drawn: Drawn) {
-  result = recount(drawn.evening, drawn.overrun()) catch :aired_in_breach(_)
-      | :aired_over_hour_limit(_, _, _)
+  result = recount(drawn.evening, drawn.overrun()) catch :aired_over_hour_limit(_, _, _)
       | :aired_over_program_limit(_, _, _) {
     return
   }
@@ -254,7 +263,7 @@ fn check_report(drawn: Drawn) {
   }
 
   check_items(drawn, printed)
-  check_aired(drawn.evening, printed)
+  check_aired(drawn.evening, drawn.late_item, printed)
   check_moved_and_owed(drawn.evening, printed, result.outcomes)
   check_totals(drawn.evening, printed)
 }

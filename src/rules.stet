@@ -31,8 +31,8 @@ pub spec fn seconds_sold(commercials: [Commercial], id: Str) -> Int {
   commercials.sum(each => if each.booked_in == id { each.length.seconds } else { 0 })
 }
 
-// The commercial airs whole, inside a break and inside its window.
-pub spec fn is_well_placed(
+// The commercial airs whole, inside a break.
+pub spec fn is_in_break(
   evening: Evening,
   slots: [Span],
   commercial: Int,
@@ -46,14 +46,39 @@ pub spec fn is_well_placed(
     and end - start == evening.commercials[commercial].length.seconds
     and slots[item].start <= start
     and end <= slots[item].end
+}
+
+pub spec fn is_in_window(evening: Evening, commercial: Int, start: Int, end: Int) -> Bool {
+  0 <= commercial < evening.commercials.size
     and evening.commercials[commercial].window.from.seconds <= start
     and end <= evening.commercials[commercial].window.to.seconds
 }
 
-pub spec fn are_well_placed(evening: Evening, slots: [Span], airings: [Airing?]) -> Bool {
+// The commercial airs whole, inside a break and inside its window.
+pub spec fn is_well_placed(
+  evening: Evening,
+  slots: [Span],
+  commercial: Int,
+  item: Int,
+  start: Int,
+  end: Int,
+) -> Bool {
+  is_in_break(evening, slots, commercial, item, start, end)
+    and is_in_window(evening, commercial, start, end)
+}
+
+// Each is whole and inside a break. Only one that aired before `late_item` can miss its window.
+pub spec fn are_well_placed(
+  evening: Evening,
+  slots: [Span],
+  airings: [Airing?],
+  late_item: Int,
+) -> Bool {
   airings.size == evening.commercials.size and every commercial in 0..airings.size {
     if airings[commercial] is some(airing) {
-      is_well_placed(evening, slots, commercial, airing.item, airing.span.start, airing.span.end)
+      is_in_break(evening, slots, commercial, airing.item, airing.span.start, airing.span.end)
+        and (airing.item < late_item
+          or is_in_window(evening, commercial, airing.span.start, airing.span.end))
     }
   }
 }

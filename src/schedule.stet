@@ -1,5 +1,5 @@
 // Which commercial airs when. A schedule accepts only placements that keep every rule, so the code
-// that chooses them is free to try anything.
+// that chooses them is free to try anything. Only what has already aired can be outside its window.
 import ./clock { Seconds, Span, hour_count, seconds_per_hour }
 import ./evening { Evening }
 import ./plan { Airing }
@@ -9,6 +9,7 @@ pub type Schedule {
   pub readonly evening: read Evening,
   pub readonly slots: [Span],           // One for each item of the running order.
   pub readonly airings: List<Airing?>,  // One for each commercial, and none if it isn't placed.
+  pub readonly late_item: Size,         // The segment that runs long. What's before it has aired.
 
   // These follow from the airings, and are kept so that a placement is quick to test.
   hour_seconds: List<Int>,
@@ -17,7 +18,7 @@ pub type Schedule {
 }
   claim @slots.size == @evening.running_order.size and rules.are_in_order(@slots)
   claim rules.programs_have_limits(@evening)
-  claim rules.are_well_placed(@evening, @slots, @airings)
+  claim rules.are_well_placed(@evening, @slots, @airings, @late_item)
   claim rules.keeps_hour_limits(@evening, @airings)
   claim rules.keeps_program_limits(@evening, @airings)
   claim every one in 0..@airings.size {
@@ -56,7 +57,7 @@ pub spec fn Schedule.fits(self, commercial: Int, place: Airing) -> Bool {
 
 // It's the same evening, with the same timing.
 pub spec fn Schedule.has_timing_of(self, other: Schedule) -> Bool {
-  identical(@evening, other.evening) and @slots == other.slots
+  identical(@evening, other.evening) and @slots == other.slots and @late_item == other.late_item
 }
 
 // What stops a commercial from starting at a given second.
@@ -68,10 +69,12 @@ pub type Obstacle =
   | taken(until: Seconds)
 
 // Returns a schedule with nothing placed.
-pub fn Schedule.new(evening: Evening, slots: [Span]) -> Schedule {
+pub fn Schedule.new(evening: Evening, slots: [Span], late_item: Size) -> Schedule {
   require slots.size == evening.running_order.size
   proved require rules.are_in_order(slots) and rules.programs_have_limits(evening)
-  claim identical(result.evening, evening) and result.slots == slots
+  claim identical(result.evening, evening)
+    and result.slots == slots
+    and result.late_item == late_item
   claim every airing in result.airings { airing is none }
 
   var program_room = Map<Text, Int>()
@@ -81,6 +84,7 @@ pub fn Schedule.new(evening: Evening, slots: [Span]) -> Schedule {
     evening,
     slots,
     airings: List<Airing?>.filled(evening.commercials.size, none),
+    late_item,
     hour_seconds: List.filled(hour_count, 0),
     program_room,
     occupants: List<List<Size>>.filled(slots.size, []),
@@ -165,8 +169,28 @@ pub fn Schedule.place(edit self, commercial: Size, item: Size, start: Int) fails
 
   if @obstacle(commercial, item, start) is some(obstacle) { fail obstacle }
 
-  span = Span { start, end: start + @evening.commercials[commercial].length.seconds }
-  @airings[commercial] = Airing { item, span }
+  end = start + @evening.commercials[commercial].length.seconds
+  @add(commercial, Airing { item, span: Span { start, end } })
+}
+
+// Puts a commercial on the air without testing it, which is how one that has aired is counted. Its
+// caller has to prove that the rules are kept.
+pub fn Schedule.add(edit self, commercial: Size, airing: Airing) {
+  proved require commercial < @airings.size and @airings[commercial] is none
+  spec after = (old @airings).with_item_at(commercial, airing)
+  proved require rules.are_well_placed(@evening, @slots, after, @late_item)
+  proved require rules.keeps_hour_limits(@evening, after)
+  proved require rules.keeps_program_limits(@evening, after)
+  proved require every other in @airings {
+    not rules.clashes(other, airing.item, airing.span.start, airing.span.end)
+  }
+
+  claim never panics
+  claim @has_timing_of(old self)
+  claim @airings == (old @airings).with_item_at(commercial, airing)
+
+  Airing { item, span } = airing
+  @airings[commercial] = airing
   @occupants[item].push(commercial)
   add_to_hours(edit @hour_seconds, span, 1)
   if @evening.running_order[item].program() is some(program) {
@@ -180,7 +204,9 @@ pub fn Schedule.remove(edit self, commercial: Size) {
   claim never panics
   claim @has_timing_of(old self)
   claim @airings == (old @airings).with_item_at(commercial, none)
-  claim if (old @airings)[commercial] is some(airing) { @fits(commercial, airing) }
+  claim if (old @airings)[commercial] is some(airing) and airing.item >= @late_item {
+    @fits(commercial, airing)
+  }
 
   Airing { item, span } = @airings[commercial] else return
   @airings[commercial] = none

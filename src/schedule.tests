@@ -20,7 +20,7 @@ fn at(text: Str) -> Int { time(text).seconds }
 test "a commercial has to be wholly inside a break and its window" {
   evening = straddling()
   slots = Plan(evening).slots
-  schedule = Schedule(evening, slots)
+  schedule = Schedule(evening, slots, late_item: 0)
   expect schedule.obstacle(0, 0, at("18:10")) == :outside_break
   expect schedule.obstacle(0, 1, at("18:57:59")) == :outside_break
   expect schedule.obstacle(0, 1, at("19:01:31")) == :outside_break
@@ -33,7 +33,7 @@ test "a commercial has to be wholly inside a break and its window" {
 test "a commercial that straddles the hour needs room for its seconds in each" {
   evening = straddling(at_18: "0:10", at_19: "0:20")
   slots = Plan(evening).slots
-  var schedule = Schedule(evening, slots)
+  var schedule = Schedule(evening, slots, late_item: 0)
   expect schedule.place(0, 1, at("18:59:49")) fails :hour_full(18)
   expect schedule.place(0, 1, at("18:59:51")) fails :hour_full(19)
   schedule.place(0, 1, at("18:59:50"))
@@ -43,7 +43,7 @@ test "a commercial that straddles the hour needs room for its seconds in each" {
 test "two commercials can't overlap or overfill their program, until one is removed" {
   evening = straddling(in_news: "1:00")
   slots = Plan(evening).slots
-  var schedule = Schedule(evening, slots)
+  var schedule = Schedule(evening, slots, late_item: 0)
   schedule.place(0, 1, at("18:59"))
   expect schedule.place(1, 1, at("18:58:31")) fails :taken(at("18:59:30"))
   schedule.place(1, 1, at("18:58:30"))

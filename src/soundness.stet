@@ -63,12 +63,6 @@ pub spec fn still_ends_in_time(start: Int, items: [Item], late_item: Int, extra:
       <= last_second
 }
 
-// The commercials before the overrun were in their windows and within every limit.
-pub spec fn aired_within_rules(evening: Evening, plan: Plan, late_item: Int) -> Bool {
-  rules.are_well_placed(evening, plan.slots, aired(plan, late_item))
-    and aired_within_limits(evening, plan, late_item)
-}
-
 // The commercials before the overrun were within every limit, in or out of their windows.
 pub spec fn aired_within_limits(evening: Evening, plan: Plan, late_item: Int) -> Bool {
   rules.keeps_hour_limits(evening, aired(plan, late_item))
