@@ -17,6 +17,7 @@ pub fn place_displaced(
   homes: [Airing?],
   late_item: Size,
 ) -> ProofOnly<List<Airing?>> {
+  proved require late_item == schedule.late_item
   proved require late_item < schedule.slots.size and are_homes(schedule.evening, homes)
   proved require every at, home in homes {
     schedule.airings[at] is none or schedule.airings[at] == home
@@ -133,7 +134,7 @@ fn swap_in(
   choices: [List<Size>],
   late_item: Size,
 ) -> Bool {
-  proved require homes.size == schedule.airings.size
+  proved require late_item == schedule.late_item and homes.size == schedule.airings.size
   proved require are_all_choices(schedule.evening, schedule.slots, late_item, choices)
   claim never panics
   claim schedule.has_timing_of(old schedule)
@@ -166,6 +167,10 @@ fn move_back(edit schedule: Schedule, homes: [Airing?]) -> Bool {
   proved require are_homes(schedule.evening, homes)
   proved require every at, place in homes {
     if place is some(home) and schedule.airings[at] is none { not schedule.fits(at, home) }
+  }
+
+  proved require every at, place in schedule.airings {
+    if place is some(airing) and airing.item < schedule.late_item { place == homes[at] }
   }
 
   claim never panics
@@ -381,7 +386,7 @@ fn make_room(
   choices: [List<Size>],
   late_item: Size,
 ) -> Bool {
-  proved require homes.size == schedule.airings.size
+  proved require late_item == schedule.late_item and homes.size == schedule.airings.size
   proved require are_all_choices(schedule.evening, schedule.slots, late_item, choices)
   proved require commercial < schedule.airings.size and schedule.airings[commercial] is none
   claim never panics
@@ -448,6 +453,7 @@ fn give_way(
   choices: [List<Size>],
   late_item: Size,
 ) -> Bool {
+  proved require late_item == schedule.late_item
   proved require are_all_choices(schedule.evening, schedule.slots, late_item, choices)
   proved require max(other, commercial) < schedule.airings.size
     and schedule.airings[commercial] is none

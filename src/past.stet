@@ -3,13 +3,14 @@ import ./clock { hour_count }
 import ./evening { Evening }
 import ./plan { Airing, Plan }
 import ./problem { Problem }
+import ./rules
 import ./soundness
 import ./totals
 
 // Fails with the earliest hour that's already over its limit, or else the first such program in the
 // running order.
 pub fn check_limits(evening: Evening, plan: Plan, late_item: Size) fails Problem {
-  proved require plan.is_of(evening)
+  proved require plan.is_of(evening) and rules.programs_have_limits(evening)
   claim never panics
   claim succeeds == soundness.aired_within_limits(evening, plan, late_item)
 
@@ -19,6 +20,10 @@ pub fn check_limits(evening: Evening, plan: Plan, late_item: Size) fails Problem
 }
 
 fn check_hours(evening: Evening, aired: [Airing?]) {
+  proved require totals.is_stage_of(evening, aired)
+  claim never panics
+  claim succeeds == rules.keeps_hour_limits(evening, aired)
+
   for hour in 0..hour_count {
     seconds = totals.seconds_in_hour(aired, hour)
     limit = evening.limits.for_hour(hour)
@@ -27,8 +32,17 @@ fn check_hours(evening: Evening, aired: [Airing?]) {
 }
 
 fn check_programs(evening: Evening, aired: [Airing?]) {
+  proved require totals.is_stage_of(evening, aired) and rules.programs_have_limits(evening)
+  claim never panics
+  claim succeeds == rules.keeps_program_limits(evening, aired)
+
   var checked = Set<Text>()  // A program can have many breaks, and is only added up once.
-  for item in evening.running_order {
+  for done, item in evening.running_order {
+    invariant every name in checked { rules.keeps_program_limit(evening, aired, name) }
+    invariant every at in 0..done {
+      if evening.running_order[at].program() is some(name) { checked.has(name) }
+    }
+
     program = item.program() else continue
     if checked.has(program) { continue }
     checked.add(program)
@@ -38,5 +52,9 @@ fn check_programs(evening: Evening, aired: [Airing?]) {
     if seconds > limit.seconds {
       fail Problem.aired_over_program_limit(program, seconds, limit.seconds)
     }
+  }
+
+  prove every name, _ in evening.limits.programs {
+    checked.has(name) or rules.program_total(evening.running_order, aired, name) == 0
   }
 }

@@ -147,6 +147,12 @@ pub spec fn keeps_program_limits(evening: Evening, airings: [Airing?]) -> Bool {
   }
 }
 
+pub spec fn keeps_program_limit(evening: Evening, airings: [Airing?], program: Text) -> Bool {
+  if evening.limits.programs.get(program) is some(limit) {
+    program_total(evening.running_order, airings, program) <= limit.seconds
+  }
+}
+
 // The commercial could be added at `start`, in the break at `item`, with every rule still kept.
 pub spec fn qualifies(
   evening: Evening,

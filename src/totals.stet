@@ -15,7 +15,7 @@ pub spec fn Stages.are_of(self, evening: Evening) -> Bool {
   is_stage_of(evening, @booked) and is_stage_of(evening, @slid) and is_stage_of(evening, @placed)
 }
 
-spec fn is_stage_of(evening: Evening, airings: [Airing?]) -> Bool {
+pub spec fn is_stage_of(evening: Evening, airings: [Airing?]) -> Bool {
   airings.size <= most_commercials and every each in airings {
     if each is some(airing) { airing.item < evening.running_order.size }
   }
