@@ -13,6 +13,9 @@ pub fn check_limits(evening: Evening, plan: Plan, late_item: Size) fails Problem
   proved require plan.is_of(evening) and rules.programs_have_limits(evening)
   claim never panics
   claim succeeds == soundness.aired_within_limits(evening, plan, late_item)
+  claim if fails Problem(problem) {
+    soundness.names_first_broken_limit(evening, soundness.aired(plan, late_item), problem)
+  }
 
   aired = plan.bookings.map(booking => if booking.item < late_item { some(booking) } else { none })
   check_hours(evening, aired)
@@ -23,6 +26,7 @@ fn check_hours(evening: Evening, aired: [Airing?]) {
   proved require totals.is_stage_of(evening, aired)
   claim never panics
   claim succeeds == rules.keeps_hour_limits(evening, aired)
+  claim if fails Problem(problem) { soundness.names_first_broken_limit(evening, aired, problem) }
 
   for hour in 0..hour_count {
     seconds = totals.seconds_in_hour(aired, hour)
@@ -33,8 +37,10 @@ fn check_hours(evening: Evening, aired: [Airing?]) {
 
 fn check_programs(evening: Evening, aired: [Airing?]) {
   proved require totals.is_stage_of(evening, aired) and rules.programs_have_limits(evening)
+  proved require rules.keeps_hour_limits(evening, aired)
   claim never panics
   claim succeeds == rules.keeps_program_limits(evening, aired)
+  claim if fails Problem(problem) { soundness.names_first_broken_limit(evening, aired, problem) }
 
   var checked = Set<Text>()  // A program can have many breaks, and is only added up once.
   for done, item in evening.running_order {

@@ -71,6 +71,13 @@ pub fn recount(evening: Evening, overrun: Overrun) -> Recount fails Problem {
         and soundness.aired_within_limits(evening, Plan(evening), late))
   }
 
+  // If its only fault is that it was already over a limit, the refusal says which, and by how much.
+  claim if soundness.is_well_formed(evening)
+      and soundness.still_ends_in_time(evening.start.seconds, items, late, overrun.extra.seconds)
+      and fails Problem(problem) {
+    soundness.names_first_broken_limit(evening, soundness.aired(Plan(evening), late), problem)
+  }
+
   // The plan, which later claims compare with, is the evening that the station supplied.
   claim if succeeds { result.plan.is_of(evening) }
 

@@ -1,6 +1,8 @@
 // Which evenings have to be accepted, and which refused. None of this runs.
+import ./clock { hour_count }
 import ./evening { Commercial, Evening, Item }
 import ./plan { Airing, Plan }
+import ./problem { Problem }
 import ./rules
 
 // 99:59:59, the last time that can be written.
@@ -67,6 +69,37 @@ pub spec fn still_ends_in_time(start: Int, items: [Item], late_item: Int, extra:
 pub spec fn aired_within_limits(evening: Evening, plan: Plan, late_item: Int) -> Bool {
   rules.keeps_hour_limits(evening, aired(plan, late_item))
     and rules.keeps_program_limits(evening, aired(plan, late_item))
+}
+
+// The problem names the earliest hour that's over its limit, or if none is, the first such program
+// in the running order. It gives that limit, and all that the airings have there.
+pub spec fn names_first_broken_limit(
+  evening: Evening,
+  airings: [Airing?],
+  problem: Problem,
+) -> Bool {
+  items = evening.running_order
+  match problem {
+    :aired_over_hour_limit(hour, seconds, limit) => hour < hour_count
+      and seconds == rules.hour_total(airings, hour)
+      and limit == rules.hour_limit(evening.limits, hour)
+      and seconds > limit
+      and every earlier in 0..hour {
+        rules.hour_total(airings, earlier) <= rules.hour_limit(evening.limits, earlier)
+      }
+    :aired_over_program_limit(program, seconds, limit) => rules.keeps_hour_limits(evening, airings)
+      and seconds == rules.program_total(items, airings, program)
+      and (evening.limits.programs.get(program) is some(allowed) and limit == allowed.seconds)
+      and seconds > limit
+      and any first in 0..items.size {
+        rules.is_in_program(items, first, program) and every earlier in 0..first {
+          if items[earlier] is :ad_break(ad_break) and ad_break.program is some(other) {
+            rules.keeps_program_limit(evening, airings, other)
+          }
+        }
+      }
+    else => false
+  }
 }
 
 pub spec fn aired(plan: Plan, late_item: Int) -> [Airing?] {
