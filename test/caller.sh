@@ -19,3 +19,25 @@ cp "$project/examples/evening.json" .
 stet needs --fix
 owed=$(stet run)
 [ "$owed" = "Joe's Diner" ] || { echo "expected Joe's Diner to be owed, but got: $owed"; exit 1; }
+
+# Harbor Bank now airs a second early. The example lists it too, and a caller can see when it aired.
+sed 's/"from": "18:00", "to": "19:00"/"from": "18:14:01", "to": "19:00"/' \
+  "$project/examples/evening.json" > evening.json
+owed=$(stet run)
+[ "$owed" = "Harbor Bank, Joe's Diner" ] || { echo "expected two to be owed, but got: $owed"; exit 1; }
+
+cat > src/main.stet <<'END'
+import io
+import station/breaks { Evening, Length, Overrun, Time, recount }
+
+fn main() {
+  evening = Evening.from_json(io.read("evening.json"))
+  result = recount(evening, Overrun { segment: "news-2", extra: Length { seconds: 225 } })
+  for at, outcome in result.outcomes {
+    :owed(:aired_outside_window(airing)) = outcome else continue
+    Console.print("{evening.commercials[at].id} at {Time { seconds: airing.span.start }}")
+  }
+}
+END
+aired=$(stet run)
+[ "$aired" = "C1 at 18:14:00" ] || { echo "expected C1 to have aired, but got: $aired"; exit 1; }

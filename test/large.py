@@ -2,7 +2,8 @@
 """Recounts a long, sold-out log with the built program, and audits the report that it prints.
 
 Every hour is at its limit and most windows are wide, which gives the search for swaps the most to try.
-A day that's one oversold program follows, in which a swap has every break to choose from.
+A day that's one oversold program follows, in which a swap has every break to choose from. Last is
+the long log with a late overrun, before which many commercials aired outside their windows.
 """
 import collections
 import json
@@ -56,34 +57,53 @@ def telethon_log():
     return log
 
 
-def audit(log, report):
+def misaired_log():
+    log = sold_out_log(HOURS)
+    for commercial in log["commercials"][::3]:
+        commercial["window"] = {"from": f"{HOURS - 1}:00", "to": f"{HOURS}:00"}
+    return log
+
+
+def audit(log, segment, report):
     running_order, _, _, _, owed = [section.splitlines()[2:] for section in report.split("\n\n")]
     windows = {commercial["id"]: commercial["window"] for commercial in log["commercials"]}
     [join] = [item for item in log["running_order"] if item["type"] == "join"]
     listed = [row.split()[0] for row in owed]
+    misaired = {row.split()[0] for row in owed if row.endswith("aired outside its window")}
     by_hour = collections.Counter()
+    is_past = True
     for row in running_order:
         start, length, name = row.split()[:3]
+        if name == segment:
+            is_past = False
         if name == "network":
             assert seconds(start) == 60 * seconds(join["at"]), row
         if name in windows:
-            listed.append(name)
             start, end = seconds(start), seconds(start) + seconds(length)
-            assert 60 * seconds(windows[name]["from"]) <= start, row
-            assert end <= 60 * seconds(windows[name]["to"]), row
+            if 60 * seconds(windows[name]["from"]) <= start and end <= 60 * seconds(windows[name]["to"]):
+                listed.append(name)
+            else:
+                assert is_past and row.endswith("aired outside its window"), row
+                misaired.remove(name)
             by_hour.update(second // 3600 for second in range(start, end))
 
+    assert not misaired, "each that's owed for how it aired is in the running order"
     assert sorted(listed) == sorted(windows), "each commercial is placed once or owed"
     assert max(by_hour.values()) <= LIMIT, by_hour
     return len(owed)
 
 
 longest = sold_out_log(HOURS)
-for log, overrun in [(longest, "7:45"), (longest, f"{HOURS * 15}:20"), (telethon_log(), "7:45")]:
+for log, segment, overrun in [
+    (longest, "segment-0-0", "7:45"),
+    (longest, "segment-0-0", f"{HOURS * 15}:20"),
+    (telethon_log(), "segment-0-0", "7:45"),
+    (misaired_log(), f"segment-{HOURS // 2 - 1}-0", "7:45"),
+]:
     began = time.monotonic()
     report = subprocess.run(
-        [os.environ["PROGRAM"], "-", "segment-0-0", overrun],
+        [os.environ["PROGRAM"], "-", segment, overrun],
         input=json.dumps(log), stdout=subprocess.PIPE, text=True, check=True,
     ).stdout
     took = time.monotonic() - began
-    print(f"{overrun} long: {audit(log, report)} of {len(log['commercials'])} owed, in {took:.1f} s")
+    print(f"{overrun} long: {audit(log, segment, report)} of {len(log['commercials'])} owed, in {took:.1f} s")
