@@ -16,6 +16,10 @@ hour and program, and what's moved and owed. `-` in place of the file reads stan
 It exits with 0 after a recount, even if something is owed, with 1 if the evening is refused, with 2
 for a wrong command line or an unreadable file, and with 3 if the report couldn't be written.
 
+A commercial that aired before the overrun, but outside its window, stays in the running order and is
+listed as owed. Its seconds count toward the limits, and it doesn't air again. If what has aired is
+already over a limit, the evening is refused, and the message says which limit and how much has aired.
+
 ## The evening
 
 | Field | What it holds |
@@ -27,7 +31,7 @@ for a wrong command line or an unreadable file, and with 3 if the report couldn'
 
 A time is `18:30` or `18:30:15`, and goes on past midnight, so 1 a.m. is `25:00`. A length is `0:30`,
 `12:00` or `1:05:00`. The keys of `hours` are `00:00` to `23:00`, and apply after midnight too.
-[NOTES.md](NOTES.md) has the finer rules, and the questions that the spec leaves open.
+[NOTES.md](NOTES.md) has the finer rules.
 
 ## The library
 
@@ -50,6 +54,9 @@ pub fn owed_advertisers(source: [u8]) -> List<Text> {
 }
 ```
 
+That includes a commercial that aired outside its window. Its outcome is
+`:owed(:aired_outside_window(airing))`, where `airing` says when it aired. No other owed one has aired.
+
 A sold-out day of 576 commercials, with a quarter of them owed, takes about 0.2 seconds. The worst
 case grows with the cube of the size, so the same over 99 hours takes about 11.
 
@@ -65,7 +72,9 @@ The claims are at the top of `recount`, in [src/recount.stet](src/recount.stet).
   [src/soundness.stet](src/soundness.stet) says what's sound: no id is repeated, the lengths meet
   each join, every commercial fits the break that it's booked in, every program has a limit, no
   window is over before the evening starts, the overrun names a segment, the evening still ends by
-  99:59:59, and what has aired broke no rule.
+  99:59:59, and what has aired is within every limit.
+- If that last is its only fault, the refusal names the earliest hour that's over, or else the first
+  such program in the running order. It gives that limit, and all that had aired there.
 
 **The running order**
 
@@ -75,15 +84,17 @@ The claims are at the top of `recount`, in [src/recount.stet](src/recount.stet).
 
 **The commercials**
 
-- No clock hour and no program has more advertising than its limit. A commercial that straddles the
-  hour counts in each by its actual seconds.
-- Each commercial is owed or else placed once: whole, inside a break, within its window, and never
-  at the same time as another.
-- A break's commercials are booked end to end from its top, as they're listed. One is `kept` just if
-  it has that place in its break.
-- A commercial is displaced just if it doesn't qualify in its booked place, beside the earlier ones
-  that do. So it's the later one that a limit displaces. If it's moved or owed, the reason given is
-  its first fault: the join, its window, its program, its hour.
+- No clock hour and no program has more advertising than its limit, counting every second that airs,
+  owed or not. A commercial that straddles the hour counts in each by its actual seconds.
+- A commercial airs at most once: whole, inside a break, and never at the same time as another. It's
+  owed just if it doesn't air within its window.
+- Only a commercial that aired before the overrun can be outside its window. It stays where it aired,
+  and is owed for that reason. Every other that has aired is `kept`.
+- A break's commercials are booked end to end from its top, as they're listed. One that isn't owed is
+  `kept` just if it has that place in its break.
+- A commercial that hasn't aired is displaced just if it doesn't qualify in its booked place, beside
+  the earlier ones that have aired or qualify. So it's the later one that a limit displaces. If it's
+  moved or owed, the reason given is its first fault: the join, its window, its program, its hour.
 - The displaced commercials choose in the order that their windows close, then longest first, then as
   listed. Each takes the earliest second that's left to it, before any swaps.
 - A commercial that still qualified where it was booked is never owed, and nor is one that found a
@@ -91,8 +102,8 @@ The claims are at the top of `recount`, in [src/recount.stet](src/recount.stet).
   back to their booked places.
 - If one that still qualified is moved, the reason given is that it makes room.
 - No moved commercial could go back to its booked place, with the others left where they are.
-- No owed commercial could be added at any second of any break after the overrun, even by moving any
-  one other commercial to any place where that one qualifies.
+- No owed commercial that hasn't aired could be added at any second of any break after the overrun,
+  even by moving any one other commercial to any place where that one qualifies.
 - The totals for each hour and program are the true ones: as booked, after the overrun and after the
   moves.
 
@@ -102,20 +113,21 @@ The claims are at the top of `recount`, in [src/recount.stet](src/recount.stet).
 - When several commercials could give way, one that's moved anyway does so first. That's proved of
   each swap, and only tested of a whole recount. No claim says which of its places it takes.
 - They start from an `Evening` and end at a `Recount`, so reading the file, the command line and the
-  printed report are only tested. So is which mistake a refusal names, and how long a recount takes.
+  printed report are only tested. So are the wording of a refusal, which mistake it names in an
+  evening that has any other fault than a limit, and how long a recount takes.
 - They rely on Stet's own library, such as its sort, and share three short functions with the code:
   `Item.id`, `Item.length` and `Span.length`.
 
 **The tests**
 
-- 4,000 random evenings, and more that the test runner draws, are checked against a model that plays
+- 6,000 random evenings, and more that the test runner draws, are checked against a model that plays
   them second by second and tries every swap.
 - Their printed reports are read back. The rows under MOVED and OWED, the totals and the changes have
   to agree with the printed running order, and that with the recount. Random evenings also go through
   the command as JSON.
 - Examples test the reading of the file, the messages and the exit codes, and damaged copies of the
   example evening mustn't cause a panic. The built program is run on a log of 99 hours.
-- A new project adds the library, and runs the example above.
+- A new project adds the library, runs the example above, and reads when an owed commercial aired.
 
 **Checked at run time:** that a time is within the clock, a commercial isn't 0:00 long, and a window
 ends after it begins. A file that breaks one of these is refused, and code that builds such a record
