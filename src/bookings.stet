@@ -41,7 +41,6 @@ pub fn keep_bookings(edit schedule: Schedule, plan: Plan) -> List<Reason?> {
   }
 
   for done, commercial in in_air_order {
-    invariant schedule.has_timing_of(old schedule) and reasons.size == plan.bookings.size
     invariant every at in 0..reasons.size { is_where_booked(schedule, plan, at) }
     invariant every turn in done..in_air_order.size {
       schedule.airings[in_air_order[turn]] is none and reasons[in_air_order[turn]] is none

@@ -9,17 +9,10 @@ proof fn less_keeps_limits(evening: Evening, part: [Airing?], whole: [Airing?]) 
   require is_part_of(part, whole)
   claim every hour in 0..hour_count {
     rules.hour_total(part, hour) <= rules.hour_total(whole, hour)
-  } by {
-    less_in_hour(part, whole, hour)
   }
 
   claim every program, _ in evening.limits.programs {
     rules.program_total(evening.running_order, part, program)
       <= rules.program_total(evening.running_order, whole, program)
   }
-}
-
-proof fn less_in_hour(part: [Airing?], whole: [Airing?], hour: Int) {
-  require is_part_of(part, whole)
-  claim rules.hour_total(part, hour) <= rules.hour_total(whole, hour)
 }

@@ -74,6 +74,8 @@ proof fn earlier_is_no_worse(schedule: Schedule, first: Size, earlier: Airing, s
   } by {
     // Both pairs come down to leaving room, and an earlier place has no more of the other's hours.
     together_means_leaving_room(schedule, first, place, second, second_place)
+
+    // The same, with the first in its earlier place.
     together_means_leaving_room(schedule, first, earlier, second, second_place)
   }
 }
