@@ -18,21 +18,23 @@ None.
 
 ## Other rules that a user would notice
 - A recount has one overrun, and only a segment can run long. Everything before it has aired.
-- A commercial that aired even a second outside its window is owed, and the recount goes on. It stays
-  in the running order where it aired, and is under OWED in the order that the commercials are listed.
-  Both say `aired outside its window`. Its seconds count in its hours and its program, in every
-  column. It doesn't air again that night, even if its window is still to come and a break has room.
-- If what has aired is already over a limit, the evening is refused. The message gives the limit, and
-  all that aired there before the overrun, in or out of its window. It names the earliest hour that's
-  over, as the report writes it. If no hour is, it names the first such program in the running order,
-  going by each program's first break, even an empty one.
+- A commercial that aired even a second outside its window is owed, and the recount goes on. It
+  stays in the running order where it aired, and is under OWED in the order that the commercials are
+  listed. Both say `aired outside its window`. Its seconds count in its hours and its program, in
+  every column. It doesn't air again that night, even if its window is still to come and a break has
+  room.
+- If what has aired is already over a limit, the evening is refused. The message gives the limit,
+  and all that aired there before the overrun, in or out of its window. It names the earliest hour
+  that's over, as the report writes it. If no hour is, it names the first such program in the
+  running order, going by each program's first break, even an empty one.
 - The earliest filler after the overrun goes first, and it's shortened by the second, so there's never
   dead air. After the last join, an evening that runs out of filler ends late.
 - When the filler isn't enough, the join cuts off whatever is on the air, and what hasn't started is
   lost. Unsold break time doesn't give way, since that's where displaced commercials go.
-- A program's limit is a total for all of its breaks, and stays the same when the program runs long or
-  is cut short.
-- "Time of day" means each commercial's window, and limits that differ from one clock hour to another.
+- A program's limit is a total for all of its breaks, and stays the same when the program runs long
+  or is cut short.
+- "Time of day" means each commercial's window, and limits that differ from one clock hour to
+  another.
 - A commercial keeps its offset in its break when another is taken out. Promos fill the gap.
 - When a limit is passed, the commercial that airs later is the one that's displaced. A booking after
   the overrun that was wrong to begin with is displaced in the same way, even by an overrun of 0:00.
@@ -40,9 +42,9 @@ None.
   listed. Each takes the earliest free second at which it qualifies, which may be in its own break.
   Swaps come after that, and can move it again. That order holds even if a longer commercial is then
   owed, so a 0:15 can take a gap and leave a 1:00 without one.
-- A displaced commercial gets any free place, or any that moving one other commercial would make. It's
-  owed if it would take more moves than that. One that made room also stays moved, if another would
-  have to move for it to go back.
+- A displaced commercial gets any free place, or any that moving one other commercial would make.
+  It's owed if it would take more moves than that. One that made room also stays moved, if another
+  would have to move for it to go back.
 - A commercial that still qualifies is moved, within its window, only to make room for one that
   would be owed, and only if none that's moved anyway could make the room at that point.
 - If later moves let any moved commercial qualify in its booked place, it goes back there.

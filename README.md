@@ -16,9 +16,10 @@ hour and program, and what's moved and owed. `-` in place of the file reads stan
 It exits with 0 after a recount, even if something is owed, with 1 if the evening is refused, with 2
 for a wrong command line or an unreadable file, and with 3 if the report couldn't be written.
 
-A commercial that aired before the overrun, but outside its window, stays in the running order and is
-listed as owed. Its seconds count toward the limits, and it doesn't air again. If what has aired is
-already over a limit, the evening is refused, and the message says which limit and how much has aired.
+A commercial that aired before the overrun, but outside its window, stays in the running order and
+is listed as owed. Its seconds count toward the limits, and it doesn't air again. If what has aired
+is already over a limit, the evening is refused, and the message says which limit and how much has
+aired.
 
 ## The evening
 
@@ -55,7 +56,8 @@ pub fn owed_advertisers(source: [u8]) -> List<Text> {
 ```
 
 That includes a commercial that aired outside its window. Its outcome is
-`:owed(:aired_outside_window(airing))`, where `airing` says when it aired. No other owed one has aired.
+`:owed(:aired_outside_window(airing))`, where `airing` says when it aired. No other owed one has
+aired.
 
 A sold-out day of 576 commercials, with a quarter of them owed, takes about 0.2 seconds. The worst
 case grows with the cube of the size, so the same over 99 hours takes about 11.
@@ -88,10 +90,10 @@ The claims are at the top of `recount`, in [src/recount.stet](src/recount.stet).
   owed or not. A commercial that straddles the hour counts in each by its actual seconds.
 - A commercial airs at most once: whole, inside a break, and never at the same time as another. It's
   owed just if it doesn't air within its window.
-- Only a commercial that aired before the overrun can be outside its window. It stays where it aired,
-  and is owed for that reason. Every other that has aired is `kept`.
-- A break's commercials are booked end to end from its top, as they're listed. One that isn't owed is
-  `kept` just if it has that place in its break.
+- Only a commercial that aired before the overrun can be outside its window. It stays where it
+  aired, and is owed for that reason. Every other that has aired is `kept`.
+- A break's commercials are booked end to end from its top, as they're listed. One that isn't owed
+  is `kept` just if it has that place in its break.
 - A commercial that hasn't aired is displaced just if it doesn't qualify in its booked place, beside
   the earlier ones that have aired or qualify. So it's the later one that a limit displaces. If it's
   moved or owed, the reason given is its first fault: the join, its window, its program, its hour.
