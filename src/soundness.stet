@@ -1,5 +1,5 @@
 // Which evenings have to be accepted, and which refused. None of this runs.
-import ./clock { hour_count }
+import ./clock { Span, hour_count }
 import ./evening { Commercial, Evening, Item }
 import ./plan { Airing, Plan }
 import ./problem { Problem }
@@ -63,6 +63,22 @@ pub spec fn still_ends_in_time(start: Int, items: [Item], late_item: Int, extra:
         + extra
         + length_without_filler(items[late_item + 1..])
       <= last_second
+}
+
+// The same, of an evening that earlier overruns have left with these slots.
+pub spec fn has_time_for(items: [Item], slots: [Span], late_item: Int, extra: Int) -> Bool {
+  slot = slots.get(late_item) else return false
+  (any at in late_item..items.size { items[at] is :join(_) })
+    or slot.end + extra + time_without_filler(items, slots, late_item + 1) <= last_second
+}
+
+// How long the items from `from` on take in these slots, leaving out the filler.
+pub spec fn time_without_filler(items: [Item], slots: [Span], from: Int) -> Int {
+  decreases items.size - from
+
+  if not 0 <= from < min(items.size, slots.size) { return 0 }
+  rest = time_without_filler(items, slots, from + 1)
+  if items[from] is :filler(_) { rest } else { slots[from].length() + rest }
 }
 
 // The commercials before the overrun were within every limit, in or out of their windows.

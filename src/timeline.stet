@@ -3,52 +3,51 @@ import ./clock { Seconds, Span }
 import ./evening { Item }
 import ./problem { Problem }
 import ./rules { joins_are_on_time, runs_end_to_end }
-import ./soundness { length_without_filler, still_ends_in_time, total_length }
+import ./soundness { has_time_for, length_without_filler, time_without_filler, total_length }
 
 // Returns each item's new slot, when the item at `late_item` runs `extra` seconds long. What
 // follows it slides later, and each filler gives up as much as the evening is still late. A join
-// cuts off whatever is left. An item that doesn't air at all has an empty slot.
-pub fn retime(items: [Item], planned: [Span], late_item: Size, extra: Seconds) -> List<Span> {
-  require planned.size == items.size, late_item < items.size, items[late_item] is :segment(_)
-  proved require runs_end_to_end(planned[0].start, items, planned)
-  proved require joins_are_on_time(items, planned)
-  proved require every at, item in items { planned[at].length() == item.length() }
+// cuts off whatever is left. An item that doesn't air at all has an empty slot. `before` has the
+// slots as any earlier overruns left them.
+pub fn retime(items: [Item], before: [Span], late_item: Size, extra: Seconds) -> List<Span> {
+  require before.size == items.size, late_item < items.size, items[late_item] is :segment(_)
+  proved require runs_end_to_end(before[0].start, items, before)
+  proved require joins_are_on_time(items, before)
   claim never panics
 
   claim if succeeds {
-    runs_end_to_end(planned[0].start, items, result) and joins_are_on_time(items, result)
+    runs_end_to_end(before[0].start, items, result) and joins_are_on_time(items, result)
   }
 
   claim if succeeds {
-    every at in 0..items.size { is_retimed(items, planned, late_item, extra, at, result[at]) }
+    every at in 0..items.size { is_retimed(items, before, late_item, extra, at, result[at]) }
   }
 
-  claim succeeds == still_ends_in_time(planned[0].start, items, late_item, extra)
+  claim succeeds == has_time_for(items, before, late_item, extra)
 
-  proof lengths_give_times(items, planned)
   deadlines = next_joins(items)
-  var slots = List<Span>(), now = planned[0].start
+  var slots = List<Span>(), now = before[0].start
   for position, item in items {
-    invariant runs_end_to_end(planned[0].start, items[..position], slots)
+    invariant runs_end_to_end(before[0].start, items[..position], slots)
     invariant joins_are_on_time(items[..position], slots)
-    invariant now == if position == 0 { planned[0].start } else { slots[position - 1].end }
-    invariant position == items.size or now >= planned[position].start
+    invariant now == if position == 0 { before[0].start } else { slots[position - 1].end }
+    invariant position == items.size or now >= before[position].start
     invariant every at in position..items.size {
       if items[at] is :join(join) { now <= join.at.seconds }
     }
 
-    invariant position > late_item or now == planned[position].start
+    invariant position > late_item or now == before[position].start
     invariant position == items.size
-      or now == planned[position].start
+      or now == before[position].start
       or every at in late_item..position { items[at] is not :join(_) }
     invariant if position > late_item and deadlines[late_item] is none {
-      still_ends_in_time(planned[0].start, items, late_item, extra)
-        == (now + length_without_filler(items[position..]) < 360_000)
+      has_time_for(items, before, late_item, extra)
+        == (now + time_without_filler(items, before, position) < 360_000)
     }
 
     var end: Int = match item {
-      :filler(_) => max(planned[position].end, now)
-      :segment(_) | :ad_break(_) | :join(_) => now + item.length()
+      :filler(_) => max(before[position].end, now)
+      :segment(_) | :ad_break(_) | :join(_) => now + before[position].length()
     }
 
     if position == late_item { end += extra }
@@ -64,20 +63,20 @@ pub fn retime(items: [Item], planned: [Span], late_item: Size, extra: Seconds) -
 // What may have happened to the item at `at`, if `slot` is its new slot.
 pub spec fn is_retimed(
   items: [Item],
-  planned: [Span],
+  before: [Span],
   late_item: Int,
   extra: Int,
   at: Int,
   slot: Span,
 ) -> Bool {
-  if not 0 <= at < min(items.size, planned.size) { return false }
-  if at < late_item { return slot == planned[at] }
+  if not 0 <= at < min(items.size, before.size) { return false }
+  if at < late_item { return slot == before[at] }
 
-  wanted = items[at].length() + if at == late_item { extra } else { 0 }
-  if slot.start < planned[at].start or slot.length() > wanted { return false }
+  wanted = before[at].length() + if at == late_item { extra } else { 0 }
+  if slot.start < before[at].start or slot.length() > wanted { return false }
 
   // A filler gives up just as much as the evening is late, and only a join shortens anything else.
-  if items[at] is :filler(_) { return slot.end == max(planned[at].end, slot.start) }
+  if items[at] is :filler(_) { return slot.end == max(before[at].end, slot.start) }
   slot.length() == wanted
     or any later in at..items.size { items[later] is :join(join) and join.at.seconds == slot.end }
 }

@@ -3,7 +3,9 @@ import ./plan { Plan }
 import ./samples { ad_break, evening_of, filler, join, length, segment }
 
 // Returns when each item starts and how long it runs, if `late` runs long by `extra`.
-fn retimed(late: Str, extra: Str) -> List<Text> {
+fn retimed(late: Str, extra: Str) -> List<Text> { retimed_in_turn([(late, extra)]) }
+
+fn retimed_in_turn(overruns: [(Str, Str)]) -> List<Text> {
   evening = evening_of([
     filler("open", "1:00"),
     segment("news", "19:00"),
@@ -16,8 +18,12 @@ fn retimed(late: Str, extra: Str) -> List<Text> {
     filler("close", "1:00"),
   ])
   items = evening.running_order
-  late_item = items.find_where(item => item.id() == late) else panic("no such item")
-  slots = retime(items, Plan(evening).slots, late_item, length(extra).seconds)
+  var slots = Plan(evening).slots
+  for (late, extra) in overruns {
+    late_item = items.find_where(item => item.id() == late) else panic("no such item")
+    slots = retime(items, slots, late_item, length(extra).seconds)
+  }
+
   slots.map(slot => "{Time { seconds: slot.start }}+{slot.length()}")
 }
 
@@ -47,4 +53,15 @@ test "the join cuts off the newscast itself, and what follows is on time" {
 test "after the last join, the evening ends late" {
   expect retimed("film", "5:00")[7..].join(" ") == "18:30:00+2100 19:05:00+0"
   expect retimed("film", "81:00:00") fails :too_long
+}
+
+test "a later overrun leaves an earlier one as it was, with the filler that it used up" {
+  expect retimed_in_turn([("news", "1:30"), ("film", "0:20")]).join(" ")
+    == "18:00:00+60 18:01:00+1230 18:21:30+0 18:21:30+120 18:23:30+90 18:25:00+300 "
+      + "18:30:00+0 18:30:00+1820 19:00:20+40"
+}
+
+test "a segment that a join has already cut or lost gains nothing by running long" {
+  first = each("3:01", "9:00")
+  expect retimed_in_turn([("news", first), ("sport", "1:00")]) == retimed("news", first)
 }
