@@ -1,7 +1,8 @@
 // Refuses an evening that was over a limit before the overrun, since no recount could keep it.
 import ./clock { hour_count }
 import ./evening { Evening }
-import ./plan { Airing, Plan }
+import ./lineup { Lineup }
+import ./plan { Airing }
 import ./problem { Problem }
 import ./rules
 import ./soundness
@@ -9,15 +10,19 @@ import ./totals
 
 // Fails with the earliest hour that's already over its limit, or else the first such program in the
 // running order.
-pub fn check_limits(evening: Evening, plan: Plan, late_item: Size) fails Problem {
-  proved require plan.is_of(evening) and rules.programs_have_limits(evening)
+pub fn check_limits(evening: Evening, lineup: Lineup, late_item: Size) fails Problem {
+  proved require totals.is_stage_of(evening, lineup.bookings)
+    and rules.programs_have_limits(evening)
   claim never panics
-  claim succeeds == soundness.aired_within_limits(evening, plan, late_item)
+  claim succeeds == soundness.aired_within_limits(evening, lineup, late_item)
   claim if fails Problem(problem) {
-    soundness.names_first_broken_limit(evening, soundness.aired(plan, late_item), problem)
+    soundness.names_first_broken_limit(evening, soundness.aired(lineup, late_item), problem)
   }
 
-  aired = plan.bookings.map(booking => if booking.item < late_item { some(booking) } else { none })
+  aired = lineup.bookings.map(place => {
+    if place is some(booking) and booking.item < late_item { place } else { none }
+  })
+
   check_hours(evening, aired)
   check_programs(evening, aired)
 }

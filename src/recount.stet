@@ -1,8 +1,9 @@
-// The library's entry point: `recount` takes an evening and an overrun, and says what becomes of
-// every item and every commercial.
+// One recount: it takes an evening and an overrun, and says what becomes of every item and every
+// commercial.
 import ./bookings { are_slid, is_judged, is_reason_for, keep_bookings, slid_bookings, slid_start }
 import ./clock { Length, Span }
-import ./evening { Evening }
+import ./evening { Evening, Item }
+import ./lineup { Lineup }
 import ./moves
 import ./past
 import ./plan { Airing, Plan, is_booking_of }
@@ -15,6 +16,23 @@ import ./totals { Stages, Total }
 
 // The segment with this id runs longer than planned.
 pub data Overrun { segment: Text, extra: Length }
+
+// The position of its segment in the running order, or -1 if there's no such segment.
+pub spec fn Overrun.late_item(self, items: [Item]) -> Int {
+  items.find_where(item => item is :segment(segment) and segment.id == @segment) else -1
+}
+
+pub fn find_segment(items: [Item], overrun: Overrun) -> Size fails Problem {
+  claim never panics
+  claim if overrun.late_item(items) < 0 {
+    fails Problem(problem) and problem == :unknown_segment(overrun.segment)
+  } else {
+    succeeds and result == overrun.late_item(items)
+  }
+
+  items.find_where(item => item is :segment(segment) and segment.id == overrun.segment)
+    else fail Problem.unknown_segment(overrun.segment)
+}
 
 // Why a commercial is moved or owed.
 pub type Reason =
@@ -48,6 +66,7 @@ pub data Recount {
   programs: Map<Text, Total>,
 
   // The steps on the way, for the claims.
+  homes: ProofOnly<List<Airing?>>,         // The bookings that it started from, as they've slid.
   standing: ProofOnly<List<Airing?>>,      // The bookings that have aired, or still qualify.
   before_swaps: ProofOnly<List<Airing?>>,  // Those, and the free places that the others then took.
   stages: ProofOnly<Stages>,               // What the totals add up.
@@ -55,10 +74,25 @@ pub data Recount {
 
 pub spec fn Recount.airings(self) -> [Airing?] { @outcomes.map(each => each.airing()) }
 
+// What the next recount starts from.
+pub fn lineup_after(last: Recount) -> Lineup {
+  claim never panics
+  claim result.slots == last.slots and result.bookings == last.airings()
+
+  Lineup {
+    slots: last.slots,
+    bookings: last.outcomes.map(each => each.airing()),
+    reasons: last.outcomes.map(each => match each {
+      :kept(_) | :owed(:aired_outside_window(_)) => none
+      :moved(_, reason) | :owed(reason) => some(reason)
+    }),
+  }
+}
+
+// Recounts the evening's first overrun.
 pub fn recount(evening: Evening, overrun: Overrun) -> Recount fails Problem {
   spec items = evening.running_order
-  spec late =
-    items.find_where(item => item is :segment(segment) and segment.id == overrun.segment) else -1
+  spec late = overrun.late_item(items)
 
   claim never panics
   claim terminates
@@ -68,18 +102,74 @@ pub fn recount(evening: Evening, overrun: Overrun) -> Recount fails Problem {
   claim if soundness.is_well_formed(evening) {
     succeeds
       == (soundness.still_ends_in_time(evening.start.seconds, items, late, overrun.extra.seconds)
-        and soundness.aired_within_limits(evening, Plan(evening), late))
+        and soundness.aired_within_limits(evening, Lineup(Plan(evening)), late))
   }
 
   // If its only fault is that it was already over a limit, the refusal says which, and by how much.
   claim if soundness.is_well_formed(evening)
       and soundness.still_ends_in_time(evening.start.seconds, items, late, overrun.extra.seconds)
       and fails Problem(problem) {
-    soundness.names_first_broken_limit(evening, soundness.aired(Plan(evening), late), problem)
+    soundness.names_first_broken_limit(
+      evening,
+      soundness.aired(Lineup(Plan(evening)), late),
+      problem,
+    )
   }
 
   // The plan, which later claims compare with, is the evening that the station supplied.
   claim if succeeds { result.plan.is_of(evening) }
+
+  // So all that `recount_from` claims holds here, with the original log as the lineup.
+  claim if succeeds {
+    identical(result, recount_from(evening, Plan(evening), Lineup(Plan(evening)), overrun))
+  }
+
+  // Nothing has been moved before, so all that aired in its window is kept.
+  claim if succeeds {
+    result.plan.bookings.size == result.outcomes.size
+      and every at, booking in result.plan.bookings {
+        if booking.item < late
+            and rules.is_in_window(evening, at, booking.span.start, booking.span.end) {
+          result.outcomes[at] == :kept(booking)
+        }
+      }
+  }
+
+  // And any other that's moved or owed has lost its place in this recount.
+  claim if succeeds {
+    every at, each in result.outcomes {
+      each is :kept(_) | :owed(:aired_outside_window(_))
+        or Lineup(result.plan).loses_place(at, result.slots, each.airing())
+    }
+  }
+
+  plan = Plan(evening)
+  recount_from(evening, plan, Lineup(plan), overrun)
+}
+
+// Recounts one overrun. Each commercial's place in the lineup counts as its booking, but the
+// outcomes and the totals compare with the plan.
+pub fn recount_from(evening: Evening, plan: Plan, lineup: Lineup, overrun: Overrun) -> Recount
+    fails Problem {
+  proved require soundness.items_have_own_ids(evening.running_order)
+  proved require rules.programs_have_limits(evening)
+  proved require plan.is_of(evening) and lineup.is_of(evening)
+  spec items = evening.running_order
+  spec late = overrun.late_item(items)
+
+  claim never panics
+  claim terminates
+
+  // Each overrun can be refused as the first can.
+  claim succeeds
+    == (soundness.has_time_for(items, lineup.slots, late, overrun.extra.seconds)
+      and soundness.aired_within_limits(evening, lineup, late))
+  claim if soundness.has_time_for(items, lineup.slots, late, overrun.extra.seconds)
+      and fails Problem(problem) {
+    soundness.names_first_broken_limit(evening, soundness.aired(lineup, late), problem)
+  }
+
+  claim if succeeds { result.plan == plan and lineup_after(result).is_of(evening) }
 
   // Joins never move, and nothing runs over them.
   claim if succeeds {
@@ -88,8 +178,8 @@ pub fn recount(evening: Evening, overrun: Overrun) -> Recount fails Problem {
   }
 
   claim if succeeds {
-    result.plan.slots.size == items.size and every at, slot in result.slots {
-      timeline.is_retimed(items, result.plan.slots, late, overrun.extra.seconds, at, slot)
+    every at, slot in result.slots {
+      timeline.is_retimed(items, lineup.slots, late, overrun.extra.seconds, at, slot)
     }
   }
 
@@ -110,8 +200,8 @@ pub fn recount(evening: Evening, overrun: Overrun) -> Recount fails Problem {
     }
   }
 
-  // One that isn't owed is called kept just if it has its booked place in its break, wherever the
-  // break now is.
+  // One that isn't owed is called kept just if it has its original place in its break, wherever
+  // the break now is.
   claim if succeeds {
     every at, each in result.outcomes {
       if each is :kept(airing) | :moved(airing, _) {
@@ -124,15 +214,17 @@ pub fn recount(evening: Evening, overrun: Overrun) -> Recount fails Problem {
   // it's the later commercial that a limit displaces.
   claim if succeeds {
     result.standing.size == result.outcomes.size and every at in 0..result.standing.size {
-      is_judged(evening, result.plan, result.slots, result.standing, late, at)
+      is_judged(evening, lineup, result.slots, result.standing, late, at)
     }
   }
 
   // One that's displaced is reported with its first fault.
   claim if succeeds {
     every at, each in result.outcomes {
-      if result.standing[at] is none and each is :moved(_, reason) | :owed(reason) {
-        is_reason_for(evening, result.plan, result.slots, result.standing, at, reason)
+      if result.standing[at] is none
+          and lineup.loses_place(at, result.slots, each.airing())
+          and each is :moved(_, reason) | :owed(reason) {
+        is_reason_for(evening, lineup, result.slots, result.standing, at, reason)
       }
     }
   }
@@ -143,6 +235,18 @@ pub fn recount(evening: Evening, overrun: Overrun) -> Recount fails Problem {
     every at, each in result.outcomes {
       if result.standing[at] is some(booking) and booking.item >= late {
         each is :kept(_) | :moved(_, :makes_room)
+          or (each is :moved(airing, _) and not lineup.loses_place(at, result.slots, airing))
+      }
+    }
+  }
+
+  // One that keeps its place, or that had none, keeps its reason.
+  claim if succeeds {
+    every at, each in result.outcomes {
+      if lineup.reasons[at] is some(earlier)
+          and not lineup.loses_place(at, result.slots, each.airing())
+          and each is :moved(_, reason) | :owed(reason) {
+        reason == earlier or each is :owed(:aired_outside_window(_))
       }
     }
   }
@@ -153,13 +257,14 @@ pub fn recount(evening: Evening, overrun: Overrun) -> Recount fails Problem {
   }
 
   // After that, one is only moved to save one that would be owed, or back to its booked place.
+  claim if succeeds { are_slid(lineup, result.slots, result.homes) }
   claim if succeeds {
-    rules.moves_only_to_save(result.stages.slid, result.before_swaps, result.airings())
+    rules.moves_only_to_save(result.homes, result.before_swaps, result.airings())
   }
 
   // Whatever moved it, none stays away from a booked place that it could have.
   claim if succeeds {
-    rules.cannot_go_back(evening, result.slots, result.stages.slid, result.airings())
+    rules.cannot_go_back(evening, result.slots, result.homes, result.airings())
   }
 
   // No hour and no program is over its limit, counting every second that airs, owed or not.
@@ -169,18 +274,17 @@ pub fn recount(evening: Evening, overrun: Overrun) -> Recount fails Problem {
   // What has aired stays as it was, and is owed if it missed its window. Nothing else is put in the
   // past.
   claim if succeeds {
-    result.plan.bookings.size == result.outcomes.size
-      and every at, booking in result.plan.bookings {
-        if booking.item < late {
-          if rules.is_in_window(evening, at, booking.span.start, booking.span.end) {
-            result.outcomes[at] == :kept(booking)
-          } else {
-            result.outcomes[at] == :owed(:aired_outside_window(booking))
-          }
+    lineup.bookings.size == result.outcomes.size and every at, each in result.outcomes {
+      if lineup.bookings[at] is some(booking) and booking.item < late {
+        if rules.is_in_window(evening, at, booking.span.start, booking.span.end) {
+          each is :kept(airing) | :moved(airing, _) and airing == booking
         } else {
-          if result.outcomes[at].airing() is some(airing) { airing.item > late }
+          each == :owed(:aired_outside_window(booking))
         }
+      } else {
+        if each.airing() is some(airing) { airing.item > late }
       }
+    }
   }
 
   // Nothing is owed while there's a place for it, unless it has aired.
@@ -204,7 +308,7 @@ pub fn recount(evening: Evening, overrun: Overrun) -> Recount fails Problem {
   // The totals are those of the bookings, of the bookings as they've slid, and of the outcomes.
   claim if succeeds {
     result.stages.booked == result.plan.bookings.map(booking => some(booking))
-      and are_slid(result.plan, result.slots, result.stages.slid)
+      and are_slid(Lineup(plan), result.slots, result.stages.slid)
       and result.stages.placed == result.airings()
       and totals.are_by_hour(
         evening,
@@ -216,25 +320,27 @@ pub fn recount(evening: Evening, overrun: Overrun) -> Recount fails Problem {
       and totals.are_by_program(evening, result.stages, result.programs)
   }
 
-  plan = Plan(evening)
-  late_item = evening.running_order.find_where(item => {
-    item is :segment(segment) and segment.id == overrun.segment
-  }) else fail Problem.unknown_segment(overrun.segment)
-
-  slots = timeline.retime(evening.running_order, plan.slots, late_item, overrun.extra.seconds)
-  past.check_limits(evening, plan, late_item)
+  late_item = find_segment(evening.running_order, overrun)
+  slots = timeline.retime(evening.running_order, lineup.slots, late_item, overrun.extra.seconds)
+  past.check_limits(evening, lineup, late_item)
 
   var schedule = Schedule(evening, slots, late_item)
-  reasons = keep_bookings(edit schedule, plan)
+  faults = keep_bookings(edit schedule, lineup)
   spec standing = schedule.airings
-  slid = slid_bookings(plan, slots)
-  before_swaps = moves.place_displaced(edit schedule, slid, late_item)
-  outcomes = List.filled_by(reasons.size, at => outcome(schedule, plan, at, reasons[at]))
+  homes = slid_bookings(lineup, slots)
+  before_swaps = moves.place_displaced(edit schedule, homes, late_item)
+  outcomes = List.filled_by(faults.size, at => {
+    is_home = homes[at] is not none and schedule.airings[at] == homes[at]
+    has_lost_place = lineup.bookings[at] is not none and not is_home
+    outcome(schedule, plan, at, if has_lost_place { faults[at] } else { lineup.reasons[at] })
+  })
+
   prove outcomes.map(each => each.airing()) == schedule.airings
 
+  original = Lineup(plan)
   stages = Stages {
-    booked: plan.bookings.map(booking => some(booking)),
-    slid,
+    booked: original.bookings,
+    slid: slid_bookings(original, slots),
     placed: schedule.airings,
   }
 
@@ -246,13 +352,14 @@ pub fn recount(evening: Evening, overrun: Overrun) -> Recount fails Problem {
     outcomes,
     hours,
     programs: totals.by_program(evening, stages),
+    homes: proof_only(homes),
     standing: proof_only(standing),
     before_swaps,
     stages: proof_only(stages),
   }
 }
 
-// `reason` is why the commercial couldn't keep its booking, if it couldn't.
+// `reason` is why the commercial couldn't keep the last place that it lost, if it couldn't.
 fn outcome(schedule: Schedule, plan: Plan, commercial: Size, reason: Reason?) -> Outcome {
   proved require plan.is_of(schedule.evening) and commercial < schedule.airings.size
   proved require schedule.airings[commercial] is not none or reason is not none
@@ -270,9 +377,9 @@ fn outcome(schedule: Schedule, plan: Plan, commercial: Size, reason: Reason?) ->
     return :owed(:aired_outside_window(airing))
   }
 
-  // A swap may have freed the booked place of one that was displaced.
+  // One that was displaced may be back in its original place.
   if airing.item == plan.bookings[commercial].item
-      and airing.span.start == slid_start(plan, schedule.slots, commercial) {
+      and airing.span.start == slid_start(plan.slots, schedule.slots, plan.bookings[commercial]) {
     return :kept(airing)
   }
 

@@ -4,8 +4,18 @@ import ./samples { ad_break, evening_of, join, length, segment, spot }
 
 // Says what becomes of each commercial if the segment "news" runs long.
 fn after(evening: Evening, extra: Str) -> List<Text> {
-  outcomes = recount(evening, Overrun { segment: "news", extra: length(extra) }).outcomes
-  outcomes.map(outcome => match outcome {
+  describe_outcomes(recount(evening, Overrun { segment: "news", extra: length(extra) }))
+}
+
+// The same, if the segment "quiz" then runs long too.
+fn after_both(evening: Evening, news: Str, quiz: Str) -> List<Text> {
+  first = recount(evening, Overrun { segment: "news", extra: length(news) })
+  overrun = Overrun { segment: "quiz", extra: length(quiz) }
+  describe_outcomes(recount_from(evening, first.plan, lineup_after(first), overrun))
+}
+
+fn describe_outcomes(recounted: Recount) -> List<Text> {
+  recounted.outcomes.map(outcome => match outcome {
     :kept(airing) => "kept at {Time { seconds: airing.span.start }}"
     :moved(airing, reason) => "moved to {Time { seconds: airing.span.start }}, {describe(reason)}"
     :owed(reason) => "owed, {describe(reason)}"
@@ -349,4 +359,64 @@ test "each hour is counted as booked, as it slid and as it's placed" {
     Total { booked: 30, slid: 15, placed: 15, limit: 40 },
     Total { booked: 30, slid: 45, placed: 15, limit: 40 },
   ]
+}
+
+test "an owed commercial tries again, and keeps its reason" {
+  evening = three_breaks([spot("a", "0:30", "late", from: "19:32")])
+  expect after_both(evening, "1:00", "0:29") == ["owed, window"]
+  expect after_both(evening, "1:00", "0:30") == ["moved to 19:32:00, window"]
+}
+
+// A join cuts "lost" when the news runs 1:00 long. "first" is at 19:00 and "second" at 19:00:30.
+fn two_breaks_after_a_join(take commercials: List<Commercial>) -> Evening {
+  evening_of(
+    [
+      segment("news", "29:00"),
+      ad_break("lost", "1:00"),
+      join("net", "18:30"),
+      segment("quiz", "30:00"),
+      ad_break("first", "0:30"),
+      ad_break("second", "1:00"),
+    ],
+    commercials,
+  )
+}
+
+test "a moved commercial keeps its reason until it loses that place too" {
+  evening = two_breaks_after_a_join([spot("a", "0:30", "lost", to: "19:01")])
+  expect after_both(evening, "1:00", "0:30") == ["moved to 19:00:30, cut"]
+  expect after_both(evening, "1:00", "0:31") == ["owed, window"]
+}
+
+// "narrow" could have the place of either of the others, so the one that's listed first gives way.
+test "a commercial that an earlier recount moved isn't asked first to make room" {
+  evening = two_breaks_after_a_join([
+    spot("sound", "0:30", "second"),
+    spot("moved", "0:30", "lost"),
+    spot("narrow", "0:30", "lost", "19:05", "19:06"),
+  ])
+  expect after(evening, "1:00") == ["kept at 19:00:30", "moved to 19:00:00, cut", "owed, cut"]
+  expect after_both(evening, "1:00", "5:00")
+    == ["moved to 19:06:00, room", "moved to 19:05:00, cut", "moved to 19:05:30, cut"]
+}
+
+// "narrow" slides into an hour that "wide" has filled, and "wide" then gives way.
+test "a commercial that a swap leaves in its last place keeps the reason that it had" {
+  evening = evening_of(
+    [
+      segment("news", "29:00"),
+      ad_break("lost", "1:00"),
+      join("net", "18:30"),
+      segment("quiz", "29:30"),
+      ad_break("b1", "0:30"),
+      ad_break("b2", "0:30"),
+      segment("film", "60:00"),
+      ad_break("b3", "0:30"),
+    ],
+    [spot("wide", "0:30", "b1"), spot("narrow", "0:30", "lost", to: "20:00")],
+    per_hour: "0:30",
+  )
+  expect after(evening, "1:00") == ["kept at 18:59:30", "moved to 19:00:00, cut"]
+  expect after_both(evening, "1:00", "0:30")
+    == ["moved to 20:01:00, room", "moved to 19:00:30, cut"]
 }

@@ -88,6 +88,20 @@ pub spec fn clashes(airing: Airing?, item: Int, start: Int, end: Int) -> Bool {
   airing is some(other) and other.item == item and other.span.start < end and start < other.span.end
 }
 
+// The two have the same break and the same offset in it, or else neither is a place at all.
+pub spec fn is_same_place(
+  slots: [Span],
+  place: Airing?,
+  other_slots: [Span],
+  other_place: Airing?,
+) -> Bool {
+  one = place else return other_place is none
+  other = other_place else return false
+  one.item == other.item
+    and one.item < min(slots.size, other_slots.size)
+    and one.span.start - slots[one.item].start == other.span.start - other_slots[one.item].start
+}
+
 // No two commercials are ever on the air together.
 pub spec fn are_apart(airings: [Airing?]) -> Bool {
   every one in 0..airings.size {

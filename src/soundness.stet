@@ -1,7 +1,8 @@
 // Which evenings have to be accepted, and which refused. None of this runs.
 import ./clock { Span, hour_count }
 import ./evening { Commercial, Evening, Item }
-import ./plan { Airing, Plan }
+import ./lineup { Lineup }
+import ./plan { Airing }
 import ./problem { Problem }
 import ./rules
 
@@ -82,9 +83,9 @@ pub spec fn time_without_filler(items: [Item], slots: [Span], from: Int) -> Int 
 }
 
 // The commercials before the overrun were within every limit, in or out of their windows.
-pub spec fn aired_within_limits(evening: Evening, plan: Plan, late_item: Int) -> Bool {
-  rules.keeps_hour_limits(evening, aired(plan, late_item))
-    and rules.keeps_program_limits(evening, aired(plan, late_item))
+pub spec fn aired_within_limits(evening: Evening, lineup: Lineup, late_item: Int) -> Bool {
+  rules.keeps_hour_limits(evening, aired(lineup, late_item))
+    and rules.keeps_program_limits(evening, aired(lineup, late_item))
 }
 
 // The problem names the earliest hour that's over its limit, or if none is, the first such program
@@ -118,6 +119,8 @@ pub spec fn names_first_broken_limit(
   }
 }
 
-pub spec fn aired(plan: Plan, late_item: Int) -> [Airing?] {
-  plan.bookings.map(booking => if booking.item < late_item { some(booking) } else { none })
+pub spec fn aired(lineup: Lineup, late_item: Int) -> [Airing?] {
+  lineup.bookings.map(place => {
+    if place is some(booking) and booking.item < late_item { place } else { none }
+  })
 }
