@@ -3,6 +3,7 @@ pub module
 
 import ./src/clock
 import ./src/evening as supplied
+import ./src/night as following
 import ./src/plan
 import ./src/problem
 import ./src/recount as recounting
@@ -17,6 +18,13 @@ pub fn recount(evening: Evening, overrun: Overrun) -> Recount fails Problem {
 // Writes out what `recount` returned for this evening and overrun, as the command prints it.
 pub fn report(evening: Evening, overrun: Overrun, recounted: Recount) -> Text {
   reporting.report(evening, overrun, recounted)
+}
+
+// Recounts one or more overruns in turn, in running order. Its claims are in src/night.stet.
+pub fn recount_night(evening: Evening, overruns: [Overrun]) -> Night fails Problem {
+  require overruns.size > 0
+
+  following.recount_night(evening, overruns)
 }
 
 // Times and lengths.
@@ -40,6 +48,7 @@ pub type Overrun = recounting.Overrun
 
 // What it gets back.
 pub type Recount = recounting.Recount
+pub type Night = following.Night
 pub type Outcome = recounting.Outcome
 pub type Reason = recounting.Reason
 pub type Plan = plan.Plan

@@ -10,6 +10,7 @@ pub type Problem =
   | mistimed_join(join: Text, reached: Time)
   | window_before_evening(Text)
   | unknown_segment(Text)
+  | repeated_overrun(Text)
   | aired_over_hour_limit(hour: Size, aired: Int, limit: Seconds)
   | aired_over_program_limit(program: Text, aired: Int, limit: Seconds)
   | too_long
@@ -27,6 +28,7 @@ Problem is Shown {
       :window_before_evening(id) =>
         "the window of commercial {id} ends before the evening starts (write 1 a.m. as 25:00)"
       :unknown_segment(id) => "the running order has no segment with the id {id}"
+      :repeated_overrun(id) => "two overruns name the segment {id}"
       :aired_over_hour_limit(hour, aired, limit) =>
         over_limit("the {hour_name(hour)} hour", aired, limit)
       :aired_over_program_limit(name, aired, limit) =>
