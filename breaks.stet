@@ -1,6 +1,7 @@
 // Recounts an evening's advertising after a segment runs long. This is all that a caller imports.
 pub module
 
+import ./src/changes
 import ./src/clock
 import ./src/evening as supplied
 import ./src/night as following
@@ -49,6 +50,7 @@ pub type Overrun = recounting.Overrun
 // What it gets back.
 pub type Recount = recounting.Recount
 pub type Night = following.Night
+pub type Change = changes.Change
 pub type Outcome = recounting.Outcome
 pub type Reason = recounting.Reason
 pub type Plan = plan.Plan

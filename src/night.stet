@@ -1,4 +1,5 @@
 // Follows a night through its overruns, with one recount for each.
+import ./changes { Change, changes_between }
 import ./evening { Evening, Item }
 import ./lineup { Lineup }
 import ./plan { Plan }
@@ -8,6 +9,7 @@ import ./recount { Overrun, Recount, find_segment, lineup_after, recount_from }
 pub data Night {
   overruns: List<Overrun>,  // In running order.
   recount: Recount,         // After the last of them, and compared with the original log.
+  changes: List<Change>,    // Since the recount before that, or else since the original log.
 }
 
 pub fn recount_night(evening: Evening, overruns: [Overrun]) -> Night fails Problem {
@@ -22,7 +24,8 @@ pub fn recount_night(evening: Evening, overruns: [Overrun]) -> Night fails Probl
     latest = recount_from(evening, plan, lineup, turns[turn])
   }
 
-  Night { overruns: turns, recount: latest }
+  changes = changes_between(lineup, lineup_after(latest))
+  Night { overruns: turns, recount: latest, changes }
 }
 
 fn in_running_order(items: [Item], overruns: [Overrun]) -> List<Overrun> fails Problem {

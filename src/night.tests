@@ -1,6 +1,7 @@
 import ./clock { Time }
+import ./plan { Airing }
 import ./recount { recount }
-import ./samples { ad_break, evening_of, filler, length, segment, spot }
+import ./samples { ad_break, evening_of, filler, length, segment, span, spot }
 
 // Its breaks are "b1" at 18:31, "b2" at 19:00 and "b3" at 20:00.
 fn three_segments() -> Evening {
@@ -71,4 +72,34 @@ test "a later overrun counts what the last recount aired, and not what was booke
   )
   expect recount_night(evening, [quiz, overrun("news", "0:00")]).recount.outcomes[0]
     == :owed(:over_hour_limit(18))
+}
+
+test "a commercial that loses its place is a change once, and one that only slides never is" {
+  lost = Change {
+    commercial: 1,
+    was: Airing { item: 4, span: span("19:01", "19:01:30") },
+    now: none,
+  }
+
+  given = [overrun("news", "2:00"), overrun("quiz", "3:31"), overrun("film", "1:00")]
+  expect recount_night(three_segments(), given[..1]).changes == []
+  expect recount_night(three_segments(), given[..2]).changes == [lost]
+  expect recount_night(three_segments(), given).changes == []
+}
+
+test "a commercial that gains a place, or another offset in its break, is a change" {
+  var evening = three_segments()
+  evening.commercials = [
+    spot("owed", "0:30", "b1", "20:01"),
+    spot("b", "0:30", "b2", "19:00:30", "19:01:10"),
+  ]
+  night = recount_night(evening, [overrun("news", "0:00"), overrun("quiz", "0:30")])
+  expect night.changes == [
+    Change { commercial: 0, was: none, now: Airing { item: 6, span: span("20:01", "20:01:30") } },
+    Change {
+      commercial: 1,
+      was: Airing { item: 4, span: span("19:00:30", "19:01") },
+      now: Airing { item: 4, span: span("19:00:30", "19:01") },
+    },
+  ]
 }
