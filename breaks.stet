@@ -18,7 +18,7 @@ pub fn recount(evening: Evening, overrun: Overrun) -> Recount fails Problem {
 
 // Writes out what `recount` returned for this evening and overrun, as the command prints it.
 pub fn report(evening: Evening, overrun: Overrun, recounted: Recount) -> Text {
-  reporting.report(evening, overrun, recounted)
+  reporting.report(evening, [overrun], recounted)
 }
 
 // Recounts one or more overruns in turn, in running order. Its claims are in src/night.stet.
@@ -26,6 +26,11 @@ pub fn recount_night(evening: Evening, overruns: [Overrun]) -> Night fails Probl
   require overruns.size > 0
 
   following.recount_night(evening, overruns)
+}
+
+// Writes out what `recount_night` returned for this evening, as the command prints it.
+pub fn report_night(evening: Evening, night: Night) -> Text {
+  reporting.report_night(evening, night)
 }
 
 // Times and lengths.

@@ -39,8 +39,11 @@ pub fn hour_name(hour: Size) -> Text { "{hour.zero_pad(2)}:00" }
 pub data Length { seconds: Seconds }
 
 Length is Shown {
-  fn text(self) -> Text { "{@seconds / 60}:{(@seconds % 60).zero_pad(2)}" }
+  fn text(self) -> Text { length_text(@seconds) }
 }
+
+// It can be more than a Length holds, since a join can cut several overruns from one segment.
+pub fn length_text(seconds: Size) -> Text { "{seconds / 60}:{(seconds % 60).zero_pad(2)}" }
 
 pub Length is FromText {
   misfit = "must be a length such as 0:30, 12:00 or 1:05:00"

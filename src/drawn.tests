@@ -153,3 +153,25 @@ fn under_way(edit rng: random.Rng) -> Drawn {
 
   Drawn { evening: later, late_item, extra }
 }
+
+// One evening with several overruns, in running order. It's a drawn one with a few live segments
+// added, which are planned to take no time. Any of its segments may run long.
+pub fn draw_night(kind: Kind, seed: u64) -> List<Drawn> {
+  drawn = draw(kind, seed)
+  var rng = random.new(~seed), evening = drawn.evening
+  for live in 0..1 + rng.below(3) {
+    segment = Segment { id: "live {live}", length: Length { seconds: 0 } }
+    evening.running_order.insert(1 + rng.below(evening.running_order.size), :segment(segment))
+  }
+
+  var turns = List<Drawn>()
+  for late_item, item in evening.running_order {
+    if item.id() == drawn.overrun().segment {
+      turns.push(Drawn { evening, late_item, extra: drawn.extra })
+    } else if item is :segment(_) and rng.below(4) > 0 {
+      turns.push(Drawn { evening, late_item, extra: rng.below([4, 10, 30, 4000][rng.below(4)]) })
+    }
+  }
+
+  turns
+}

@@ -1,13 +1,24 @@
 // Writes a recount out for the station's traffic desk.
 import unicode
-import ./clock { Length, Seconds, Span, Time, hour_name }
+import ./clock { Seconds, Span, Time, hour_name, length_text }
 import ./evening { Commercial, Evening, Item }
+import ./night { Night }
+import ./plan { Airing }
 import ./recount { Overrun, Reason, Recount }
 import ./totals { Total }
 
 type Row = List<Text>
 
-pub fn report(evening: Evening, overrun: Overrun, recount: Recount) -> Text {
+pub fn report_night(evening: Evening, night: Night) -> Text {
+  whole = report(evening, night.overruns, night.recount)
+  if night.overruns.size == 1 { return whole }
+
+  headings: Row = ["Commercial", "Advertiser", "Was", "Now", "At"]
+  "{whole}\n{section("SINCE THE LAST RECOUNT", headings, changed_rows(evening, night))}"
+}
+
+// The sections that compare with the original log.
+pub fn report(evening: Evening, overruns: [Overrun], recount: Recount) -> Text {
   hours = recount.hours.map((hour, total) => total_row(hour_name(hour), total))
   programs = recount.programs.map((program, total) => total_row(program, total))
   amounts: Row = ["Booked", "After overrun", "After moves", "Limit"]
@@ -16,7 +27,7 @@ pub fn report(evening: Evening, overrun: Overrun, recount: Recount) -> Text {
     section(
       "RUNNING ORDER",
       ["Start", "Length", "Item", "Change"],
-      running_order_rows(evening, overrun, recount),
+      running_order_rows(evening, overruns, recount),
       [:left, :right],
     ),
     section("ADVERTISING BY HOUR", ["Hour"] + amounts, hours, right),
@@ -40,7 +51,7 @@ fn section(title: Str, headings: Row, rows: [Row], alignments: [unicode.Align] =
 }
 
 // Each item, and below each break the commercials that air in it.
-fn running_order_rows(evening: Evening, overrun: Overrun, recount: Recount) -> List<Row> {
+fn running_order_rows(evening: Evening, overruns: [Overrun], recount: Recount) -> List<Row> {
   var aired = List<List<(Seconds, Row)>>.filled(recount.slots.size, [])
   for at, outcome in recount.outcomes {
     airing = outcome.airing() else continue
@@ -56,10 +67,11 @@ fn running_order_rows(evening: Evening, overrun: Overrun, recount: Recount) -> L
     )
   }
 
+  extras = Map.of(overruns, overrun => (overrun.segment, overrun.extra.seconds))
   var rows = List<Row>()
   for at, item in evening.running_order {
     slot = recount.slots[at]
-    change = describe_change(item, overrun, recount.plan.slots[at], slot)
+    change = describe_change(item, extras.get(item.id()) else 0, recount.plan.slots[at], slot)
     rows.push(timed_row(slot, item.id(), change))
     for (_, row) in aired[at].sorted_by(((start, _)) => start) { rows.push(row) }
   }
@@ -71,11 +83,10 @@ fn timed_row(span: Span, name: Str, change: Str) -> Row {
   [time(span.start), length(span.length()), name, change]
 }
 
-fn describe_change(item: Item, overrun: Overrun, planned: Span, slot: Span) -> Text {
+fn describe_change(item: Item, extra: Seconds, planned: Span, slot: Span) -> Text {
   if item is :join(_) { return "network join" }
 
   is_filler = item is :filler(_)
-  extra = if item.id() == overrun.segment { overrun.extra.seconds } else { 0 }
   lost = planned.length() + extra - slot.length()
   if lost > 0 and slot.length() == 0 {
     return if is_filler { "dropped" } else { "lost to the join" }
@@ -125,6 +136,21 @@ fn owed_rows(evening: Evening, recount: Recount) -> List<Row> {
   rows
 }
 
+fn changed_rows(evening: Evening, night: Night) -> List<Row> {
+  var rows = List<Row>()
+  for change in night.changes {
+    Commercial { id, advertiser, .. } = evening.commercials[change.commercial]
+    at = if change.now is some(airing) { time(airing.span.start) } else { "" }
+    rows.push([id, advertiser, place(evening, change.was), place(evening, change.now), at])
+  }
+
+  rows
+}
+
+fn place(evening: Evening, airing: Airing?) -> Str {
+  if airing is some(placed) { evening.running_order[placed.item].id() } else { "owed" }
+}
+
 fn describe_reason(reason: Reason) -> Text {
   match reason {
     :cut_by_join => "cut by a network join"
@@ -137,4 +163,4 @@ fn describe_reason(reason: Reason) -> Text {
 }
 
 fn time(seconds: Seconds) -> Text { "{Time { seconds }}" }
-fn length(seconds: Seconds) -> Text { "{Length { seconds }}" }
+fn length(seconds: Size) -> Text { length_text(seconds) }

@@ -1,8 +1,9 @@
 // Reads the printed reports of random evenings back, as the traffic desk would. What the other
 // sections should say is worked out from the printed running order and the supplied evening.
-import ./drawn { Drawn, Kind, draw }
+import ./drawn { Drawn, Kind, draw, draw_night }
 import ./evening { ClockHour }
-import ./recount { Outcome, recount }
+import ./night { recount_night }
+import ./recount { Outcome }
 
 // A row of the running order. `item` is the position of the item, or of the commercial's break.
 data Line { item: Int, start: Int, end: Int, change: Text }
@@ -14,11 +15,12 @@ data Printed {
   programs: List<Row>,
   moved: List<Row>,
   owed: List<Row>,
+  since: List<Row>?,
 }
 
-fn read_report(evening: Evening, text: Str) -> Printed {
+fn read_report(evening: Evening, overrun_count: Int, text: Str) -> Printed {
   sections = text.split_text("\n\n").list()
-  expect sections.size == 5
+  expect sections.size == if overrun_count == 1 { 5 } else { 6 }
 
   var items = List<Line>(), aired = Map<Size, Line>()
   for row in read_section(sections[0], "RUNNING ORDER", ["Start", "Length", "Item", "Change"]) {
@@ -51,6 +53,9 @@ fn read_report(evening: Evening, text: Str) -> Printed {
     owed: read_section(sections[4], "OWED", [
       "Commercial", "Advertiser", "Length", "Window", "Why",
     ]),
+    since: sections.get(5).map(last => {
+      read_section(last, "SINCE THE LAST RECOUNT", ["Commercial", "Advertiser", "Was", "Now", "At"])
+    }),
   }
 }
 
@@ -102,17 +107,17 @@ fn booking(evening: Evening, items: [Line], at: Int) -> Line {
 }
 
 // The items run end to end and meet each join, and the changes account for every second.
-fn check_items(drawn: Drawn, printed: Printed) {
-  planned = planned_items(drawn.evening)
+fn check_items(evening: Evening, turns: [Drawn], printed: Printed) {
+  planned = planned_items(evening)
   expect printed.items.size == planned.size
 
-  var now: Int = drawn.evening.start.seconds
-  for at, item in drawn.evening.running_order {
+  var now: Int = evening.start.seconds
+  for at, item in evening.running_order {
     line = printed.items[at]
     expect line.start == now
     now = line.end
 
-    extra = if at == drawn.late_item { drawn.extra } else { 0 }
+    extra = turns.sum(turn => if at == turn.late_item { turn.extra } else { 0 })
     lost = item.length() + extra - (line.end - line.start)
     if item is :join(join) {
       expect (line.start, line.end) == (Int(join.at.seconds), Int(join.at.seconds))
@@ -246,13 +251,17 @@ fn counted(name: Str, stages: [List<Line>], limit: Int, counts: fn(Int, Int) -> 
   row + [minutes(limit)]
 }
 
-fn check_report(drawn: Drawn) {
-  result = recount(drawn.evening, drawn.overrun()) catch :aired_over_hour_limit(_, _, _)
-      | :aired_over_program_limit(_, _, _) {
-    return
+// Returns the report after these overruns, or none if the evening is refused.
+fn checked_report(turns: [Drawn]) -> Printed? {
+  evening = turns[0].evening
+  night = recount_night(evening, turns.map(turn => turn.overrun())) catch :aired_over_hour_limit(
+    _, _, _,
+  ) | :aired_over_program_limit(_, _, _) {
+    return none
   }
 
-  printed = read_report(drawn.evening, report(drawn.evening, drawn.overrun(), result))
+  result = night.recount
+  printed = read_report(evening, turns.size, report_night(evening, night))
 
   // The running order is the one that was recounted.
   expect printed.items.map(line => (line.start, line.end))
@@ -262,20 +271,64 @@ fn check_report(drawn: Drawn) {
       == outcome.airing().map(airing => (Int(airing.item), Int(airing.span.start)))
   }
 
-  check_items(drawn, printed)
-  check_aired(drawn.evening, drawn.late_item, printed)
-  check_moved_and_owed(drawn.evening, printed, result.outcomes)
-  check_totals(drawn.evening, printed)
+  check_items(evening, turns, printed)
+  check_aired(evening, turns[0].late_item, printed)
+  check_moved_and_owed(evening, printed, result.outcomes)
+  check_totals(evening, printed)
+  printed
+}
+
+// The id of the commercial's break and its offset there, as the running order shows them.
+fn Printed.place(self, evening: Evening, at: Size) -> (Text, Int) {
+  line = @aired.get(at) else return ("owed", 0)
+  (evening.running_order[line.item].id(), line.start - @items[line.item].start)
+}
+
+// The rows above the overrun are the last report's, and the last section has just what differs.
+fn check_since(turn: Drawn, last: Printed, printed: Printed) {
+  Drawn { evening, late_item, .. } = turn
+  expect printed.items[..late_item] == last.items[..late_item]
+  expect printed.aired.filter((_, line) => line.item < late_item)
+    == last.aired.filter((_, line) => line.item < late_item)
+
+  var rows = List<Row>()
+  for at, spot in evening.commercials {
+    (was, now) = (last.place(evening, at), printed.place(evening, at))
+    if was == now { continue }
+    var row: Row = [spot.id, spot.advertiser, was.0, now.0]
+    if printed.aired.get(at) is some(line) { row.push(clock(line.start)) }
+    rows.push(row)
+  }
+
+  expect printed.since == rows
+}
+
+// Checks the report that the desk gets after each overrun.
+fn check_reports(turns: [Drawn]) {
+  var last = checked_report(turns[..1]) else return
+  for done in 1..turns.size {
+    printed = checked_report(turns[..done + 1]) else panic("the last recount kept every limit")
+    check_since(turns[done], last, printed)
+    last = printed
+  }
 }
 
 test "a report agrees with its own running order" (kind: Kind, seed: u64) {
-  check_report(draw(kind, seed))
+  check_reports([draw(kind, seed)])
+  check_reports(draw_night(kind, seed))
 }
 
 // The model's tests show that these reach every kind of outcome.
 test "the reports of 6,000 evenings agree with their running orders" {
   set_time_limit(120s)
   for seed in 0..2000 {
-    for kind in Kind.all { check_report(draw(kind, u64(seed))) }
+    for kind in Kind.all { check_reports([draw(kind, u64(seed))]) }
+  }
+}
+
+test "the reports of 3,000 nights each follow from the one before" {
+  set_time_limit(120s)
+  for seed in 0..1000 {
+    for kind in Kind.all { check_reports(draw_night(kind, u64(seed))) }
   }
 }
