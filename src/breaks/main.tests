@@ -1,7 +1,8 @@
 // These tests run the real main on a simulated machine.
+import breaks { recount, report }
 import json
 import server/scenarios { CommandResult, run_command, start_command }
-import ../drawn { Kind, draw }
+import ../drawn { Kind, draw, draw_night }
 
 const example: Str = embed "../../examples/evening.json"
 const example_report: Str = embed "../../examples/report.txt"
@@ -29,6 +30,25 @@ test "the command prints the report of a random evening" (kind: Kind, seed: u64)
   with_tool(() => {
     expect run_command("- '{overrun.segment}' {overrun.extra}", input: json.encode(drawn.evening))
       == expected
+  })
+}
+
+test "the command prints the report of a random night, given its overruns backward" (
+  kind: Kind,
+  seed: u64,
+) with scenarios {
+  turns = draw_night(kind, seed)
+  evening = turns[0].evening
+  overruns = turns.map(turn => turn.overrun())
+  expected = CommandResult {
+    stdout: report_night(evening, recount_night(evening, overruns)),
+  } catch problem {
+    CommandResult { exit_code: 1, stderr: "breaks: {problem}\n" }
+  }
+
+  pairs = overruns.reversed().map(overrun => "'{overrun.segment}' {overrun.extra}").join(" ")
+  with_tool(() => {
+    expect run_command("- {pairs}", input: json.encode(evening)) == expected
   })
 }
 
@@ -175,6 +195,151 @@ test "an hour that's already over its limit is named before a program" with scen
   with_tool(() => {
     expect run_command("- quiz 1:00", input)
       == CommandResult { exit_code: 1, stderr: "breaks: {message}\n" }
+  })
+}
+
+const since = "SINCE THE LAST RECOUNT"
+const owed_diner = "C3 Joe's Diner 0:30 17:00:00 to 19:00:00 outside its window"
+
+test "a second overrun keeps what the first one moved and owed" with scenarios {
+  overruns = each("news-2 3:45 drama 5:00", "drama 5:00 news-2 3:45")
+  expected = example_report
+    .replace("40:00  drama", "45:00 drama 5:00 long")
+    .replace("1:30  break-4", "1:30 break-4 5:00 late")
+    .replace("20:10:", "20:15:")
+  with_tool(() => {
+    expect recounted(example, overruns) == rows_of("{expected}\n{since}\nnone\n")
+  })
+}
+
+test "lateness adds up, and filler is only given up once" with scenarios {
+  with_tool(() => {
+    rows = recounted(example, "news-1 0:40 news-2 0:50")
+    expect rows.has("18:00:00 14:40 news-1 0:40 long")
+    expect rows.has("18:15:40 41:50 news-2 0:40 late, 0:50 long")
+    expect rows.has("18:59:00 0:00 promo dropped")
+    expect rows.has("19:28:30 1:00 break-3 0:30 late")
+    expect rows.has("19:29:30 0:30 trailer 0:30 late, 0:30 dropped")
+    for title in ["MOVED", "OWED", since] { expect section(rows, title) == ["none"] }
+  })
+}
+
+test "a moved commercial is displaced again, and another gives way to it" with scenarios {
+  with_tool(() => {
+    rows = recounted(example, "news-2 3:45 drama 1:49:30")
+    expect section(rows, "MOVED") == [
+      "C5 Mattress Barn break-3 break-4 21:59:30 outside its window",
+      "C6 State Fair break-4 break-4 22:00:00 makes room for another",
+    ]
+    expect section(rows, since)
+      == ["C5 Mattress Barn break-4 break-4 21:59:30", "C6 State Fair break-4 break-4 22:00:00"]
+  })
+}
+
+test "a moved commercial that loses its place is owed, for the new reason" with scenarios {
+  with_tool(() => {
+    rows = recounted(example, "news-2 3:45 drama 1:49:31")
+    expect rows.has("21:59:31 0:30 C6 State Fair")
+    expect section(rows, "MOVED") == ["none"]
+    expect section(rows, "OWED")
+      == [owed_diner, "C5 Mattress Barn 0:30 19:00:00 to 22:00:00 outside its window"]
+    expect section(rows, since) == ["C5 Mattress Barn break-4 owed"]
+  })
+}
+
+// The example without C4, and with a window that would let C5 have its place.
+fn with_room_in_second_break() -> Text {
+  var evening = Evening.from_json(example)
+  evening.commercials[4].window = evening.commercials[3].window
+  _ = evening.commercials.remove(3)
+  json.encode(evening)
+}
+
+test "a commercial has aired where an earlier recount moved it" with scenarios {
+  input = with_room_in_second_break()
+  with_tool(() => {
+    rows = recounted(input, "news-1 3:00 quiz 2:00")
+    expect section(rows, "MOVED")
+      == ["C5 Mattress Barn break-3 break-2 19:00:00 cut by a network join"]
+    for title in ["OWED", since] { expect section(rows, title) == ["none"] }
+  })
+}
+
+test "no recount knows of a later overrun, so a free place can go by" with scenarios {
+  input = with_room_in_second_break()
+  with_tool(() => {
+    rows = recounted(input, "news-1 1:00 quiz 2:00")
+    expect section(rows, "OWED")
+      == ["C5 Mattress Barn 0:30 18:00:00 to 20:00:00 cut by a network join"]
+    expect section(rows, since) == ["C5 Mattress Barn break-3 owed"]
+  })
+}
+
+test "an owed commercial finds a place when a later overrun slides a break" with scenarios {
+  input = example.replace(`"19:00": "0:45"`, `"19:00": "0:45", "20:00": "0:30"`)
+  with_tool(() => {
+    expect section(recounted(input, "news-2 3:45"), "OWED").map(row => "{row[..2]}") == ["C3", "C5"]
+    rows = recounted(input, "news-2 3:45 drama 49:30")
+    expect rows.has("20:59:30 0:30 C6 State Fair")
+    expect section(rows, "MOVED")
+      == ["C5 Mattress Barn break-3 break-4 21:00:00 cut by a network join"]
+    expect section(rows, "OWED") == [owed_diner]
+    expect section(rows, since) == ["C5 Mattress Barn owed break-4 21:00:00"]
+    expect rows.has("21:00 0:00 0:00 0:30 2:30")
+  })
+}
+
+test "a move stands, even if the original place would now do" with scenarios {
+  input = example.replace(`"from": "19:00"`, `"from": "19:29"`)
+  moved = "C5 Mattress Barn break-3 break-4 20:10:30 outside its window"
+  with_tool(() => {
+    expect section(recounted(input, "news-1 0:00"), "MOVED") == [moved]
+    rows = recounted(input, "news-1 0:00 quiz 1:00")
+    expect rows.join("\n").contains("19:29:00 1:00 break-3 1:00 late\n19:30:00 0:00 trailer")
+    expect section(rows, "MOVED") == [moved]
+    expect section(rows, since) == ["none"]
+  })
+}
+
+test "an owed commercial that regains its original place is a change, and isn't moved"
+    with scenarios {
+  input = with_first_window("18:14:01", "19:00").replace(`"from": "20:00"`, `"from": "20:15"`)
+  with_tool(() => {
+    rows = recounted(input, "news-2 0:00 quiz 0:30 drama 5:00")
+    expect rows.has("20:15:00 0:30 C6 State Fair")
+    expect section(rows, "MOVED") == ["none"]
+    expect section(rows, "OWED")
+      == ["C1 Harbor Bank 1:00 18:14:01 to 19:00:00 aired outside its window"]
+    expect section(rows, since) == ["C6 State Fair owed break-4 20:15:00"]
+  })
+}
+
+test "a later overrun that's wrong is refused, with no report" with scenarios {
+  (later, exit_code, message) = each(
+    ("drama", 2, "each SEGMENT needs a LENGTH after it (see --help)"),
+    ("drama 90", 2, "LENGTH must be a length such as 0:30, 12:00 or 1:05:00 (see --help)"),
+    ("news-2 1:00", 1, "two overruns name the segment news-2"),
+    ("promo 1:00", 1, "the running order has no segment with the id promo"),
+    ("drama 80:00:00", 1, "the evening runs past 99:59:59"),
+  )
+  with_tool(() => {
+    expect run_command("evening.json news-2 3:45 {later}")
+      == CommandResult { exit_code, stderr: "breaks: {message}\n" }
+  })
+}
+
+test "a join can cut more from a segment than the longest overrun" with scenarios {
+  with_tool(() => {
+    expect recounted(example, "news-2 3:45 quiz 99:59:59")
+      .has("19:01:15 28:45 quiz 2:45 late, 5999:59 long, 6000:44 cut by the join")
+  })
+}
+
+test "an overrun of a segment that's already lost changes nothing" with scenarios {
+  with_tool(() => {
+    rows = recounted(example, "news-2 40:00 quiz 1:00")
+    expect rows.has("19:30:00 0:00 quiz lost to the join")
+    expect rows == recounted(example, "news-2 40:00") + ["", since, "none"]
   })
 }
 
