@@ -1,7 +1,8 @@
 // Checks recounts of random evenings against a slow model, which plays the evening one second at a
 // time. It's written from the spec and NOTES.md, and calls none of the library's logic.
-import ./drawn { Drawn, Kind, draw }
+import ./drawn { Drawn, Kind, draw, draw_night }
 import ./evening { ClockHour, Commercial, Evening }
+import ./night { recount_night }
 import ./problem { Problem }
 import ./recount { Outcome, Reason, Recount, recount }
 
@@ -16,16 +17,16 @@ fn planned_seconds(evening: Evening, item: Int) -> Int {
   }
 }
 
-fn play(evening: Evening, late_item: Int, extra: Int) -> List<Run> {
+fn play(evening: Evening, turns: [Drawn]) -> List<Run> {
   items = evening.running_order
   var runs = List<Run>(), now: Int = evening.start.seconds, behind = 0
   for position, item in items {
     next_join = items[position..].first_where(later => later is :join(_))
     start = now
     var left = planned_seconds(evening, position)
-    if position == late_item {
-      left += extra
-      behind = extra
+    if turns.first_where(turn => turn.late_item == position) is some(turn) {
+      left += turn.extra
+      behind += turn.extra
     }
 
     if item is :join(_) { behind = 0 }
@@ -99,10 +100,24 @@ fn bookings(evening: Evening, slots: [Run]) -> List<Run> {
   })
 }
 
-// Whether the commercials all qualify where they're booked.
-fn bookings_qualify(evening: Evening, slots: [Run]) -> Bool {
+// Where each commercial would air if it kept its break and offset from the last recount.
+fn last_places(last: Recount, slots: [Run]) -> List<Run?> {
+  last.outcomes.map(outcome => {
+    run = try run_of(outcome)
+    shift = slots[run.item].start - last.slots[run.item].start
+    some(Run { item: run.item, start: run.start + shift, end: run.end + shift })
+  })
+}
+
+fn has_aired(booking: Run?, late_item: Int) -> Bool {
+  booking is some(run) and run.item < late_item
+}
+
+// Whether the commercials are all booked, and all qualify there.
+fn bookings_qualify(evening: Evening, slots: [Run], booked: [Run?]) -> Bool {
   var tally = Tally {}
-  for at, run in bookings(evening, slots) {
+  for at, booking in booked {
+    run = booking else return false
     if not tally.allows(evening, slots, evening.commercials[at], run) { return false }
     tally.add(evening, run)
   }
@@ -111,10 +126,10 @@ fn bookings_qualify(evening: Evening, slots: [Run]) -> Bool {
 }
 
 // The limit that was already broken when the overrun began, if any was.
-fn broken_limit(evening: Evening, slots: [Run], late_item: Int) -> Problem? {
+fn broken_limit(evening: Evening, booked: [Run?], late_item: Int) -> Problem? {
   var aired = Tally {}
-  for run in bookings(evening, slots) {
-    if run.item < late_item { aired.add(evening, run) }
+  for booking in booked {
+    if booking is some(run) and run.item < late_item { aired.add(evening, run) }
   }
 
   for hour in aired.by_hour.keys().sorted() {
@@ -138,18 +153,19 @@ fn broken_limit(evening: Evening, slots: [Run], late_item: Int) -> Problem? {
 
 // Plays the bookings in the order that they air, and says why each one is displaced, if it is.
 // What has aired can't be.
-fn faults(evening: Evening, slots: [Run], late_item: Int) -> List<Reason?> {
-  booked = bookings(evening, slots)
+fn faults(evening: Evening, slots: [Run], booked: [Run?], late_item: Int) -> List<Reason?> {
   var found = List<Reason?>.filled(booked.size, none), tally = Tally {}
-  for slot in slots {
-    for at, run in booked {
-      if run.item != slot.item { continue }
-      if run.item > late_item {
-        found[at] = tally.fault(evening, slot, evening.commercials[at], run)
-      }
+  var runs = List<(Int, Run)>()
+  for at, booking in booked {
+    if booking is some(run) { runs.push((at, run)) }
+  }
 
-      if found[at] is none { tally.add(evening, run) }
+  for (at, run) in runs.sorted_by(((_, each_run)) => (each_run.item, each_run.start)) {
+    if run.item > late_item {
+      found[at] = tally.fault(evening, slots[run.item], evening.commercials[at], run)
     }
+
+    if found[at] is none { tally.add(evening, run) }
   }
 
   found
@@ -220,12 +236,11 @@ fn Board.swapped(self, at: Int, may_move: fn(Int) -> Bool) -> Board? {
 }
 
 // Leaves each commercial that has no fault where it's booked, and lets the others choose in turn.
-fn before_swaps(evening: Evening, slots: [Run], late_item: Int) -> Board {
+fn before_swaps(evening: Evening, slots: [Run], booked: [Run?], late_item: Int) -> Board {
   var board = Board { evening, slots, late_item, runs: [] }, waiting = List<Int>()
-  booked = bookings(evening, slots)
-  for at, fault in faults(evening, slots, late_item) {
+  for at, fault in faults(evening, slots, booked, late_item) {
     board.runs.push(if fault is none { booked[at] } else { none })
-    if fault is not none { waiting.push(at) }
+    if fault is not none or booked[at] is none { waiting.push(at) }
   }
 
   while not waiting.is_empty() {
@@ -250,7 +265,7 @@ fn chooses_sooner(one: Commercial, other: Commercial) -> Bool {
 
 // Nothing that had a place before the swaps loses it, and each one that they move saves another,
 // unless it goes back to its booked place.
-fn check_swaps(before: Board, after: Board, booked: [Run]) {
+fn check_swaps(before: Board, after: Board, booked: [Run?]) {
   var saved = 0, moved = 0
   for at, run in before.runs {
     if run is none {
@@ -267,13 +282,15 @@ fn check_swaps(before: Board, after: Board, booked: [Run]) {
 
 // If a single swap was made, and one that had left its booking could have given way, then no other
 // has left its own.
-fn check_who_gave_way(before: Board, after: Board, booked: [Run]) {
+fn check_who_gave_way(before: Board, after: Board, booked: [Run?]) {
   commercials = List.filled_by(booked.size, at => at)
   saved = commercials.filter(at => before.runs[at] is none and after.runs[at] is not none)
   [only] = saved else return
   if before.swapped(only, other => before.runs[other] != booked[other]) is none { return }
 
-  expect commercials.all(at => before.runs[at] != booked[at] or after.runs[at] == booked[at])
+  expect commercials.all(at => {
+    booked[at] is none or before.runs[at] != booked[at] or after.runs[at] == booked[at]
+  })
 }
 
 fn run_of(outcome: Outcome) -> Run? {
@@ -283,29 +300,44 @@ fn run_of(outcome: Outcome) -> Run? {
 }
 
 // Returns the recount once it has passed every check, or none if the evening is rightly refused.
-fn audited(drawn: Drawn) -> Recount? {
-  Drawn { evening, late_item, extra } = drawn
-  slots = play(evening, late_item, extra)
-  overrun = drawn.overrun()
-  if broken_limit(evening, slots, late_item) is some(problem) {
-    expect recount(evening, overrun) fails problem
+// `last` is the audited recount of all but the last overrun, if there's more than one.
+fn audited(turns: [Drawn], last: Recount? = none) -> Recount? {
+  Drawn { evening, late_item, .. } = turns[turns.size - 1]
+  slots = play(evening, turns)
+  overruns = turns.map(turn => turn.overrun())
+  original = bookings(evening, slots)
+  booked = if last is some(earlier) {
+    last_places(earlier, slots)
+  } else {
+    original.map(run => some(run))
+  }
+
+  if broken_limit(evening, booked, late_item) is some(problem) {
+    expect recount(evening, overruns[0]) fails problem
+    expect recount_night(evening, overruns) fails problem
     return none
   }
 
-  result = recount(evening, overrun)
+  result = recount_night(evening, overruns).recount
+  if last is none {
+    alone = recount(evening, overruns[0])
+    expect alone.slots == result.slots and alone.outcomes == result.outcomes
+    expect alone.hours == result.hours
+      and alone.programs.entry_list() == result.programs.entry_list()
+  }
+
   expect result.slots.map(slot => (Int(slot.start), Int(slot.end)))
     == slots.map(slot => (slot.start, slot.end))
   expect result.outcomes.size == evening.commercials.size
 
-  booked = bookings(evening, slots)
   var tally = Tally {}
   for at, outcome in result.outcomes {
-    if booked[at].item > late_item { continue }
-    run = booked[at]
+    run = booked[at] else continue
+    if run.item > late_item { continue }
     window = evening.commercials[at].window
     expect run_of(outcome) == run
     if window.from.seconds <= run.start and run.end <= window.to.seconds {
-      expect outcome is :kept(_)
+      expect if run == original[at] { outcome is :kept(_) } else { outcome is :moved(_, _) }
     } else {
       expect outcome is :owed(:aired_outside_window(_))
     }
@@ -315,42 +347,48 @@ fn audited(drawn: Drawn) -> Recount? {
 
   // The rest have to qualify beside all that has aired, owed or not.
   for at, outcome in result.outcomes {
-    if booked[at].item < late_item { continue }
+    if has_aired(booked[at], late_item) { continue }
     run = run_of(outcome) else continue
     expect outcome is not :owed(_)
-    expect (outcome is :kept(_)) == (run == booked[at])
-    expect outcome is :kept(_) or run.item > late_item
+    expect (outcome is :kept(_)) == (run == original[at])
+    expect run.item > late_item
     expect tally.allows(evening, slots, evening.commercials[at], run)
     tally.add(evening, run)
   }
 
   board = Board { evening, slots, late_item, runs: result.outcomes.map(each => run_of(each)) }
-  unswapped = before_swaps(evening, slots, late_item)
+  unswapped = before_swaps(evening, slots, booked, late_item)
   check_swaps(unswapped, board, booked)
   check_who_gave_way(unswapped, board, booked)
   for at, outcome in result.outcomes {
-    if outcome is :owed(_) and booked[at].item > late_item {
+    if outcome is :owed(_) and not has_aired(booked[at], late_item) {
       expect board.places(at).is_empty() and board.swapped(at, _ => true) is none
     }
 
-    if outcome is :moved(_, _) {
-      expect not board.with_run(at, none).places(at).has(booked[at])
+    if booked[at] is some(home) and board.runs[at] != home {
+      expect not board.with_run(at, none).places(at).has(home)
     }
   }
 
-  // One that still qualified is never owed, and each of the others is reported with its fault.
-  for at, fault in faults(evening, slots, late_item) {
-    if booked[at].item < late_item { continue }
+  // One that still qualified is never owed, and each of the others is reported with its fault. One
+  // that had no place, or still has its last one, keeps its reason.
+  for at, fault in faults(evening, slots, booked, late_item) {
+    has_lost_place = booked[at] is not none and board.runs[at] != booked[at]
     match result.outcomes[at] {
-      :kept(_) => {}
+      :kept(_) | :owed(:aired_outside_window(_)) => {}
+      :moved(_, reason) | :owed(reason) if not has_lost_place => {
+        expect last is some(earlier)
+          and earlier.outcomes[at] is :moved(_, had) | :owed(had)
+          and had == reason
+      }
       :moved(_, reason) => expect reason == (fault else :makes_room)
       :owed(reason) => expect fault == reason
     }
   }
 
   var as_booked = Tally {}, as_slid = Tally {}
-  for run in bookings(evening, play(evening, late_item, 0)) { as_booked.add(evening, run) }
-  for run in booked {
+  for run in bookings(evening, play(evening, [])) { as_booked.add(evening, run) }
+  for run in original {
     if run.end <= slots[run.item].end { as_slid.add(evening, run) }
   }
 
@@ -367,18 +405,18 @@ fn audited(drawn: Drawn) -> Recount? {
       == tallies.map(counted => counted.by_program.get(name) else 0)
   }
 
-  if bookings_qualify(evening, slots) { expect result.outcomes.all(outcome => outcome is :kept(_)) }
+  if bookings_qualify(evening, slots, booked) { expect board.runs == booked }
 
   result
 }
 
-test "a recount agrees with the model" (kind: Kind, seed: u64) { _ = audited(draw(kind, seed)) }
+test "a recount agrees with the model" (kind: Kind, seed: u64) { _ = audited([draw(kind, seed)]) }
 
 test "evenings that agree with the model reach every kind of outcome" {
   set_time_limit(120s)
   var kinds = Set<Text>()
   for seed in 0..6000 {
-    result = audited(draw(Kind.all[seed % 3], u64(seed / 3))) else {
+    result = audited([draw(Kind.all[seed % 3], u64(seed / 3))]) else {
       kinds.add("refused")
       continue
     }
@@ -398,4 +436,49 @@ test "evenings that agree with the model reach every kind of outcome" {
   for reason in ["cut_by_join", "misses_window", "over_program_limit", "over_hour_limit(24)"] {
     expect kinds.has("moved {reason}") and kinds.has("owed {reason}")
   }
+}
+
+// Audits the recount after each overrun, and returns them all, or none if the evening is refused.
+fn audited_in_turn(turns: [Drawn]) -> List<Recount> {
+  var recounts = List<Recount>()
+  for done in 0..turns.size {
+    recounts.push(audited(turns[..done + 1], recounts.last()) else break)
+  }
+
+  recounts
+}
+
+test "each recount of a night agrees with the model" (kind: Kind, seed: u64) {
+  _ = audited_in_turn(draw_night(kind, seed))
+}
+
+table name_of(outcome: Outcome) -> Str {
+  :kept(_)                        => "kept"
+  :moved(_, :makes_room)          => "gave way"
+  :moved(_, _)                    => "moved"
+  :owed(:aired_outside_window(_)) => "aired"
+  :owed(_)                        => "owed"
+}
+
+test "nights that agree with the model go from each kind of outcome to each that can follow it" {
+  set_time_limit(120s)
+  var steps = Set<Text>()
+  for seed in 0..6000 {
+    recounts = audited_in_turn(draw_night(Kind.all[seed % 3], u64(seed / 3)))
+    for turn in 1..recounts.size {
+      for at, outcome in recounts[turn].outcomes {
+        steps.add("{name_of(recounts[turn - 1].outcomes[at])} to {name_of(outcome)}")
+      }
+    }
+  }
+
+  var expected: List<Text> = ["aired to aired"]
+  names = ["kept", "gave way", "moved", "owed"]
+  for from in names {
+    for to in names { expected.push("{from} to {to}") }
+  }
+
+  // One that was owed keeps its reason, and making room is never why it was owed.
+  expected.retain(step => step != "owed to gave way")
+  expect steps.keys().sorted() == expected.sorted()
 }
