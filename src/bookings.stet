@@ -118,6 +118,11 @@ fn booked_in_air_order(lineup: Lineup) -> List<Size> {
 
   var booked = List<Size>()
   for commercial, place in lineup.bookings {
+    invariant every at in booked { at < commercial and lineup.bookings[at] is not none }
+    invariant every later in 0..booked.size {
+      every earlier in 0..later { booked[earlier] < booked[later] }
+    }
+
     if place is not none { booked.push(commercial) }
   }
 

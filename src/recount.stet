@@ -58,6 +58,14 @@ pub fn Outcome.airing(self) -> Airing? {
   }
 }
 
+// Why the commercial is out of its place in the original log, if it is.
+fn Outcome.why_displaced(self) -> Reason? {
+  match self {
+    :kept(_) | :owed(:aired_outside_window(_)) => none
+    :moved(_, reason) | :owed(reason) => reason
+  }
+}
+
 pub data Recount {
   plan: Plan,               // The evening as it was booked.
   slots: List<Span>,        // When each item airs now. An item that's lost has an empty slot.
@@ -78,14 +86,13 @@ pub spec fn Recount.airings(self) -> [Airing?] { @outcomes.map(each => each.airi
 pub fn lineup_after(last: Recount) -> Lineup {
   claim never panics
   claim result.slots == last.slots and result.bookings == last.airings()
+  claim result.reasons.size == last.outcomes.size
+    and every at, each in last.outcomes { result.reasons[at] == each.why_displaced() }
 
   Lineup {
     slots: last.slots,
     bookings: last.outcomes.map(each => each.airing()),
-    reasons: last.outcomes.map(each => match each {
-      :kept(_) | :owed(:aired_outside_window(_)) => none
-      :moved(_, reason) | :owed(reason) => some(reason)
-    }),
+    reasons: last.outcomes.map(each => each.why_displaced()),
   }
 }
 
@@ -144,6 +151,7 @@ pub fn recount(evening: Evening, overrun: Overrun) -> Recount fails Problem {
   }
 
   plan = Plan(evening)
+  proof timeline.lengths_give_times(evening.start.seconds, items, plan.slots)
   recount_from(evening, plan, Lineup(plan), overrun)
 }
 
@@ -336,6 +344,16 @@ pub fn recount_from(evening: Evening, plan: Plan, lineup: Lineup, overrun: Overr
   })
 
   prove outcomes.map(each => each.airing()) == schedule.airings
+  prove every at in 0..outcomes.size {
+    if lineup.has_aired(at, late) { schedule.airings[at] == lineup.bookings[at] }
+  }
+
+  prove every at, place in schedule.airings {
+    if place is some(airing) { airing.item > late or lineup.has_aired(at, late) }
+  }
+
+  prove every each in outcomes { each.why_displaced() is not some(:aired_outside_window(_)) }
+  prove rules.are_apart(schedule.airings)
 
   original = Lineup(plan)
   stages = Stages {
@@ -363,11 +381,15 @@ pub fn recount_from(evening: Evening, plan: Plan, lineup: Lineup, overrun: Overr
 fn outcome(schedule: Schedule, plan: Plan, commercial: Size, reason: Reason?) -> Outcome {
   proved require plan.is_of(schedule.evening) and commercial < schedule.airings.size
   proved require schedule.airings[commercial] is not none or reason is not none
+  proved require reason is not some(:aired_outside_window(_))
   proved require soundness.items_have_own_ids(schedule.evening.running_order)
   claim never panics
   claim if result is :kept(airing) | :moved(airing, _) {
     (result is :kept(_)) == is_booking_of(schedule.evening, schedule.slots, commercial, airing)
   }
+
+  claim result.airing() == schedule.airings[commercial]
+  claim if result.why_displaced() is some(given) { given == (reason else :makes_room) }
 
   airing = schedule.airings[commercial]
     else return :owed(reason else panic("a swap leaves both commercials placed"))

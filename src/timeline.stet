@@ -1,4 +1,6 @@
 // Retimes the running order after a segment runs long.
+part proofs/times
+
 import ./clock { Seconds, Span }
 import ./evening { Item }
 import ./problem { Problem }
@@ -25,6 +27,7 @@ pub fn retime(items: [Item], before: [Span], late_item: Size, extra: Seconds) ->
 
   claim succeeds == has_time_for(items, before, late_item, extra)
 
+  proof filler_only_adds_time(items, before, 0)
   deadlines = next_joins(items)
   var slots = List<Span>(), now = before[0].start
   for position, item in items {
@@ -103,19 +106,5 @@ spec fn is_next_join(items: [Item], from: Size, time: Seconds?) -> Bool {
     items[at] is :join(join)
       and join.at.seconds == seconds
       and every earlier in from..at { items[earlier] is not :join(_) }
-  }
-}
-
-proof fn lengths_give_times(items: [Item], planned: [Span]) {
-  require items.size > 0,
-    planned.size == items.size,
-    runs_end_to_end(planned[0].start, items, planned)
-  require every at, item in items { planned[at].length() == item.length() }
-  claim every at in 0..items.size {
-    planned[at].end == planned[0].start + total_length(items[..at + 1])
-  }
-
-  claim every at in 0..items.size {
-    planned[at].end + length_without_filler(items[at + 1..]) <= planned[items.size - 1].end
   }
 }
