@@ -10,6 +10,9 @@ import ./src/problem
 import ./src/recount as recounting
 import ./src/report as reporting
 import ./src/totals
+import ./src/lineup
+
+pub type Lineup = lineup.Lineup
 
 // Says what becomes of every item and every commercial. Its claims are in src/recount.stet.
 pub fn recount(evening: Evening, overrun: Overrun) -> Recount fails Problem {

@@ -2,6 +2,7 @@
 import ./clock { Span }
 import ./lineup { Lineup }
 import ./plan { Airing }
+import ./rules
 
 // A commercial that changed its break or its offset, lost its place or gained one.
 pub data Change {
@@ -10,8 +11,27 @@ pub data Change {
   now: Airing?,      // None if it's owed.
 }
 
-// They're in the order that the commercials are listed.
+// Making the changes to `before` gives the places in `after`. Each is needed, and they're in the
+// order that the commercials are listed.
+pub spec fn are_changes(before: Lineup, after: Lineup, changes: [Change]) -> Bool {
+  (every change in changes {
+    change.was == before.booking(change.commercial)
+      and change.now == after.booking(change.commercial)
+      and not rules.is_same_place(before.slots, change.was, after.slots, change.now)
+  })
+    and (every at in 0..before.bookings.size {
+      rules.is_same_place(before.slots, before.booking(at), after.slots, after.booking(at))
+        or any change in changes { change.commercial == at }
+    })
+    and every later in 1..changes.size { changes[later - 1].commercial < changes[later].commercial }
+}
+
 pub fn changes_between(before: Lineup, after: Lineup) -> List<Change> {
+  proved require before.bookings.size == after.bookings.size
+  proved require has_every_slot(before) and has_every_slot(after)
+  claim never panics
+  claim are_changes(before, after, result)
+
   var changes = List<Change>()
   for commercial, was in before.bookings {
     now = after.bookings[commercial]
@@ -21,6 +41,12 @@ pub fn changes_between(before: Lineup, after: Lineup) -> List<Change> {
   }
 
   changes
+}
+
+spec fn has_every_slot(lineup: Lineup) -> Bool {
+  every place in lineup.bookings {
+    if place is some(booking) { booking.item < lineup.slots.size }
+  }
 }
 
 fn break_and_offset(slots: [Span], place: Airing?) -> (Size, Int)? {

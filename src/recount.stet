@@ -200,13 +200,7 @@ pub fn recount_from(evening: Evening, plan: Plan, lineup: Lineup, overrun: Overr
   claim if succeeds { rules.are_apart(result.airings()) }
 
   // An advertiser is owed just if it doesn't get an airing in the window that it bought.
-  claim if succeeds {
-    every at, each in result.outcomes {
-      (each is not :owed(_))
-        == (each.airing() is some(airing)
-          and rules.is_in_window(evening, at, airing.span.start, airing.span.end))
-    }
-  }
+  claim if succeeds { rules.are_rightly_owed(evening, result.outcomes) }
 
   // One that isn't owed is called kept just if it has its original place in its break, wherever
   // the break now is.

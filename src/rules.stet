@@ -2,7 +2,7 @@
 import ./clock { Span, hour_count }
 import ./evening { ClockHour, Commercial, Evening, Item, Limits }
 import ./plan { Airing }
-import ./recount { Reason }
+import ./recount { Outcome, Reason }
 
 // There's a slot for each item, with no dead air between them and no two at once.
 pub spec fn runs_end_to_end(start: Int, items: [Item], slots: [Span]) -> Bool {
@@ -80,6 +80,15 @@ pub spec fn are_well_placed(
         and (airing.item < late_item
           or is_in_window(evening, commercial, airing.span.start, airing.span.end))
     }
+  }
+}
+
+// A commercial is owed just if it has no airing within its window.
+pub spec fn are_rightly_owed(evening: Evening, outcomes: [Outcome]) -> Bool {
+  every at, each in outcomes {
+    (each is not :owed(_))
+      == (each.airing() is some(airing)
+        and is_in_window(evening, at, airing.span.start, airing.span.end))
   }
 }
 
