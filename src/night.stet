@@ -1,11 +1,17 @@
 // Follows a night through its overruns, with one recount for each.
+part proofs/endings
+
+import ./bookings
 import ./changes { Change, are_changes, changes_between }
+import ./clock { Span }
 import ./evening { Evening, Item }
 import ./lineup { Lineup }
 import ./plan { Plan }
 import ./problem { Problem }
 import ./recount { Overrun, Recount, find_segment, lineup_after, recount_from }
 import ./rules
+import ./soundness
+import ./timeline
 
 pub data Night {
   overruns: List<Overrun>,  // In running order.
@@ -23,6 +29,19 @@ pub fn recount_night(evening: Evening, overruns: [Overrun]) -> Night fails Probl
 
   claim never panics
   claim terminates
+
+  // A sound night is always recounted, and no other is.
+  claim if not soundness.is_well_formed(evening) or not have_own_segments(items, overruns) { fails }
+  claim if soundness.is_well_formed(evening) and have_own_segments(items, overruns) {
+    in_turn = in_running_order(items, overruns)
+    succeeds
+      == (end_in_time(items, Plan(evening).slots, in_turn, 0)
+        and soundness.aired_within_limits(
+          evening,
+          Lineup(Plan(evening)),
+          in_turn[0].late_item(items),
+        ))
+  }
 
   claim if succeeds {
     is_permutation(result.overruns, overruns) and are_in_running_order(items, result.overruns)
@@ -87,7 +106,9 @@ pub fn recount_night(evening: Evening, overruns: [Overrun]) -> Night fails Probl
   plan = Plan(evening)
   turns = in_running_order(evening.running_order, overruns)
   var lineup = Lineup(plan)
+  proof next_turn_has_time(items, lineup.slots, turns, 0)
   var latest = recount_from(evening, plan, lineup, turns[0])
+  proof one_turn_is_taken(items, lineup.slots, latest.slots, turns, 0)
   spec var lineups: List<Lineup> = [lineup]
   for turn in 1..turns.size {
     invariant lineups.size == turn and lineups[0] == Lineup(plan) and lineups[turn - 1] == lineup
@@ -110,9 +131,15 @@ pub fn recount_night(evening: Evening, overruns: [Overrun]) -> Night fails Probl
       turns[0].late_item(items),
     )
 
+    invariant end_in_time(items, plan.slots, turns, 0)
+      == end_in_time(items, latest.slots, turns, turn)
+
     lineup = lineup_after(latest)
+    proof bookings.past_keeps_limits(evening, lineup, turns[turn].late_item(items))
     spec lineups += [lineup]
+    proof next_turn_has_time(items, lineup.slots, turns, turn)
     latest = recount_from(evening, plan, lineup, turns[turn])
+    proof one_turn_is_taken(items, lineup.slots, latest.slots, turns, turn)
     prove has_same_past(lineup, lineup_after(latest), turns[turn].late_item(items))
     prove every done in 0..turn { turns[done].late_item(items) < turns[turn].late_item(items) }
   }
@@ -129,6 +156,18 @@ spec fn has_same_past(before: Lineup, after: Lineup, late_item: Int) -> Bool {
         after.booking(at) == before.booking(at)
       }
     }
+}
+
+// There's time for each overrun from `first` on, with all the later ones added to it.
+spec fn end_in_time(items: [Item], slots: [Span], turns: [Overrun], first: Size) -> Bool {
+  every turn in first..turns.size {
+    soundness.has_time_for(items, slots, turns[turn].late_item(items), extra_from(turns, turn))
+  }
+}
+
+spec fn extra_from(turns: [Overrun], first: Int) -> Int {
+  if not 0 <= first <= turns.size { return 0 }
+  turns[first..].sum(overrun => overrun.extra.seconds)
 }
 
 spec fn are_in_running_order(items: [Item], overruns: [Overrun]) -> Bool {

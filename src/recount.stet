@@ -191,6 +191,10 @@ pub fn recount_from(evening: Evening, plan: Plan, lineup: Lineup, overrun: Overr
     }
   }
 
+  claim if succeeds {
+    timeline.adds_lateness(items, lineup.slots, result.slots, late, overrun.extra.seconds)
+  }
+
   // Each commercial has one outcome. If it airs, it's alone and in a break, and unless that was
   // before the overrun, it's in its window.
   claim if succeeds {

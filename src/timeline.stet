@@ -26,6 +26,7 @@ pub fn retime(items: [Item], before: [Span], late_item: Size, extra: Seconds) ->
   }
 
   claim succeeds == has_time_for(items, before, late_item, extra)
+  claim if succeeds { adds_lateness(items, before, result, late_item, extra) }
 
   proof filler_only_adds_time(items, before, 0)
   deadlines = next_joins(items)
@@ -60,7 +61,26 @@ pub fn retime(items: [Item], before: [Span], late_item: Size, extra: Seconds) ->
     now = slot.end
   }
 
+  proof lateness_adds_up(items, before, slots, late_item, extra)
   slots
+}
+
+// After this overrun, there's time for a later one just if there was before it, and there was also
+// time for this one to run that much longer.
+pub spec fn adds_lateness(
+  items: [Item],
+  before: [Span],
+  after: [Span],
+  late_item: Int,
+  extra: Int,
+) -> Bool {
+  every later in late_item..items.size {
+    every more: Int {
+      has_time_for(items, after, later, more)
+        == (has_time_for(items, before, later, more)
+          and has_time_for(items, before, late_item, extra + more))
+    }
+  }
 }
 
 // What may have happened to the item at `at`, if `slot` is its new slot.

@@ -16,3 +16,12 @@ proof fn less_keeps_limits(evening: Evening, part: [Airing?], whole: [Airing?]) 
       <= rules.program_total(evening.running_order, whole, program)
   }
 }
+
+// So nothing that a recount has placed can make a later one refuse the evening.
+pub proof fn past_keeps_limits(evening: Evening, lineup: Lineup, late_item: Int) {
+  require rules.keeps_hour_limits(evening, lineup.bookings)
+  require rules.keeps_program_limits(evening, lineup.bookings)
+  claim soundness.aired_within_limits(evening, lineup, late_item)
+
+  less_keeps_limits(evening, soundness.aired(lineup, late_item), lineup.bookings)
+}
