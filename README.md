@@ -13,10 +13,26 @@ That recounts [the example evening](examples/evening.json) when the segment `new
 45 seconds long. [The report](examples/report.txt) has the new running order, the advertising in each
 hour and program, and what's moved and owed. `-` in place of the file reads standard input.
 
+If more segments run long, add a segment and a length for each, in any order:
+
+    tmp/breaks examples/evening.json news-2 3:45 drama 1:49:30
+
+Each overrun is recounted in turn, in running order, from where the last recount left the evening. So
+a move that the desk has made stands, and an owed commercial that hasn't aired tries again. There's
+one report, which compares the night after the last overrun with the original log. With two or more
+overruns, it ends with what the desk still has to key in:
+
+    SINCE THE LAST RECOUNT
+    Commercial  Advertiser     Was      Now      At
+    C5          Mattress Barn  break-4  break-4  21:59:30
+    C6          State Fair     break-4  break-4  22:00:00
+
+A segment that's named twice is refused, since the second length might be more or a total.
+
 It exits with 0 after a recount, even if something is owed, with 1 if the evening is refused, with 2
 for a wrong command line or an unreadable file, and with 3 if the report couldn't be written.
 
-A commercial that aired before the overrun, but outside its window, stays in the running order and
+A commercial that aired before an overrun, but outside its window, stays in the running order and
 is listed as owed. Its seconds count toward the limits, and it doesn't air again. If what has aired
 is already over a limit, the evening is refused, and the message says which limit and how much has
 aired.
@@ -59,13 +75,29 @@ That includes a commercial that aired outside its window. Its outcome is
 `:owed(:aired_outside_window(airing))`, where `airing` says when it aired. No other owed one has
 aired.
 
+`recount_night` takes one or more overruns. The `Night` that it returns has the `overruns` in
+running order, the `recount` after the last of them, and the `changes` that the last recount made.
+After just one overrun, those are changes to the original log. `report_night(evening, night)` is the
+report that the command prints.
+
+```stet
+import station/breaks { Evening, Overrun, recount_night }
+
+pub fn newly_owed(evening: Evening, overruns: [Overrun]) -> List<Text> {
+  lost = recount_night(evening, overruns).changes.filter(change => change.now is none)
+  lost.map(change => evening.commercials[change.commercial].advertiser)
+}
+```
+
 A sold-out day of 576 commercials, with a quarter of them owed, takes about 0.2 seconds. The worst
-case grows with the cube of the size, so the same over 99 hours takes about 11.
+case grows with the cube of the size, so the same over 99 hours takes about 11. Each further
+overrun is another recount, of what's left of the night.
 
 ## What's proved, and what's only tested
 
-The claims are at the top of `recount`, in [src/recount.stet](src/recount.stet). They hold for every
-`Evening` and every overrun.
+The claims are at the top of `recount` and `recount_from`, in [src/recount.stet](src/recount.stet),
+and of `recount_night`, in [src/night.stet](src/night.stet). They hold for every `Evening` and any
+overruns.
 
 **Which evenings are accepted**
 
@@ -73,10 +105,25 @@ The claims are at the top of `recount`, in [src/recount.stet](src/recount.stet).
 - Every sound evening is recounted, and every other is refused.
   [src/soundness.stet](src/soundness.stet) says what's sound: no id is repeated, the lengths meet
   each join, every commercial fits the break that it's booked in, every program has a limit, no
-  window is over before the evening starts, the overrun names a segment, the evening still ends by
-  99:59:59, and what has aired is within every limit.
-- If that last is its only fault, the refusal names the earliest hour that's over, or else the first
+  window is over before the evening starts, each overrun names a different segment, the evening
+  still ends by 99:59:59, and what aired before the first overrun is within every limit.
+- If that last is its only fault, `recount` names the earliest hour that's over, or else the first
   such program in the running order. It gives that limit, and all that had aired there.
+
+**A night of several overruns**
+
+- Each overrun is recounted once, in running order, from the last recount and with no knowledge of a
+  later one. The first is what `recount` gives.
+- At the end of the night, every item and commercial before an overrun's segment has the times that
+  it had when that overrun began, and nothing has been added there.
+- However many overruns there are, no join moves, no hour or program is over its limit, and every
+  commercial airs once within its window or is owed. None airs twice.
+- The changes are just the commercials whose break or offset differs from the last recount's, or
+  that lost a place or gained one, in the order that they're listed. Each has its true old and new
+  places.
+
+The next two lists hold of each recount. After the first, a commercial's booked place is the one
+that the last recount gave it, and one that had none is among the displaced.
 
 **The running order**
 
@@ -90,47 +137,55 @@ The claims are at the top of `recount`, in [src/recount.stet](src/recount.stet).
   owed or not. A commercial that straddles the hour counts in each by its actual seconds.
 - A commercial airs at most once: whole, inside a break, and never at the same time as another. It's
   owed just if it doesn't air within its window.
-- Only a commercial that aired before the overrun can be outside its window. It stays where it
-  aired, and is owed for that reason. Every other that has aired is `kept`.
-- A break's commercials are booked end to end from its top, as they're listed. One that isn't owed
-  is `kept` just if it has that place in its break.
+- Only a commercial that aired before the first overrun can be outside its window. It stays where it
+  aired, and is owed for that reason. No other that has aired is owed.
+- In the original log, a break's commercials are end to end from its top, as they're listed. One
+  that isn't owed is `kept` just if it has that place in its break.
 - A commercial that hasn't aired is displaced just if it doesn't qualify in its booked place, beside
-  the earlier ones that have aired or qualify. So it's the later one that a limit displaces. If it's
-  moved or owed, the reason given is its first fault: the join, its window, its program, its hour.
+  the earlier ones that have aired or qualify. So it's the later one that a limit displaces. If it
+  ends out of that place, and is moved or owed, the reason given is its first fault: the join, its
+  window, its program, its hour.
+- One that was moved and keeps that place keeps its reason. So does one that was owed, unless it's
+  back in its original place.
 - The displaced commercials choose in the order that their windows close, then longest first, then as
   listed. Each takes the earliest second that's left to it, before any swaps.
 - A commercial that still qualified where it was booked is never owed, and nor is one that found a
   free place. Swaps move no more of those than they save from being owed, not counting any that go
   back to their booked places.
-- If one that still qualified is moved, the reason given is that it makes room.
+- If one that still qualified is moved, the reason given is that it makes room, unless it's back in
+  its original place.
 - No moved commercial could go back to its booked place, with the others left where they are.
 - No owed commercial that hasn't aired could be added at any second of any break after the overrun,
   even by moving any one other commercial to any place where that one qualifies.
-- The totals for each hour and program are the true ones: as booked, after the overrun and after the
-  moves.
+- The totals for each hour and program are the true ones: in the original log, in that log as all
+  the overruns so far have slid it, and after the moves.
 
 **Where the proofs stop**
 
 - Moving two or more commercials at once may owe fewer, and another choice of swaps may move fewer.
 - When several commercials could give way, one that's moved anyway does so first. That's proved of
   each swap, and only tested of a whole recount. No claim says which of its places it takes.
-- They start from an `Evening` and end at a `Recount`, so reading the file, the command line and the
-  printed report are only tested. So are the wording of a refusal, which mistake it names in an
-  evening that has any other fault than a limit, and how long a recount takes.
-- They rely on Stet's own library, such as its sort, and share three short functions with the code:
-  `Item.id`, `Item.length` and `Span.length`.
+- They start from an `Evening` and end at a `Recount` or a `Night`, so reading the file, the command
+  line and the printed report are only tested. So are the wording of a refusal, which mistake
+  `recount_night` names, which one `recount` names in an evening that has any other fault than a
+  limit, and how long a recount takes.
+- They rely on Stet's own library, such as its sort, and share five short functions with the code:
+  `Item.id`, `Item.length`, `Span.length`, `Outcome.airing` and `Outcome.why_displaced`.
 
 **The tests**
 
 - 6,000 random evenings, and more that the test runner draws, are checked against a model that plays
-  them second by second and tries every swap.
-- Their printed reports are read back. The rows under MOVED and OWED, the totals and the changes have
-  to agree with the printed running order, and that with the recount. Random evenings also go through
-  the command as JSON.
+  them second by second and tries every swap. So is each recount of 6,000 random nights, most with
+  several overruns.
+- The printed reports of those evenings, and of half the nights, are read back. The rows under MOVED
+  and OWED, the totals and the changes have to agree with the printed running order, and that with
+  the recount. SINCE THE LAST RECOUNT has to be just how that running order differs from the last
+  one. Random evenings and nights also go through the command as JSON.
 - Examples test the reading of the file, the messages and the exit codes, and damaged copies of the
-  example evening mustn't cause a panic. The built program is run on a log of 99 hours.
-- A new project adds the library, runs the example above, and reads when an owed commercial aired.
+  example evening mustn't cause a panic. The built program is run on a log of 99 hours, and on a day
+  in which every hour runs long.
+- A new project adds the library, runs the examples above, and reads when an owed commercial aired.
 
 **Checked at run time:** that a time is within the clock, a commercial isn't 0:00 long, and a window
 ends after it begins. A file that breaks one of these is refused, and code that builds such a record
-panics.
+panics. So does a call of `recount_night` with no overruns.

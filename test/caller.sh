@@ -1,17 +1,22 @@
 #!/bin/sh
-# Adds the library to a new project, as a station's programmer would, and runs the README's example.
+# Adds the library to a new project, as a station's programmer would, and runs the README's examples.
 set -eu
 
 project=$(cd "$(dirname "$0")/.." && pwd)
 scratch=$(mktemp -d)
 trap 'rm -rf "$scratch"' EXIT
 
+# Prints the README's first or second block of Stet.
+readme_example() {
+  awk -v wanted="$1" '/^```/ { inside = /stet/ && ++count == wanted; next } inside' "$project/README.md"
+}
+
 stet new "$scratch/caller" tool empty
 cd "$scratch/caller"
 stet add "$project" station/breaks
 {
   echo 'import io'
-  sed -n '/^```stet$/,/^```$/p' "$project/README.md" | grep -v '^```'
+  readme_example 1
   echo 'fn main() { Console.print(owed_advertisers(io.read("evening.json")).join(", ")) }'
 } > src/main.stet
 
@@ -41,3 +46,23 @@ fn main() {
 END
 aired=$(stet run)
 [ "$aired" = "C1 at 18:14:00" ] || { echo "expected C1 to have aired, but got: $aired"; exit 1; }
+
+# A caller with two overruns gets the changes as data, and the report that the command prints.
+{
+  echo 'import io'
+  readme_example 2 | sed 's/recount_night }/Length, recount_night, report_night }/'
+  cat <<'END'
+fn main() {
+  evening = Evening.from_json(io.read("evening.json"))
+  overruns = [
+    Overrun { segment: "drama", extra: Length { seconds: 6571 } },
+    Overrun { segment: "news-2", extra: Length { seconds: 225 } },
+  ]
+  Console.print(newly_owed(evening, overruns).join(", "))
+  Console.print(report_night(evening, recount_night(evening, overruns)))
+}
+END
+} > src/main.stet
+night=$(stet run)
+expected=$(echo "Mattress Barn"; "$PROGRAM" evening.json news-2 3:45 drama 1:49:31)
+[ "$night" = "$expected" ] || { echo "expected $expected, but got: $night"; exit 1; }

@@ -2,8 +2,9 @@
 """Recounts a long, sold-out log with the built program, and audits the report that it prints.
 
 Every hour is at its limit and most windows are wide, which gives the search for swaps the most to try.
-A day that's one oversold program follows, in which a swap has every break to choose from. Last is
-the long log with a late overrun, before which many commercials aired outside their windows.
+A day that's one oversold program follows, in which a swap has every break to choose from. Next is
+the long log with a late overrun, before which many commercials aired outside their windows. Last are
+that log with a second overrun, and a day in which every hour runs long.
 """
 import collections
 import json
@@ -64,8 +65,9 @@ def misaired_log():
     return log
 
 
-def audit(log, segment, report):
-    running_order, _, _, _, owed = [section.splitlines()[2:] for section in report.split("\n\n")]
+def audit(log, segments, report):
+    running_order, _, _, _, owed, *since = [section.splitlines()[2:] for section in report.split("\n\n")]
+    assert len(since) == (0 if len(segments) == 1 else 1)
     windows = {commercial["id"]: commercial["window"] for commercial in log["commercials"]}
     [join] = [item for item in log["running_order"] if item["type"] == "join"]
     listed = [row.split()[0] for row in owed]
@@ -74,7 +76,7 @@ def audit(log, segment, report):
     is_past = True
     for row in running_order:
         start, length, name = row.split()[:3]
-        if name == segment:
+        if name == segments[0]:
             is_past = False
         if name == "network":
             assert seconds(start) == 60 * seconds(join["at"]), row
@@ -94,16 +96,21 @@ def audit(log, segment, report):
 
 
 longest = sold_out_log(HOURS)
-for log, segment, overrun in [
+day = min(HOURS, 24)
+every_hour = [word for hour in range(day) for word in (f"segment-{hour}-0", "1:45")]
+for log, *overruns in [
     (longest, "segment-0-0", "7:45"),
     (longest, "segment-0-0", f"{HOURS * 15}:20"),
     (telethon_log(), "segment-0-0", "7:45"),
     (misaired_log(), f"segment-{HOURS // 2 - 1}-0", "7:45"),
+    (misaired_log(), f"segment-{HOURS // 2 - 1}-0", "7:45", f"segment-{HOURS - 2}-0", "7:45"),
+    (sold_out_log(day), *every_hour),
 ]:
     began = time.monotonic()
     report = subprocess.run(
-        [os.environ["PROGRAM"], "-", segment, overrun],
+        [os.environ["PROGRAM"], "-", *overruns],
         input=json.dumps(log), stdout=subprocess.PIPE, text=True, check=True,
     ).stdout
     took = time.monotonic() - began
-    print(f"{overrun} long: {audit(log, segment, report)} of {len(log['commercials'])} owed, in {took:.1f} s")
+    owed = audit(log, overruns[::2], report)
+    print(f"{len(overruns) // 2} x {overruns[1]} long: {owed} of {len(log['commercials'])} owed, in {took:.1f} s")
