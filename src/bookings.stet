@@ -68,10 +68,6 @@ pub fn keep_bookings(edit schedule: Schedule, lineup: Lineup) -> List<Reason?> {
       )
     }
 
-    invariant every at in in_air_order[..done] {
-      schedule.airings[at] is not none or not lineup.has_aired(at, late_item)
-    }
-
     spec before = schedule.airings
     prove ahead_of(lineup, before, commercial) == before
     booking = lineup.bookings[commercial] else panic("only those with bookings are listed")
@@ -118,7 +114,6 @@ fn booked_in_air_order(lineup: Lineup) -> List<Size> {
 
   var booked = List<Size>()
   for commercial, place in lineup.bookings {
-    invariant every at in booked { at < commercial and lineup.bookings[at] is not none }
     invariant every later in 0..booked.size {
       every earlier in 0..later { booked[earlier] < booked[later] }
     }

@@ -135,8 +135,12 @@ pub fn recount_night(evening: Evening, overruns: [Overrun]) -> Night fails Probl
       == end_in_time(items, latest.slots, turns, turn)
 
     lineup = lineup_after(latest)
-    proof bookings.past_keeps_limits(evening, lineup, turns[turn].late_item(items))
     spec lineups += [lineup]
+
+    // The last recount kept every limit, so this one can't be refused for what has aired.
+    proof bookings.past_keeps_limits(evening, lineup, turns[turn].late_item(items))
+
+    // If it's refused for ending too late, so is the whole night.
     proof next_turn_has_time(items, lineup.slots, turns, turn)
     latest = recount_from(evening, plan, lineup, turns[turn])
     proof one_turn_is_taken(items, lineup.slots, latest.slots, turns, turn)

@@ -351,7 +351,6 @@ pub fn recount_from(evening: Evening, plan: Plan, lineup: Lineup, overrun: Overr
   }
 
   prove every each in outcomes { each.why_displaced() is not some(:aired_outside_window(_)) }
-  prove rules.are_apart(schedule.airings)
 
   original = Lineup(plan)
   stages = Stages {

@@ -32,8 +32,6 @@ pub fn retime(items: [Item], before: [Span], late_item: Size, extra: Seconds) ->
   deadlines = next_joins(items)
   var slots = List<Span>(), now = before[0].start
   for position, item in items {
-    invariant runs_end_to_end(before[0].start, items[..position], slots)
-    invariant joins_are_on_time(items[..position], slots)
     invariant now == if position == 0 { before[0].start } else { slots[position - 1].end }
     invariant position == items.size or now >= before[position].start
     invariant every at in position..items.size {

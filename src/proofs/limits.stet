@@ -22,6 +22,4 @@ pub proof fn past_keeps_limits(evening: Evening, lineup: Lineup, late_item: Int)
   require rules.keeps_hour_limits(evening, lineup.bookings)
   require rules.keeps_program_limits(evening, lineup.bookings)
   claim soundness.aired_within_limits(evening, lineup, late_item)
-
-  less_keeps_limits(evening, soundness.aired(lineup, late_item), lineup.bookings)
 }

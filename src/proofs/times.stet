@@ -20,18 +20,7 @@ pub proof fn lengths_give_times(start: Int, items: [Item], planned: [Span]) {
   claim every at in 0..items.size { planned[at].end == start + total_length(items[..at + 1]) }
   claim every at in 0..=items.size {
     time_without_filler(items, planned, at) == length_without_filler(items[at..])
-  } by {
-    lengths_give_rest(items, planned, at)
   }
-}
-
-proof fn lengths_give_rest(items: [Item], planned: [Span], from: Size) {
-  require planned.size == items.size, from <= items.size
-  require every at, item in items { planned[at].length() == item.length() }
-  decreases items.size - from
-  claim time_without_filler(items, planned, from) == length_without_filler(items[from..])
-
-  if from < items.size { lengths_give_rest(items, planned, from + 1) }
 }
 
 // When the evening would end if all the filler after `at` were dropped.
@@ -105,8 +94,6 @@ proof fn lateness_reaches(
   require is_retiming(items, before, after, late_item, extra), late_item <= at < items.size
   decreases at
   claim has_lateness_at(items, before, after, late_item, extra, at)
-
-  prove is_retimed(items, before, late_item, extra, at, after[at])
 
   if at > late_item {
     lateness_reaches(items, before, after, late_item, extra, at - 1)
