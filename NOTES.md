@@ -1,7 +1,10 @@
 # Notes
 
 ## Open questions about the spec
-None.
+- What should a displaced commercial do if every break with a free place for it has its advertiser?
+  The ticket says to pass over such breaks, but rule 7 says that it can't be owed while there's a
+  place. So it takes the earliest of those places, at its own turn, even if that's back to back with
+  its advertiser's other commercial. No swap is made to keep them apart.
 
 ## Rules that must always hold
 They hold after each recount, however many overruns there are. From the second on, a commercial's
@@ -22,6 +25,10 @@ aired has none.
 8. A commercial that still qualifies where it was booked is never owed.
 9. The last recount's places, with just the changes under SINCE THE LAST RECOUNT made, are the new
    recount's places.
+10. A displaced commercial never chooses a break that has its advertiser over a free place where it
+    qualifies in a break that hasn't.
+11. No commercial is displaced because of its advertiser.
+12. If no advertiser has two commercials, the advertisers make no difference to any place.
 
 ## Other rules that a user would notice
 - Only a segment can run long, and everything before it has aired. Each overrun is recounted in
@@ -35,7 +42,7 @@ aired has none.
 - A move that an earlier recount made stands, even if the place in the original log would now do. In
   the next recount, that commercial doesn't count as one that's moved anyway.
 - An owed commercial that hasn't aired tries again at each later overrun, among the newly displaced.
-  It takes the earliest free second, and has no first call on its place in the original log.
+  It chooses as they do, and has no first call on its place in the original log.
 - The report compares the night after the last overrun with the original log, apart from SINCE THE
   LAST RECOUNT. That lists each commercial that changed its break or its offset in the last recount,
   lost its place or gained one. Sliding with its break is no change.
@@ -61,9 +68,15 @@ aired has none.
   after the overrun that was wrong to begin with is displaced in the same way, even by an overrun of
   0:00.
 - Displaced commercials choose in the order that their windows close, then longest first, then as
-  listed. Each takes the earliest free second at which it qualifies, which may be in its own break.
-  Swaps come after that, and can move it again. That order holds even if a longer commercial is then
-  owed, so a 0:15 can take a gap and leave a 1:00 without one.
+  listed. Each takes the earliest free second at which it qualifies in a break without its
+  advertiser, which may be its own break. If there's none, it takes the earliest in any break. Swaps
+  come after that, and can move it again. That order holds even if a longer commercial is then owed,
+  so a 0:15 can take a gap and leave a 1:00 without one.
+- Two advertisers are the same just if their names match exactly, capitals and spaces too. A break
+  has the advertisers of the commercials that are in it at that moment, so a displaced one doesn't
+  count in the break that it left.
+- Swaps and going back to a booked place take no notice of advertisers. But a commercial that takes
+  a place which one of those left free, with no other moving for it, chooses as any other does.
 - A displaced commercial gets any free place, or any that moving one other commercial would make.
   It's owed if it would take more moves than that. One that made room also stays moved, if another
   would have to move for it to go back.
