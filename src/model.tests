@@ -220,6 +220,15 @@ fn Board.places(self, at: Int) -> List<Run> {
   places
 }
 
+fn Board.advertisers_in(self, item: Int) -> Set<Text> {
+  var names = Set<Text>()
+  for at, placed in @runs {
+    if placed is some(run) and run.item == item { names.add(@evening.commercials[at].advertiser) }
+  }
+
+  names
+}
+
 // Tries every way to add a commercial by moving one other that hasn't aired, and that may move.
 fn Board.swapped(self, at: Int, may_move: fn(Int) -> Bool) -> Board? {
   for other, placed in @runs {
@@ -252,7 +261,10 @@ fn before_swaps(evening: Evening, slots: [Run], booked: [Run?], late_item: Int) 
     }
 
     at = waiting.remove(turn)
-    board.runs[at] = board.places(at).first()
+    advertiser = evening.commercials[at].advertiser
+    places = board.places(at)
+    apart = places.filter(place => not board.advertisers_in(place.item).has(advertiser))
+    board.runs[at] = apart.first() else places.first()
   }
 
   board

@@ -75,7 +75,7 @@ pub fn place_displaced(
   }
 }
 
-// Gives each commercial that has no place the earliest that's free.
+// Lets each commercial that has no place choose one of those that are free.
 fn place_in_order(edit schedule: Schedule, choices: [List<Size>], late_item: Size) {
   proved require are_all_choices(schedule.evening, schedule.slots, late_item, choices)
   claim never panics
@@ -111,7 +111,7 @@ fn place_in_order(edit schedule: Schedule, choices: [List<Size>], late_item: Siz
     }
 
     spec so_far = schedule.airings
-    _ = place_earliest(edit schedule, commercial, choices[commercial])
+    _ = choose_place(edit schedule, commercial, choices[commercial])
     prove rules.is_earliest(
       evening,
       schedule.slots,
@@ -330,6 +330,22 @@ fn hardest_first(schedule: Schedule) -> List<Size> {
   waiting.sorted_by(at => (commercials[at].window.to.seconds, -commercials[at].length.seconds, at))
 }
 
+// Gives the commercial the earliest free place in a break without its advertiser, or else the
+// earliest of all, since it's never owed while there's one. Returns false if there's none.
+fn choose_place(edit schedule: Schedule, commercial: Size, breaks: [Size]) -> Bool {
+  proved require are_items(schedule, breaks)
+  proved require commercial < schedule.airings.size and schedule.airings[commercial] is none
+
+  earliest = earliest_place(schedule, commercial, breaks) else return false
+  for item in breaks {
+    if item < earliest.item or schedule.has_advertiser_of(commercial, item) { continue }
+    if place_earliest(edit schedule, commercial, [item]) { return true }
+  }
+
+  put(edit schedule, commercial, earliest)
+  true
+}
+
 // Returns false if the commercial qualifies in none of the breaks.
 fn place_earliest(edit schedule: Schedule, commercial: Size, breaks: [Size]) -> Bool {
   proved require are_items(schedule, breaks)
@@ -415,7 +431,7 @@ fn make_room(
   }
 
   // An earlier swap may have left a place free, and then nobody has to move.
-  if place_earliest(edit schedule, commercial, choices[commercial]) { return true }
+  if choose_place(edit schedule, commercial, choices[commercial]) { return true }
 
   // Those that are moved anyway are asked first, since that disturbs nobody else.
   for other, home in homes {

@@ -23,9 +23,11 @@ pub fn spot(
   booked_in: Str,
   from: Str = "18:00",
   to: Str = "26:00",
+  sold_to: Str? = none,
 ) -> Commercial {
   window = Window { from: time(from), to: time(to) }
-  Commercial { id, advertiser: "Maker of {id}", length: length(runs), booked_in, window }
+  own_maker = "Maker of {id}"
+  Commercial { id, advertiser: sold_to else own_maker, length: length(runs), booked_in, window }
 }
 
 // An evening that starts at 18:00.

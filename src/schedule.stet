@@ -148,6 +148,14 @@ pub fn Schedule.earliest_start(self, commercial: Size, item: Size) -> Int? {
   start
 }
 
+// Whether the break at `item` has a commercial of the same advertiser as this one.
+pub fn Schedule.has_advertiser_of(self, commercial: Size, item: Size) -> Bool {
+  proved require commercial < @airings.size and item < @slots.size
+
+  commercials = @evening.commercials
+  @occupants[item].any(other => commercials[other].advertiser == commercials[commercial].advertiser)
+}
+
 fn Schedule.hour_room(self, hour: Size) -> Int {
   @evening.limits.for_hour(hour) - @hour_seconds[hour]
 }
