@@ -420,3 +420,89 @@ test "a commercial that a swap leaves in its last place keeps the reason that it
   expect after_both(evening, "1:00", "0:30")
     == ["moved to 20:01:00, room", "moved to 19:00:30, cut"]
 }
+
+// A join cuts "lost" when the news runs 1:00 long. "first" is at 19:00, "second" at 19:01 and
+// "third" at 19:02.
+fn three_breaks_after_a_join(take commercials: List<Commercial>) -> Evening {
+  evening_of(
+    [
+      segment("news", "29:00"),
+      ad_break("lost", "1:00"),
+      join("net", "18:30"),
+      segment("quiz", "30:00"),
+      ad_break("first", "1:00"),
+      ad_break("second", "1:00"),
+      ad_break("third", "1:00"),
+    ],
+    commercials,
+  )
+}
+
+test "a commercial takes the earliest place with its advertiser, if it qualifies in no other" {
+  (other_runs, to, start) = each(
+    ("0:30", "19:03:00", "19:02:30"),
+    ("0:31", "19:03:00", "19:00:30"),
+    ("0:30", "19:02:59", "19:00:30"),
+  )
+  evening = three_breaks_after_a_join([
+    spot("cut", "0:30", "lost", to: to, sold_to: "Acme"),
+    spot("a", "0:30", "first", sold_to: "Acme"),
+    spot("b", "0:30", "second", sold_to: "Acme"),
+    spot("other", other_runs, "third"),
+  ])
+  expect after(evening, "1:00")
+    == ["moved to {start}, cut", "kept at 19:00:00", "kept at 19:01:00", "kept at 19:02:00"]
+}
+
+test "a commercial that can't avoid its advertiser doesn't lose its turn" {
+  evening = three_breaks_after_a_join([
+    spot("sooner", "0:30", "lost", to: "19:01", sold_to: "Acme"),
+    spot("later", "0:30", "lost", to: "19:01"),
+    spot("sound", "0:30", "first", to: "19:01", sold_to: "Acme"),
+  ])
+  expect after(evening, "1:00") == ["moved to 19:00:30, cut", "owed, cut", "kept at 19:00:00"]
+}
+
+// The quiz slides "second" into the window of "cut".
+test "a move beside the same advertiser stands, even if another break would now do" {
+  evening = three_breaks_after_a_join([
+    spot("cut", "0:30", "lost", from: "19:02", sold_to: "Acme"),
+    spot("sound", "0:30", "third", sold_to: "Acme"),
+  ])
+  expect after_both(evening, "1:00", "1:00") == ["moved to 19:03:30, cut", "kept at 19:03:00"]
+}
+
+test "a commercial that makes room takes no notice of its advertiser" {
+  evening = three_breaks_after_a_join([
+    spot("cut", "1:00", "lost", to: "19:01"),
+    spot("wide", "0:30", "first", sold_to: "Acme"),
+    spot("sound", "0:30", "second", sold_to: "Acme"),
+  ])
+  expect after(evening, "1:00")
+    == ["moved to 19:00:00, cut", "moved to 19:01:30, room", "kept at 19:01:00"]
+}
+
+// The quiz is at its limit until "long" makes room for "a", which leaves enough over for "b". If
+// that's booked in "quiz-1", it can then go back there.
+test "a commercial avoids its advertiser in the room left by a swap, unless it can go back" {
+  (booked_in, expected) = each(("lost", "moved to 18:32:00, cut"), ("quiz-1", "kept at 18:31:00"))
+  var evening = evening_of(
+    [
+      segment("news", "29:00"),
+      ad_break("lost", "1:00"),
+      join("net", "18:30"),
+      ad_break("quiz-1", "2:00", "Quiz"),
+      ad_break("quiz-2", "0:30", "Quiz"),
+      ad_break("open", "1:00"),
+    ],
+    [
+      spot("sound", "0:15", "quiz-1", to: "18:32:30", sold_to: "Acme"),
+      spot("long", "0:45", "quiz-1"),
+      spot("a", "0:15", "lost", to: "18:32:30", sold_to: "Acme"),
+      spot("b", "0:15", booked_in, to: "18:32:30", sold_to: "Acme"),
+    ],
+  )
+  evening.limits.programs["Quiz"] = length("1:00")
+  expect after(evening, "1:00")
+    == ["kept at 18:30:00", "moved to 18:32:30, room", "moved to 18:30:15, cut", expected]
+}
