@@ -11,7 +11,7 @@ pub fn Drawn.overrun(self) -> Overrun {
   Overrun { segment: @evening.running_order[@late_item].id(), extra: Length { seconds: @extra } }
 }
 
-pub type Kind = varied | crowded | under_way
+pub type Kind = varied | crowded | under_way | few_advertisers
 
 pub fn draw(kind: Kind, seed: u64) -> Drawn {
   var rng = random.new(seed)
@@ -19,6 +19,7 @@ pub fn draw(kind: Kind, seed: u64) -> Drawn {
     :varied => varied(edit rng)
     :crowded => crowded(edit rng)
     :under_way => under_way(edit rng)
+    :few_advertisers => few_advertisers(edit rng)
   }
 }
 
@@ -152,6 +153,17 @@ fn under_way(edit rng: random.Rng) -> Drawn {
   }))
 
   Drawn { evening: later, late_item, extra }
+}
+
+// An evening that's sold to three advertisers, so a displaced commercial finds its own in some
+// breaks and not in others.
+fn few_advertisers(edit rng: random.Rng) -> Drawn {
+  var drawn = if rng.below(2) == 0 { varied(edit rng) } else { crowded(edit rng) }
+  for edit commercial in drawn.evening.commercials {
+    commercial.advertiser = ["Acme", "acme", "Acme Tools"][rng.below(3)]
+  }
+
+  drawn
 }
 
 // One evening with several overruns, in running order. It's a drawn one with a few live segments

@@ -427,8 +427,8 @@ test "a recount agrees with the model" (kind: Kind, seed: u64) { _ = audited([dr
 test "evenings that agree with the model reach every kind of outcome" {
   set_time_limit(120s)
   var kinds = Set<Text>()
-  for seed in 0..6000 {
-    result = audited([draw(Kind.all[seed % 3], u64(seed / 3))]) else {
+  for seed in 0..8000 {
+    result = audited([draw(Kind.all[seed % 4], u64(seed / 4))]) else {
       kinds.add("refused")
       continue
     }
@@ -475,8 +475,8 @@ table name_of(outcome: Outcome) -> Str {
 test "nights that agree with the model go from each kind of outcome to each that can follow it" {
   set_time_limit(120s)
   var steps = Set<Text>()
-  for seed in 0..6000 {
-    recounts = audited_in_turn(draw_night(Kind.all[seed % 3], u64(seed / 3)))
+  for seed in 0..8000 {
+    recounts = audited_in_turn(draw_night(Kind.all[seed % 4], u64(seed / 4)))
     for turn in 1..recounts.size {
       for at, outcome in recounts[turn].outcomes {
         steps.add("{name_of(recounts[turn - 1].outcomes[at])} to {name_of(outcome)}")

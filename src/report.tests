@@ -319,14 +319,14 @@ test "a report agrees with its own running order" (kind: Kind, seed: u64) {
 }
 
 // The model's tests show that these reach every kind of outcome.
-test "the reports of 6,000 evenings agree with their running orders" {
+test "the reports of 8,000 evenings agree with their running orders" {
   set_time_limit(120s)
   for seed in 0..2000 {
     for kind in Kind.all { check_reports([draw(kind, u64(seed))]) }
   }
 }
 
-test "the reports of 3,000 nights each follow from the one before" {
+test "the reports of 4,000 nights each follow from the one before" {
   set_time_limit(120s)
   for seed in 0..1000 {
     for kind in Kind.all { check_reports(draw_night(kind, u64(seed))) }
