@@ -77,6 +77,7 @@ pub fn place_displaced(
 
 // Lets each commercial that has no place choose one of those that are free.
 fn place_in_order(edit schedule: Schedule, choices: [List<Size>], late_item: Size) {
+  proved require late_item == schedule.late_item
   proved require are_all_choices(schedule.evening, schedule.slots, late_item, choices)
   claim never panics
   claim schedule.has_timing_of(old schedule)
@@ -100,7 +101,7 @@ fn place_in_order(edit schedule: Schedule, choices: [List<Size>], late_item: Siz
     }
 
     invariant every turn in 0..done {
-      rules.is_earliest(
+      rules.is_first_choice(
         evening,
         schedule.slots,
         rules.at_turn_of(evening, before, schedule.airings, waiting[turn]),
@@ -112,7 +113,7 @@ fn place_in_order(edit schedule: Schedule, choices: [List<Size>], late_item: Siz
 
     spec so_far = schedule.airings
     _ = choose_place(edit schedule, commercial, choices[commercial])
-    prove rules.is_earliest(
+    prove rules.is_first_choice(
       evening,
       schedule.slots,
       so_far,
@@ -333,17 +334,43 @@ fn hardest_first(schedule: Schedule) -> List<Size> {
 // Gives the commercial the earliest free place in a break without its advertiser, or else the
 // earliest of all, since it's never owed while there's one. Returns false if there's none.
 fn choose_place(edit schedule: Schedule, commercial: Size, breaks: [Size]) -> Bool {
-  proved require are_items(schedule, breaks)
+  proved require are_choices(
+    schedule.evening, schedule.slots, commercial, schedule.late_item, breaks,
+  )
   proved require commercial < schedule.airings.size and schedule.airings[commercial] is none
+  claim never panics
+  claim schedule.has_timing_of(old schedule)
+  claim result == (schedule.airings[commercial] is not none)
+  claim has_chosen(old schedule, commercial, schedule.airings)
 
   earliest = earliest_place(schedule, commercial, breaks) else return false
-  for item in breaks {
+  for done, item in breaks {
+    invariant schedule.has_timing_of(old schedule) and schedule.airings == old schedule.airings
+    invariant every at in 0..done {
+      rules.meets_advertiser(schedule.evening, schedule.airings, commercial, breaks[at])
+        or every start: Int { not schedule.allows(commercial, breaks[at], start) }
+    }
+
     if item < earliest.item or schedule.has_advertiser_of(commercial, item) { continue }
     if place_earliest(edit schedule, commercial, [item]) { return true }
   }
 
   put(edit schedule, commercial, earliest)
   true
+}
+
+// The commercial has its first choice of the places that were free, and no other has moved.
+spec fn has_chosen(before: Schedule, commercial: Size, after: [Airing?]) -> Bool {
+  commercial < min(before.airings.size, after.size)
+    and after == before.airings.with_item_at(commercial, after[commercial])
+    and rules.is_first_choice(
+      before.evening,
+      before.slots,
+      before.airings,
+      commercial,
+      before.late_item,
+      after[commercial],
+    )
 }
 
 // Returns false if the commercial qualifies in none of the breaks.
@@ -429,6 +456,16 @@ fn make_room(
       }
     }
   }
+
+  // If there's a free place, it chooses just as it would have before the swaps.
+  claim has_chosen(old schedule, commercial, schedule.airings)
+    or rules.qualifies_nowhere(
+      schedule.evening,
+      schedule.slots,
+      old schedule.airings,
+      commercial,
+      late_item,
+    )
 
   // An earlier swap may have left a place free, and then nobody has to move.
   if choose_place(edit schedule, commercial, choices[commercial]) { return true }

@@ -257,9 +257,28 @@ pub fn recount_from(evening: Evening, plan: Plan, lineup: Lineup, overrun: Overr
     }
   }
 
-  // The displaced commercials choose in turn, and each takes the earliest place that's free.
+  // The displaced commercials choose in turn. Each takes the earliest free place in a break without
+  // its advertiser, or else the earliest of all.
   claim if succeeds {
     rules.choose_in_turn(evening, result.slots, result.standing, result.before_swaps, late)
+  }
+
+  // None chooses a break that has its advertiser over a place in one that hasn't.
+  claim if succeeds {
+    every at, booking in result.standing {
+      placed = rules.at_turn_of(evening, result.standing, result.before_swaps, at)
+      booking is not none
+        or rules.avoids_advertiser(evening, result.slots, placed, at, late, result.before_swaps[at])
+    }
+  }
+
+  // If no advertiser has two commercials, each just takes the earliest place that's free.
+  claim if succeeds and rules.have_own_advertisers(evening) {
+    every at, booking in result.standing {
+      placed = rules.at_turn_of(evening, result.standing, result.before_swaps, at)
+      booking is not none
+        or rules.is_earliest(evening, result.slots, placed, at, late, result.before_swaps[at])
+    }
   }
 
   // After that, one is only moved to save one that would be owed, or back to its booked place.

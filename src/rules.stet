@@ -374,8 +374,64 @@ pub spec fn is_earliest(
     }
 }
 
-// Those that had a place keep it, and each of the others takes the earliest that's left at its
-// turn.
+pub spec fn have_same_advertiser(evening: Evening, one: Int, other: Int) -> Bool {
+  0 <= one < evening.commercials.size
+    and 0 <= other < evening.commercials.size
+    and evening.commercials[one].advertiser == evening.commercials[other].advertiser
+}
+
+// No advertiser has two commercials.
+pub spec fn have_own_advertisers(evening: Evening) -> Bool {
+  every one in 0..evening.commercials.size {
+    every other in 0..evening.commercials.size {
+      one == other or not have_same_advertiser(evening, one, other)
+    }
+  }
+}
+
+// The break at `item` has a commercial of this one's advertiser.
+pub spec fn meets_advertiser(
+  evening: Evening,
+  airings: [Airing?],
+  commercial: Int,
+  item: Int,
+) -> Bool {
+  any other in 0..airings.size {
+    airings[other] is some(airing)
+      and airing.item == item
+      and have_same_advertiser(evening, commercial, other)
+  }
+}
+
+// Of the places after `late_item` at which the commercial qualifies, it's the earliest in a break
+// without its advertiser, or else the earliest of all, or else none.
+pub spec fn is_first_choice(
+  evening: Evening,
+  slots: [Span],
+  airings: [Airing?],
+  commercial: Int,
+  late_item: Int,
+  place: Airing?,
+) -> Bool {
+  airing = place else return qualifies_nowhere(evening, slots, airings, commercial, late_item)
+  is_shared = meets_advertiser(evening, airings, commercial, airing.item)
+  airing.item > late_item
+    and fits(evening, slots, airings, commercial, airing)
+    and every item in late_item + 1..slots.size {
+      every start: Int {
+        if qualifies(evening, slots, airings, commercial, item, start) {
+          if meets_advertiser(evening, airings, commercial, item) == is_shared {
+            airing.span.start <= start
+          } else {
+            not is_shared
+          }
+        }
+      }
+    }
+}
+
+// Those that had a place keep it, and each of the others takes its first choice of what's left at
+// its turn.
 pub spec fn choose_in_turn(
   evening: Evening,
   slots: [Span],
@@ -385,9 +441,35 @@ pub spec fn choose_in_turn(
 ) -> Bool {
   before.size == after.size and every at in 0..before.size {
     if before[at] is none {
-      is_earliest(evening, slots, at_turn_of(evening, before, after, at), at, late_item, after[at])
+      is_first_choice(
+        evening,
+        slots,
+        at_turn_of(evening, before, after, at),
+        at,
+        late_item,
+        after[at],
+      )
     } else {
       after[at] == before[at]
+    }
+  }
+}
+
+// If the place is in a break with the commercial's advertiser, so is every other that it could
+// have.
+pub spec fn avoids_advertiser(
+  evening: Evening,
+  slots: [Span],
+  airings: [Airing?],
+  commercial: Int,
+  late_item: Int,
+  place: Airing?,
+) -> Bool {
+  if place is some(airing) and meets_advertiser(evening, airings, commercial, airing.item) {
+    every item in late_item + 1..slots.size {
+      meets_advertiser(evening, airings, commercial, item) or every start: Int {
+        not qualifies(evening, slots, airings, commercial, item, start)
+      }
     }
   }
 }

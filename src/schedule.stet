@@ -151,6 +151,8 @@ pub fn Schedule.earliest_start(self, commercial: Size, item: Size) -> Int? {
 // Whether the break at `item` has a commercial of the same advertiser as this one.
 pub fn Schedule.has_advertiser_of(self, commercial: Size, item: Size) -> Bool {
   proved require commercial < @airings.size and item < @slots.size
+  claim never panics
+  claim result == rules.meets_advertiser(@evening, @airings, commercial, item)
 
   commercials = @evening.commercials
   @occupants[item].any(other => commercials[other].advertiser == commercials[commercial].advertiser)
