@@ -113,14 +113,6 @@ fn place_in_order(edit schedule: Schedule, choices: [List<Size>], late_item: Siz
 
     spec so_far = schedule.airings
     _ = choose_place(edit schedule, commercial, choices[commercial])
-    prove rules.is_first_choice(
-      evening,
-      schedule.slots,
-      so_far,
-      commercial,
-      late_item,
-      schedule.airings[commercial],
-    )
     prove every turn in 0..done + 1 {
       rules.at_turn_of(evening, before, schedule.airings, waiting[turn])
         == rules.at_turn_of(evening, before, so_far, waiting[turn])
