@@ -4,6 +4,10 @@ When a live newscast runs long, later breaks slide into other hours. This librar
 evening, drops filler, and finds the commercials that a network join cuts off, that miss their
 windows or that break a limit. It moves those it can, and lists the rest as owed.
 
+A displaced commercial takes the earliest free place in a break that has no commercial of its
+advertiser. If there's none, it takes the earliest in any break, so as not to be owed. Swaps and
+going back to a booked place take no notice of advertisers.
+
 ## The command
 
     stet build src/breaks/main.stet -o tmp/breaks
@@ -144,11 +148,14 @@ that the last recount gave it, and one that had none is among the displaced.
 - A commercial that hasn't aired is displaced just if it doesn't qualify in its booked place, beside
   the earlier ones that have aired or qualify. So it's the later one that a limit displaces. If it
   ends out of that place, and is moved or owed, the reason given is its first fault: the join, its
-  window, its program, its hour.
+  window, its program, its hour. Its advertiser plays no part in whether it qualifies.
 - One that was moved and keeps that place keeps its reason. So does one that was owed, unless it's
   back in its original place.
 - The displaced commercials choose in the order that their windows close, then longest first, then as
-  listed. Each takes the earliest second that's left to it, before any swaps.
+  listed. Before any swaps, each takes the earliest second that's left to it in a break without its
+  advertiser, or if there's none, the earliest in any break. So none chooses a break that has its
+  advertiser over a free place in one that hasn't. If no advertiser has two commercials, each just
+  takes the earliest second that's left to it.
 - A commercial that still qualified where it was booked is never owed, and nor is one that found a
   free place. Swaps move no more of those than they save from being owed, not counting any that go
   back to their booked places.
@@ -165,6 +172,9 @@ that the last recount gave it, and one that had none is among the displaced.
 - Moving two or more commercials at once may owe fewer, and another choice of swaps may move fewer.
 - When several commercials could give way, one that's moved anyway does so first. That's proved of
   each swap, and only tested of a whole recount. No claim says which of its places it takes.
+- A commercial that takes a place which a swap left free avoids its advertiser as any other does.
+  That's proved of each such choice, and not of a whole recount. That swaps take no notice of
+  advertisers is only tested.
 - They start from an `Evening` and end at a `Recount` or a `Night`, so reading the file, the command
   line and the printed report are only tested. So are the wording of a refusal, which mistake
   `recount_night` names, which one `recount` names in an evening that has any other fault than a
@@ -174,9 +184,9 @@ that the last recount gave it, and one that had none is among the displaced.
 
 **The tests**
 
-- 6,000 random evenings, and more that the test runner draws, are checked against a model that plays
-  them second by second and tries every swap. So is each recount of 6,000 random nights, most with
-  several overruns.
+- 8,000 random evenings, and more that the test runner draws, are checked against a model that plays
+  them second by second and tries every swap. So is each recount of 8,000 random nights, most with
+  several overruns. They have one advertiser, up to three, or one for each commercial.
 - The printed reports of those evenings, and of half the nights, are read back. The rows under MOVED
   and OWED, the totals and the changes have to agree with the printed running order, and that with
   the recount. SINCE THE LAST RECOUNT has to be just how that running order differs from the last
