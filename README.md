@@ -103,6 +103,9 @@ The claims are at the top of `recount` and `recount_from`, in [src/recount.stet]
 and of `recount_night`, in [src/night.stet](src/night.stet). They hold for every `Evening` and any
 overruns.
 
+A commercial *qualifies* in a place if it fits there whole, overlaps no other, is within its window
+and breaks no limit. A *swap* moves one commercial to make a place for another that would be owed.
+
 **Which evenings are accepted**
 
 - A recount always finishes, and never panics, unless memory runs out.
@@ -111,8 +114,9 @@ overruns.
   each join, every commercial fits the break that it's booked in, every program has a limit, no
   window is over before the evening starts, each overrun names a different segment, the evening
   still ends by 99:59:59, and what aired before the first overrun is within every limit.
-- If that last is its only fault, `recount` names the earliest hour that's over, or else the first
-  such program in the running order. It gives that limit, and all that had aired there.
+- If its only fault is that what has aired is over a limit, `recount` names the earliest hour that's
+  over, or else the first such program in the running order. It gives that limit, and all that had
+  aired there.
 
 **A night of several overruns**
 
@@ -127,7 +131,8 @@ overruns.
   places.
 
 The next two lists hold of each recount. After the first, a commercial's booked place is the one
-that the last recount gave it, and one that had none is among the displaced.
+that the last recount gave it, not the one in the original log. One that had no place counts as
+displaced.
 
 **The running order**
 
@@ -146,16 +151,17 @@ that the last recount gave it, and one that had none is among the displaced.
 - In the original log, a break's commercials are end to end from its top, as they're listed. One
   that isn't owed is `kept` just if it has that place in its break.
 - A commercial that hasn't aired is displaced just if it doesn't qualify in its booked place, beside
-  the earlier ones that have aired or qualify. So it's the later one that a limit displaces. If it
-  ends out of that place, and is moved or owed, the reason given is its first fault: the join, its
-  window, its program, its hour. Its advertiser plays no part in whether it qualifies.
+  the earlier ones that have aired or qualify. So it's the later one that a limit displaces, and
+  none is displaced because of its advertiser.
+- If a displaced commercial loses its booked place, and is moved or owed, the reason given is its
+  first fault: the join, its window, its program, its hour.
 - One that was moved and keeps that place keeps its reason. So does one that was owed, unless it's
-  back in its original place.
+  back in its original place. It's proved that a recount keeps the reasons that it's handed. Handing
+  them on from the last recount is only tested.
 - The displaced commercials choose in the order that their windows close, then longest first, then as
-  listed. Before any swaps, each takes the earliest second that's left to it in a break without its
-  advertiser, or if there's none, the earliest in any break. So none chooses a break that has its
-  advertiser over a free place in one that hasn't. If no advertiser has two commercials, each just
-  takes the earliest second that's left to it.
+  listed. Each takes the earliest second at which it qualifies in a break without its advertiser, or
+  if there's none, the earliest in any break. If no advertiser has two commercials, that's just the
+  earliest of all. Swaps come afterwards, and can move it again, even next to its own advertiser.
 - A commercial that still qualified where it was booked is never owed, and nor is one that found a
   free place. Swaps move no more of those than they save from being owed, not counting any that go
   back to their booked places.
@@ -165,22 +171,24 @@ that the last recount gave it, and one that had none is among the displaced.
 - No owed commercial that hasn't aired could be added at any second of any break after the overrun,
   even by moving any one other commercial to any place where that one qualifies.
 - The totals for each hour and program are the true ones: in the original log, in that log as all
-  the overruns so far have slid it, and after the moves.
+  the overruns so far have slid it, and after the moves. The second of those leaves out any
+  commercial that a join cuts, even in part.
 
 **Where the proofs stop**
 
 - Moving two or more commercials at once may owe fewer, and another choice of swaps may move fewer.
 - When several commercials could give way, one that's moved anyway does so first. That's proved of
-  each swap, and only tested of a whole recount. No claim says which of its places it takes.
+  each swap, and only tested of a whole recount. No claim says which places a swap gives the two.
 - A commercial that takes a place which a swap left free avoids its advertiser as any other does.
   That's proved of each such choice, and not of a whole recount. That swaps take no notice of
   advertisers is only tested.
-- They start from an `Evening` and end at a `Recount` or a `Night`, so reading the file, the command
-  line and the printed report are only tested. So are the wording of a refusal, which mistake
-  `recount_night` names, which one `recount` names in an evening that has any other fault than a
-  limit, and how long a recount takes.
-- They rely on Stet's own library, such as its sort, and share five short functions with the code:
-  `Item.id`, `Item.length`, `Span.length`, `Outcome.airing` and `Outcome.why_displaced`.
+- Reading the file and the command line, and printing the report, are only tested.
+- Which fault a refusal names is only tested, apart from the limit that `recount` names. The command
+  calls `recount_night`, so all of its messages are only tested.
+- Nothing is proved about how long a recount takes.
+- The proofs rely on Stet's own library, such as its sort. They also share five short functions with
+  the code, and could miss a mistake in one: `Item.id`, `Item.length`, `Span.length`,
+  `Outcome.airing` and `Outcome.why_displaced`.
 
 **The tests**
 
