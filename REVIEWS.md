@@ -86,3 +86,50 @@ second over a limit gets no recount.
 - Each thing that README.md calls proved, against its claims. One says too much: that a moved
   commercial keeps its reason. In a scratch copy, I had `Outcome.why_displaced` drop that reason,
   and all 299 claims were still proved. The tests catch it, and the committed code is right.
+
+## 2027-01-08, a second review, of fad568a
+
+I looked where the review above didn't, and found no new bug. Its speed bug is still there: a log
+like that in its second row took 20 s.
+
+### For the owner to decide
+
+Each of these follows the written rules, but could hurt.
+
+1. **Correcting an earlier overrun can air a commercial twice.** A run knows only the lengths that
+   it's given, and not what the desk was told before. In the example evening, remove C4, and open
+   C5's window at 18:00. `news-1 2:31` moves C5 to break-2, where it airs at 18:59:31. Then the quiz
+   runs long, and the desk corrects the first length by a second: `news-1 2:30 quiz 2:00`. Now C5
+   was never in break-2, and SINCE THE LAST RECOUNT says to move it from break-3 to break-4. Nothing
+   in README.md tells the desk to repeat the earlier overruns exactly.
+2. **A day's log that starts partway through an hour can't give its first and last hours different
+   limits.** NOTES.md says to lower the limit of the first, but that lowers the last too, and the
+   key `29:00` is refused. Start at 05:30, with a 23:40:00 segment, and a 2:00 break that has two
+   1:00s (29:00 to 30:00). Make `per_hour` 2:00, and the limit for 05:00 1:00. With an overrun of
+   0:00, the second commercial is owed, as over the 29:00 hour's limit.
+3. **A commercial after the join, still on time, can be owed for ones that slid into its hour.** In
+   the example evening, make drama 10:00 and the limit for 19:00 1:00, and open C6's window at
+   19:30. With `news-2 0:00`, nothing is owed. With `news-2 3:45`, C2 and C4 use 0:45 of that hour,
+   and C6 is owed, though its break is still at 19:40:00.
+
+### What I tried
+
+- **The reasons,** which the last review didn't compare. In 14,973 recounts of 5,981 random nights,
+  all 94,624 rows under MOVED and OWED had the reason that my own model gave. They were of all six
+  kinds, and 50,539 were handed on from an earlier recount. Each item's Change agreed with its
+  times.
+- **The same nights, with one thing changed.** Shuffling the overruns, adding a last one of 0:00,
+  and starting up to 30 whole hours later changed no place. Raising the limits of the booked hours
+  by 0:30 left more commercials owed on 31 nights. No rule promises the fewest.
+- **Needless moves.** In 4,544 recounts where a commercial made room, no one, two or three of those
+  could have gone back together.
+- **Time.** 200 logs of about a day and 1,000 commercials, with mixed windows, eight overruns and up
+  to 144 commercials making room, each took under 0.3 s. So did a log of 100,000 items. Of 112
+  sold-out logs, some with one program all day or every segment running long, the slowest evening
+  took 0.15 s. The slowest day took 14 s, with 768 commercials and 96 overruns. A day that's
+  oversold by the hour, with room in its breaks, was as slow as one with full breaks.
+- **The library,** from another project: an evening built as a record, a commercial that straddles
+  midnight at its limit and a second over, and evenings saved by `json.encode` and read again. Every
+  time and length reads back from its text.
+- **Input:** keys repeated by way of JSON escapes, a field of another kind of item, `type` given
+  last or twice, and ids such as `a,b`, `5:00` and the empty one, in the first pair and a later one.
