@@ -344,6 +344,43 @@ test "an overrun of a segment that's already lost changes nothing" with scenario
   })
 }
 
+// The rows below the last section's title, with its column headings.
+fn below_since(rows: [Text]) -> List<Text> {
+  copy rows[(rows.find(since) else panic("no such section")) + 1..]
+}
+
+test "the last section names the run that it compares with, even if nothing changed"
+    with scenarios {
+  with_tool(() => {
+    rows = recounted(example, "news-1 0:10 news-2 3:45 drama 5:00")
+    expect section(rows, "MOVED") == [
+      "C2 Lakeside Ford break-2 break-4 20:16:00 makes room for another",
+      "C5 Mattress Barn break-3 break-4 20:15:30 cut by a network join",
+    ]
+    expect section(rows, "OWED") == [owed_diner]
+    expect below_since(rows) == ["Compared with the run for: news-1 0:10, news-2 3:45", "none"]
+  })
+}
+
+test "the run that's compared with is named above the columns" with scenarios {
+  with_tool(() => {
+    expect run_command("evening.json drama 1:49:30 news-2 3:45").stdout.lines().last_items(5) == [
+      since,
+      "Compared with the run for: news-2 3:45",
+      "Commercial  Advertiser     Was      Now      At",
+      "C5          Mattress Barn  break-4  break-4  21:59:30",
+      "C6          State Fair     break-4  break-4  22:00:00",
+    ]
+  })
+}
+
+test "that run's overruns are in running order, in minutes and seconds" with scenarios {
+  with_tool(() => {
+    expect below_since(recounted(example, "drama 0:00 news-2 1:05:00 news-1 0:00"))[0]
+      == "Compared with the run for: news-1 0:00, news-2 65:00"
+  })
+}
+
 // The example with a fifth break, planned for 20:21:30, and with C6 sold to this advertiser.
 fn with_fifth_break(advertiser: Str = "State Fair") -> Evening {
   var evening = Evening.from_json(example)
