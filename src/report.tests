@@ -1,5 +1,6 @@
 // Reads the printed reports of random evenings back, as the traffic desk would. What the other
 // sections should say is worked out from the printed running order and the supplied evening.
+import ./clock { Length }
 import ./drawn { Drawn, Kind, draw, draw_night }
 import ./evening { ClockHour }
 import ./night { recount_night }
@@ -15,8 +16,11 @@ data Printed {
   programs: List<Row>,
   moved: List<Row>,
   owed: List<Row>,
-  since: List<Row>?,
+  since: Since?,
 }
+
+// The overruns of the run that the last section names, and what it says has changed.
+data Since { overruns: List<Overrun>, rows: List<Row> }
 
 fn read_report(evening: Evening, overrun_count: Int, text: Str) -> Printed {
   sections = text.split_text("\n\n").list()
@@ -53,19 +57,33 @@ fn read_report(evening: Evening, overrun_count: Int, text: Str) -> Printed {
     owed: read_section(sections[4], "OWED", [
       "Commercial", "Advertiser", "Length", "Window", "Why",
     ]),
-    since: sections.get(5).map(last => {
-      read_section(last, "SINCE THE LAST RECOUNT", ["Commercial", "Advertiser", "Was", "Now", "At"])
-    }),
+    since: sections.get(5).map(last => read_since(last)),
   }
+}
+
+fn read_since(text: Str) -> Since {
+  lines = text.lines()
+  expect lines[0] == "SINCE THE LAST RECOUNT"
+  named = lines[1].strip_prefix("Compared with the run for: ") else panic("no run is named")
+  overruns = named.split_text(", ").map(pair => {
+    (segment, some(extra)) = pair.cut_last(' ') else panic("not an overrun")
+    Overrun { segment, extra: Length.read(extra) else panic("not a length") }
+  })
+
+  Since { overruns, rows: read_rows(lines[2..], ["Commercial", "Advertiser", "Was", "Now", "At"]) }
 }
 
 fn read_section(text: Str, title: Str, headings: Row) -> List<Row> {
   lines = text.lines()
   expect lines[0] == title
-  if lines[1..] == ["none"] { return [] }
+  read_rows(lines[1..], headings)
+}
 
-  expect read_cells(lines[1]) == headings and lines.size > 2
-  lines[2..].map(line => read_cells(line))
+fn read_rows(lines: [Str], headings: Row) -> List<Row> {
+  if lines == ["none"] { return [] }
+
+  expect read_cells(lines[0]) == headings and lines.size > 1
+  lines[1..].map(line => read_cells(line))
 }
 
 // Columns are at least two spaces apart.
@@ -284,8 +302,9 @@ fn Printed.place(self, evening: Evening, at: Size) -> (Text, Int) {
   (evening.running_order[line.item].id(), line.start - @items[line.item].start)
 }
 
-// The rows above the overrun are the last report's, and the last section has just what differs.
-fn check_since(turn: Drawn, last: Printed, printed: Printed) {
+// `last` is the report for the `earlier` overruns. The rows above the new overrun are the same, and
+// the last section names that run and has just what differs from it.
+fn check_since(earlier: [Drawn], last: Printed, turn: Drawn, printed: Printed) {
   Drawn { evening, late_item, .. } = turn
   expect printed.items[..late_item] == last.items[..late_item]
   expect printed.aired.filter((_, line) => line.item < late_item)
@@ -300,7 +319,7 @@ fn check_since(turn: Drawn, last: Printed, printed: Printed) {
     rows.push(row)
   }
 
-  expect printed.since == rows
+  expect printed.since == Since { overruns: earlier.map(each => each.overrun()), rows }
 }
 
 // Checks the report that the desk gets after each overrun.
@@ -308,7 +327,7 @@ fn check_reports(turns: [Drawn]) {
   var last = checked_report(turns[..1]) else return
   for done in 1..turns.size {
     printed = checked_report(turns[..done + 1]) else panic("the last recount kept every limit")
-    check_since(turns[done], last, printed)
+    check_since(turns[..done], last, turns[done], printed)
     last = printed
   }
 }
