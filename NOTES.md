@@ -23,8 +23,8 @@ aired has none.
 7. No commercial is owed while a break still has a place where it qualifies, or while moving one
    other commercial would make one. The one exception is a commercial that aired outside its window.
 8. A commercial that still qualifies where it was booked is never owed.
-9. The last recount's places, with just the changes under SINCE THE LAST RECOUNT made, are the new
-   recount's places.
+9. The run that SINCE THE LAST RECOUNT names, with just the listed changes made, gives the new
+   places.
 10. A displaced commercial never chooses a break that has its advertiser over a free place where it
     qualifies in a break that hasn't.
 11. No commercial is displaced because of its advertiser.

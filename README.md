@@ -24,12 +24,19 @@ If more segments run long, add a segment and a length for each, in any order:
 Each overrun is recounted in turn, in running order, from where the last recount left the evening. So
 a move that the desk has made stands, and an owed commercial that hasn't aired tries again. There's
 one report, which compares the night after the last overrun with the original log. With two or more
-overruns, it ends with what the desk still has to key in:
+overruns, it ends with what has changed since the run for all but the last of them, in running order:
 
     SINCE THE LAST RECOUNT
+    Compared with the run for: news-2 3:45
     Commercial  Advertiser     Was      Now      At
     C5          Mattress Barn  break-4  break-4  21:59:30
     C6          State Fair     break-4  break-4  22:00:00
+
+**Repeat your earlier lengths exactly, and add one overrun at a time,** each later in the running
+order than the last. Otherwise this section isn't what you have to key in, since a run can't know what
+you were told before. It can leave out moves if you add two overruns at once, and if you correct an
+earlier length, even by a second, it can move a commercial that has already aired. So check that the
+run it names is the last one that you keyed in.
 
 A segment that's named twice is refused, since the second length might be more or a total.
 

@@ -13,8 +13,15 @@ pub fn report_night(evening: Evening, night: Night) -> Text {
   whole = report(evening, night.overruns, night.recount)
   if night.overruns.size == 1 { return whole }
 
-  headings: Row = ["Commercial", "Advertiser", "Was", "Now", "At"]
-  "{whole}\n{section("SINCE THE LAST RECOUNT", headings, changed_rows(evening, night))}"
+  earlier = night.overruns[..night.overruns.size - 1]
+  changes = columns(["Commercial", "Advertiser", "Was", "Now", "At"], changed_rows(evening, night))
+  "{whole}\nSINCE THE LAST RECOUNT\n{compared_with(earlier)}{changes}"
+}
+
+// The line is a table of one cell, so that an id's control characters are shown as in the others.
+fn compared_with(overruns: [Overrun]) -> Text {
+  pairs = overruns.map(overrun => "{overrun.segment} {overrun.extra}")
+  unicode.format_table([["Compared with the run for: {pairs.join(", ")}"]], [])
 }
 
 // The sections that compare with the original log.
@@ -46,8 +53,12 @@ pub fn report(evening: Evening, overruns: [Overrun], recount: Recount) -> Text {
 }
 
 fn section(title: Str, headings: Row, rows: [Row], alignments: [unicode.Align] = []) -> Text {
-  if rows.is_empty() { return "{title}\nnone\n" }
-  "{title}\n{unicode.format_table([headings] + rows, alignments)}"
+  "{title}\n{columns(headings, rows, alignments)}"
+}
+
+fn columns(headings: Row, rows: [Row], alignments: [unicode.Align] = []) -> Text {
+  if rows.is_empty() { return "none\n" }
+  unicode.format_table([headings] + rows, alignments)
 }
 
 // Each item, and below each break the commercials that air in it.

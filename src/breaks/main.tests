@@ -108,9 +108,11 @@ fn recounted(input: Str, overrun: Str) -> List<Text> {
   rows_of(result.stdout)
 }
 
-// The rows from the one with this title to the next blank line, without the column headings.
+// The rows from the one with this title to the next blank line, without the column headings or the
+// line that names the run that's compared with.
 fn section(rows: [Text], title: Str) -> List<Text> {
-  below = rows[(rows.find(title) else panic("no such section")) + 1..]
+  title_lines = if title == since { 2 } else { 1 }
+  below = rows[(rows.find(title) else panic("no such section")) + title_lines..]
   end = below.find("") else below.size
   copy below[min(1, end - 1)..end]
 }
@@ -200,6 +202,7 @@ test "an hour that's already over its limit is named before a program" with scen
 }
 
 const since = "SINCE THE LAST RECOUNT"
+const compared = "Compared with the run for:"
 const owed_diner = "C3 Joe's Diner 0:30 17:00:00 to 19:00:00 outside its window"
 
 test "a second overrun keeps what the first one moved and owed" with scenarios {
@@ -209,7 +212,8 @@ test "a second overrun keeps what the first one moved and owed" with scenarios {
     .replace("1:30  break-4", "1:30 break-4 5:00 late")
     .replace("20:10:", "20:15:")
   with_tool(() => {
-    expect recounted(example, overruns) == rows_of("{expected}\n{since}\nnone\n")
+    expect recounted(example, overruns)
+      == rows_of("{expected}\n{since}\n{compared} news-2 3:45\nnone\n")
   })
 }
 
@@ -340,7 +344,8 @@ test "an overrun of a segment that's already lost changes nothing" with scenario
   with_tool(() => {
     rows = recounted(example, "news-2 40:00 quiz 1:00")
     expect rows.has("19:30:00 0:00 quiz lost to the join")
-    expect rows == recounted(example, "news-2 40:00") + ["", since, "none"]
+    expect rows
+      == recounted(example, "news-2 40:00") + ["", since, "{compared} news-2 40:00", "none"]
   })
 }
 
@@ -379,6 +384,30 @@ test "that run's overruns are in running order, in minutes and seconds" with sce
     expect below_since(recounted(example, "drama 0:00 news-2 1:05:00 news-1 0:00"))[0]
       == "Compared with the run for: news-1 0:00, news-2 65:00"
   })
+}
+
+// After the first run, C5 has aired in break-2. Only the line shows that the row isn't for this
+// desk.
+test "a corrected length shows in the run that's compared with" with scenarios {
+  input = with_room_in_second_break()
+  with_tool(() => {
+    expect section(recounted(input, "news-1 2:31"), "MOVED")
+      == ["C5 Mattress Barn break-3 break-2 18:59:31 cut by a network join"]
+    rows = recounted(input, "news-1 2:30 quiz 2:00")
+    expect below_since(rows)[0] == "{compared} news-1 2:30"
+    expect section(rows, since) == ["C5 Mattress Barn break-3 owed"]
+  })
+}
+
+test "an id with control characters is written there as in the running order" {
+  evening = Evening.from_json(example.replace("news-1", `a\n\u001b\u200eb`))
+  overruns = [0, 2].map(item => {
+    Overrun { segment: evening.running_order[item].id(), extra: length("0:00") }
+  })
+
+  rows = rows_of(report_night(evening, recount_night(evening, overruns)))
+  expect rows.has("18:00:00 14:00 a\u{fffd}\u{fffd}b")
+  expect below_since(rows) == ["{compared} a\u{fffd}\u{fffd}b 0:00", "none"]
 }
 
 // The example with a fifth break, planned for 20:21:30, and with C6 sold to this advertiser.
