@@ -139,15 +139,20 @@ fn swap_in(
   }
 
   var has_swapped = false
+  var stuck = List<Size>()  // Those that nothing could be done for, since the last change.
   waiting = hardest_first(schedule)
   for done, commercial in waiting {
     invariant every at in done..waiting.size { schedule.airings[waiting[at]] is none }
     invariant has_swapped or every at in 0..done { is_stuck(schedule, waiting[at], late_item) }
+    invariant are_stuck(schedule, stuck)
 
     spec before = schedule.airings
-    if make_room(edit schedule, commercial, homes, choices, late_item) {
+    if make_room(edit schedule, commercial, stuck, homes, choices, late_item) {
       proof savings_add_up(homes, old schedule.airings, before, schedule.airings)
       has_swapped = true
+      stuck.clear()
+    } else {
+      stuck.push(commercial)
     }
   }
 
@@ -234,6 +239,14 @@ spec fn is_stuck(schedule: Schedule, commercial: Int, late_item: Int) -> Bool {
     and rules.no_swap_saves(
       schedule.evening, schedule.slots, schedule.airings, commercial, late_item,
     )
+}
+
+spec fn are_stuck(schedule: Schedule, commercials: [Size]) -> Bool {
+  every commercial in commercials {
+    commercial < schedule.airings.size
+      and schedule.airings[commercial] is none
+      and is_stuck(schedule, commercial, schedule.late_item)
+  }
 }
 
 // All of the breaks are still to come, and they include each one that the commercial could be in.
@@ -413,10 +426,11 @@ fn earliest_place(schedule: Schedule, commercial: Size, breaks: [Size]) -> Airin
 }
 
 // Tries to place a commercial by moving one other out of its way. If that works for none of them,
-// it returns false and changes nothing.
+// it returns false and changes nothing. That has already happened to those that are `stuck`.
 fn make_room(
   edit schedule: Schedule,
   commercial: Size,
+  stuck: [Size],
   homes: [Airing?],
   choices: [List<Size>],
   late_item: Size,
@@ -424,6 +438,7 @@ fn make_room(
   proved require late_item == schedule.late_item and homes.size == schedule.airings.size
   proved require are_all_choices(schedule.evening, schedule.slots, late_item, choices)
   proved require commercial < schedule.airings.size and schedule.airings[commercial] is none
+  proved require are_stuck(schedule, stuck)
   claim never panics
   claim schedule.has_timing_of(old schedule)
   claim only_moves_ahead(old schedule.airings, schedule.airings, late_item)
@@ -462,6 +477,17 @@ fn make_room(
   // An earlier swap may have left a place free, and then nobody has to move.
   if choose_place(edit schedule, commercial, choices[commercial]) { return true }
 
+  hopeful = hopeful_breaks(schedule, commercial, choices[commercial], stuck)
+  if hopeful.is_empty() {
+    prove every other in 0..homes.size {
+      cannot_give_way(schedule, other, commercial, late_item)
+    } by {
+      swap_is_worth_trying(schedule, other, commercial, hopeful)
+    }
+
+    return false
+  }
+
   // Those that are moved anyway are asked first, since that disturbs nobody else.
   for other, home in homes {
     invariant schedule.has_timing_of(old schedule) and schedule.airings == old schedule.airings
@@ -470,7 +496,7 @@ fn make_room(
     }
 
     if schedule.airings[other] == home { continue }
-    if give_way(edit schedule, other, commercial, choices, late_item) {
+    if give_way(edit schedule, other, commercial, hopeful, choices, late_item) {
       proof saves_one(homes, old schedule.airings, schedule.airings, commercial, other)
       return true
     }
@@ -481,7 +507,7 @@ fn make_room(
     invariant every at in 0..other { cannot_give_way(old schedule, at, commercial, late_item) }
 
     if schedule.airings[other] != home { continue }
-    if give_way(edit schedule, other, commercial, choices, late_item) {
+    if give_way(edit schedule, other, commercial, hopeful, choices, late_item) {
       proof saves_one(homes, old schedule.airings, schedule.airings, commercial, other)
       return true
     }
@@ -490,11 +516,106 @@ fn make_room(
   false
 }
 
+// The breaks in which a swap might place the commercial.
+fn hopeful_breaks(
+  schedule: Schedule,
+  commercial: Size,
+  breaks: [Size],
+  stuck: [Size],
+) -> List<Size> {
+  proved require are_choices(
+    schedule.evening, schedule.slots, commercial, schedule.late_item, breaks,
+  )
+  proved require commercial < schedule.airings.size and schedule.airings[commercial] is none
+  proved require are_stuck(schedule, stuck)
+  claim never panics
+  claim has_every_swap(schedule, commercial, result)
+
+  var hopeful = List<Size>()
+  for done, item in breaks {
+    invariant are_items(schedule, hopeful)
+      and every each in hopeful { done == breaks.size or each < breaks[done] }
+    invariant every at in 0..done {
+      hopeful.has(breaks[at]) or has_no_swap_in(schedule, commercial, breaks[at])
+    }
+
+    if not is_hopeless(schedule, commercial, item, stuck) { hopeful.push(item) }
+  }
+
+  hopeful
+}
+
+// No swap can put the commercial in a break where a stuck one is as easy to place. That spares a
+// sold-out log from trying every swap for each commercial that it owes.
+fn is_hopeless(schedule: Schedule, commercial: Size, item: Size, stuck: [Size]) -> Bool {
+  proved require commercial < schedule.airings.size and schedule.airings[commercial] is none
+  proved require schedule.late_item < item < schedule.slots.size and are_stuck(schedule, stuck)
+  claim never panics
+  claim if result { has_no_swap_in(schedule, commercial, item) }
+
+  // The latest to get stuck are the most like it, so the search starts with them.
+  commercials = schedule.evening.commercials
+  for _, earlier in reverse stuck {
+    if is_as_easy(commercials[earlier], commercials[commercial], schedule.slots[item]) {
+      prove every other in 0..schedule.airings.size {
+        if schedule.airings[other] is some(airing) and airing.item > schedule.late_item {
+          never_swap_in(schedule, commercial, item, other)
+        }
+      } by {
+        harder_is_stuck_too(schedule, earlier, commercial, item, other)
+      }
+
+      return true
+    }
+  }
+
+  false
+}
+
+// Wherever `other` could start in this slot, so could `one`.
+fn is_as_easy(one: Commercial, other: Commercial, slot: Span) -> Bool {
+  one.length.seconds <= other.length.seconds
+    and one.window.from.seconds <= max(other.window.from.seconds, slot.start)
+    and one.window.to.seconds >= min(other.window.to.seconds, slot.end)
+}
+
+// Any swap that saves the commercial puts it in one of these breaks.
+spec fn has_every_swap(schedule: Schedule, commercial: Int, breaks: [Size]) -> Bool {
+  are_items(schedule, breaks) and every item in schedule.late_item + 1..schedule.slots.size {
+    breaks.has(item) or has_no_swap_in(schedule, commercial, item)
+  }
+}
+
+// Moving one other commercial never leaves a place for this one in the break at `item`.
+spec fn has_no_swap_in(schedule: Schedule, commercial: Int, item: Int) -> Bool {
+  every other in 0..schedule.airings.size {
+    if schedule.airings[other] is some(airing) and airing.item > schedule.late_item {
+      never_swap_in(schedule, commercial, item, other)
+    }
+  }
+}
+
+spec fn never_swap_in(schedule: Schedule, commercial: Int, item: Int, other: Int) -> Bool {
+  if not 0 <= other < schedule.airings.size { return true }
+
+  without = schedule.airings.with_item_at(other, none)
+  every place: Airing {
+    every other_place: Airing {
+      if place.item == item and other_place.item > schedule.late_item {
+        not rules.fit_together(
+          schedule.evening, schedule.slots, without, commercial, place, other, other_place,
+        )
+      }
+    }
+  }
+}
+
 // Moves `other` so that the commercial has a place, or else returns false and changes nothing.
 fn give_way(
   edit schedule: Schedule,
   other: Size,
   commercial: Size,
+  hopeful: [Size],
   choices: [List<Size>],
   late_item: Size,
 ) -> Bool {
@@ -505,6 +626,7 @@ fn give_way(
   proved require rules.qualifies_nowhere(
     schedule.evening, schedule.slots, schedule.airings, commercial, late_item,
   )
+  proved require has_every_swap(schedule, commercial, hopeful)
   claim never panics
   claim schedule.has_timing_of(old schedule)
   claim only_moves_ahead(old schedule.airings, schedule.airings, late_item)
@@ -523,15 +645,16 @@ fn give_way(
   airing = schedule.airings[other] else return false
   if airing.item < late_item { return false }
 
-  schedule.remove(other)
-  freed = choices[commercial].filter(item => gains_room(schedule, item, airing))
-  prove every place: Airing {
-    if place.item > late_item and schedule.fits(commercial, place) { freed.has(place.item) }
-  } by {
-    removal_is_local(old schedule, schedule, other, airing, commercial, place)
-  }
+  proof swap_is_worth_trying(schedule, other, commercial, hopeful)
+  worth_trying = hopeful.filter(item => gains_room(schedule, item, airing))
+  if worth_trying.is_empty() { return false }
 
-  if place_both(edit schedule, commercial, freed, other, choices[other]) { return true }
+  schedule.remove(other)
+  if can_place_both(edit schedule, commercial, worth_trying, other, choices[other]) {
+    // They choose among all the breaks, so that their places don't depend on which are stuck.
+    freed = choices[commercial].filter(item => gains_room(schedule, item, airing))
+    if place_both(edit schedule, commercial, freed, other, choices[other]) { return true }
+  }
 
   put(edit schedule, other, airing)
   false
@@ -593,6 +716,42 @@ spec fn places_two(
     and every at in 0..before.size { at == one or at == other or after[at] == before[at] }
 }
 
+spec fn never_fit_together(
+  schedule: Schedule,
+  one: Size,
+  breaks: [Size],
+  other: Size,
+  other_breaks: [Size],
+) -> Bool {
+  every place: Airing {
+    every other_place: Airing {
+      if breaks.has(place.item) and other_breaks.has(other_place.item) {
+        not fit_together(schedule, one, place, other, other_place)
+      }
+    }
+  }
+}
+
+// Whether there's a way to place two commercials in their breaks. It leaves the schedule as it was.
+fn can_place_both(
+  edit schedule: Schedule,
+  one: Size,
+  breaks: [Size],
+  other: Size,
+  other_breaks: [Size],
+) -> Bool {
+  proved require are_items(schedule, breaks) and are_items(schedule, other_breaks)
+  proved require are_waiting(schedule, one, other)
+  claim never panics
+  claim schedule.has_timing_of(old schedule) and schedule.airings == old schedule.airings
+  claim result or never_fit_together(old schedule, one, breaks, other, other_breaks)
+
+  if not place_both(edit schedule, one, breaks, other, other_breaks) { return false }
+  schedule.remove(one)
+  schedule.remove(other)
+  true
+}
+
 // Places two commercials in their breaks if there's any way to, whichever of them has to air first.
 // Otherwise it returns false and changes nothing.
 fn place_both(
@@ -612,13 +771,7 @@ fn place_both(
     schedule.airings == old schedule.airings
   }
 
-  claim result or every place: Airing {
-    every other_place: Airing {
-      if breaks.has(place.item) and other_breaks.has(other_place.item) {
-        not fit_together(old schedule, one, place, other, other_place)
-      }
-    }
-  }
+  claim result or never_fit_together(old schedule, one, breaks, other, other_breaks)
 
   if earliest_place(schedule, one, breaks) is none { return false }
 

@@ -506,3 +506,45 @@ test "a commercial avoids its advertiser in the room left by a swap, unless it c
   expect after(evening, "1:00")
     == ["kept at 18:30:00", "moved to 18:32:30, room", "moved to 18:30:15, cut", expected]
 }
+
+test "a commercial that no swap can save doesn't stop one that's a second easier to place" {
+  (runs, from, to) = each(
+    ("0:31", "19:00", "19:00:30"),
+    ("0:30", "19:00:01", "19:00:30"),
+    ("0:30", "19:00", "19:00:29"),
+  )
+  evening = three_breaks_after_a_join([
+    spot("stuck", runs, "third", from, to),
+    spot("cut", "0:30", "lost", "19:00", "19:00:30"),
+    spot("wide", "1:00", "first"),
+  ])
+  expect after(evening, "1:00")
+    == ["owed, window", "moved to 19:00:00, cut", "moved to 19:01:00, room"]
+}
+
+// "wide" uses part of both hours. If "cut" skipped the breaks where "stuck" had no luck, it would
+// take "quiz-2", and send "wide" to "open-2".
+test "a commercial that no swap can save doesn't change the places that the next swap gives" {
+  var evening = evening_of(
+    [
+      segment("news", "29:00"),
+      ad_break("lost", "1:00"),
+      join("net", "18:30"),
+      ad_break("open-1", "0:30"),
+      ad_break("quiz-1", "0:30", "Quiz"),
+      ad_break("open-2", "0:30"),
+      segment("quiz", "28:15"),
+      ad_break("straddling", "0:30"),
+      ad_break("quiz-2", "0:30", "Quiz"),
+      ad_break("open-3", "0:30"),
+    ],
+    [spot("wide", "0:30", "straddling", "18:30:30", "19:00:15"), spot("cut", "0:30", "lost")],
+    per_hour: "0:30",
+  )
+  evening.limits.programs["Quiz"] = length("0:30")
+  swapped: List<Text> = ["moved to 18:30:30, room", "moved to 19:00:45, cut"]
+  expect after(evening, "1:00") == swapped
+
+  evening.commercials.push(spot("stuck", "0:30", "lost", to: "19:00:15"))
+  expect after(evening, "1:00") == swapped + ["owed, cut"]
+}
