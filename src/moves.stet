@@ -650,6 +650,10 @@ fn give_way(
   if worth_trying.is_empty() { return false }
 
   schedule.remove(other)
+  prove if never_fit_together(schedule, commercial, worth_trying, other, choices[other]) {
+    cannot_give_way(old schedule, other, commercial, late_item)
+  }
+
   if can_place_both(edit schedule, commercial, worth_trying, other, choices[other]) {
     // They choose among all the breaks, so that their places don't depend on which are stuck.
     freed = choices[commercial].filter(item => gains_room(schedule, item, airing))

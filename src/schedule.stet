@@ -1,5 +1,7 @@
 // Which commercial airs when. A schedule accepts only placements that keep every rule, so the code
 // that chooses them is free to try anything. Only what has already aired can be outside its window.
+part proofs/gaps
+
 import ./clock { Seconds, Span, hour_count, seconds_per_hour }
 import ./evening { Evening }
 import ./plan { Airing }
@@ -15,6 +17,7 @@ pub type Schedule {
   hour_seconds: List<Int>,
   program_room: Map<Text, Int>,  // What's left of each program's limit.
   occupants: List<List<Size>>,   // For each item, the commercials in it.
+  sold_seconds: List<Int>,       // And their total length.
 }
   claim @slots.size == @evening.running_order.size and rules.are_in_order(@slots)
   claim rules.programs_have_limits(@evening)
@@ -35,6 +38,9 @@ pub type Schedule {
   claim every program, limit in @evening.limits.programs {
     @program_room.get(program) is some(room)
       and room == limit.seconds - rules.program_total(@evening.running_order, @airings, program)
+  }
+  claim @sold_seconds.size == @slots.size and every item, slot in @slots {
+    @sold_seconds[item] == seconds_taken(@airings, item, slot.start, slot.end)
   }
   claim @occupants.size == @slots.size and every item in 0..@occupants.size {
     every commercial in @occupants[item] {
@@ -88,6 +94,7 @@ pub fn Schedule.new(evening: Evening, slots: [Span], late_item: Size) -> Schedul
     hour_seconds: List.filled(hour_count, 0),
     program_room,
     occupants: List<List<Size>>.filled(slots.size, []),
+    sold_seconds: List.filled(slots.size, 0),
   }
 }
 
@@ -131,6 +138,13 @@ pub fn Schedule.earliest_start(self, commercial: Size, item: Size) -> Int? {
     every second: Int { second >= first or not @allows(commercial, item, second) }
   } else {
     every second: Int { not @allows(commercial, item, second) }
+  }
+
+  // This saves stepping past each commercial in a full break.
+  unsold = @slots[item].length() - @sold_seconds[item]
+  if unsold < @evening.commercials[commercial].length.seconds {
+    proof needs_unsold_time(self, commercial, item)
+    return none
   }
 
   var start: Int = max(@slots[item].start, @evening.commercials[commercial].window.from.seconds)
@@ -200,8 +214,10 @@ pub fn Schedule.add(edit self, commercial: Size, airing: Airing) {
   claim @airings == (old @airings).with_item_at(commercial, airing)
 
   Airing { item, span } = airing
+  proof is_never_oversold(@airings, item, @slots[item].start, @slots[item].end)
   @airings[commercial] = airing
   @occupants[item].push(commercial)
+  @sold_seconds[item] += span.length()
   add_to_hours(edit @hour_seconds, span, 1)
   if @evening.running_order[item].program() is some(program) {
     @program_room.get_or_insert(program, 0) -= span.length()
@@ -221,6 +237,7 @@ pub fn Schedule.remove(edit self, commercial: Size) {
   Airing { item, span } = @airings[commercial] else return
   @airings[commercial] = none
   @occupants[item].retain(other => other != commercial)
+  @sold_seconds[item] -= span.length()
   add_to_hours(edit @hour_seconds, span, -1)
   if @evening.running_order[item].program() is some(program) {
     @program_room.get_or_insert(program, 0) += span.length()

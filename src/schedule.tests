@@ -53,3 +53,19 @@ test "two commercials can't overlap or overfill their program, until one is remo
   schedule.place(2, 1, at("18:59"))
   expect schedule.airings.map(airing => airing is not none) == [false, true, true]
 }
+
+test "a commercial can have a break's last unsold seconds, once they're in one gap" {
+  evening = evening_of(
+    [segment("news", "58:00"), ad_break("b", "1:00"), ad_break("next", "1:00")],
+    [spot("a", "0:30", "b"), spot("b", "0:30", "b"), spot("long", "0:31", "next")],
+  )
+  slots = Plan(evening).slots
+  var schedule = Schedule(evening, slots, late_item: 0)
+  schedule.place(0, 1, at("18:58:01"))
+  expect schedule.earliest_start(1, 1) is none
+
+  schedule.remove(0)
+  schedule.place(0, 1, at("18:58"))
+  expect schedule.earliest_start(1, 1) == at("18:58:30")
+  expect schedule.earliest_start(2, 1) is none
+}
