@@ -3,7 +3,7 @@ import breaks { recount, report }
 import json
 import server/scenarios { CommandResult, run_command, start_command }
 import ../drawn { Kind, draw, draw_night }
-import ../samples { ad_break, length, segment, spot, time }
+import ../samples { ad_break, evening_of, length, segment, spot, time }
 
 const example: Str = embed "../../examples/evening.json"
 const example_report: Str = embed "../../examples/report.txt"
@@ -506,6 +506,59 @@ test "a commercial shares a break with its advertiser sooner than be owed" with 
   with_tool(() => {
     expect recounted(example.replace("State Fair", "Mattress Barn"), "news-2 3:45")
       == rows_of(example_report.replace("State Fair", "Mattress Barn"))
+  })
+}
+
+// A log from 05:30, with these `hours` in its limits, and two 1:00s at ten past `last_hour`.
+fn long_day(hours: Str, last_hour: Int = 29) -> Text {
+  var evening = evening_of(
+    [segment("day", "{last_hour - 6}:40:00"), ad_break("last", "2:00")],
+    ["C1", "C2"].map(
+      id => spot(id, "1:00", "last", "{last_hour}:00", "{last_hour + 1}:00", "Acme")
+    ),
+    per_hour: "2:00",
+  )
+  evening.start = time("05:30")
+  json.encode(evening).replace(`"hours":{}`, `"hours":{` + hours + `}`)
+}
+
+test "a day's first and last hours can have different limits" with scenarios {
+  with_tool(() => {
+    rows = recounted(long_day(`"05:00": "1:00", "29:00": "2:00"`), "day 0:00")
+    expect rows.has("29:10:00 1:00 C1 Acme") and rows.has("29:11:00 1:00 C2 Acme")
+    expect section(rows, "OWED") == ["none"]
+    expect rows.has("05:00 0:00 0:00 0:00 1:00") and rows.has("29:00 2:00 2:00 2:00 2:00")
+  })
+}
+
+test "an hour after midnight has its own limit, or else that of its hour of the clock"
+    with scenarios {
+  (hours, first_limit) = each(
+    (`"05:00": "1:00"`, "1:00"),
+    (`"29:00": "1:00"`, "2:00"),
+    (`"29:00": "1:00", "05:00": "3:00"`, "3:00"),
+  )
+  with_tool(() => {
+    rows = recounted(long_day(hours), "day 0:00")
+    expect section(rows, "OWED")
+      == ["C2 Acme 1:00 29:00:00 to 30:00:00 over the 29:00 hour's limit"]
+    expect rows.has("05:00 0:00 0:00 0:00 {first_limit}")
+  })
+}
+
+test "a limit for an hour after midnight doesn't apply on the day after" with scenarios {
+  with_tool(() => {
+    rows = recounted(long_day(`"29:00": "1:00"`, last_hour: 53), "day 0:00")
+    expect section(rows, "OWED") == ["none"]
+  })
+}
+
+test "a limit for any other hour is refused, with the range" with scenarios {
+  hour = each("29:30", "100:00")
+  with_tool(() => {
+    result = run_command("- day 0:00", input: long_day("\"{hour}\": \"1:00\""))
+    expect result.exit_code == 1 and result.stdout == ""
+    expect result.stderr.ends_with("must be an hour from 00:00 to 99:00\n")
   })
 }
 
