@@ -11,7 +11,7 @@ pub fn Drawn.overrun(self) -> Overrun {
   Overrun { segment: @evening.running_order[@late_item].id(), extra: Length { seconds: @extra } }
 }
 
-pub type Kind = varied | crowded | under_way | few_advertisers
+pub type Kind = varied | crowded | under_way | few_advertisers | later_day
 
 pub fn draw(kind: Kind, seed: u64) -> Drawn {
   var rng = random.new(seed)
@@ -20,6 +20,7 @@ pub fn draw(kind: Kind, seed: u64) -> Drawn {
     :crowded => crowded(edit rng)
     :under_way => under_way(edit rng)
     :few_advertisers => few_advertisers(edit rng)
+    :later_day => later_day(edit rng)
   }
 }
 
@@ -161,6 +162,31 @@ fn few_advertisers(edit rng: random.Rng) -> Drawn {
   var drawn = if rng.below(2) == 0 { varied(edit rng) } else { crowded(edit rng) }
   for edit commercial in drawn.evening.commercials {
     commercial.advertiser = ["Acme", "acme", "Acme Tools"][rng.below(3)]
+  }
+
+  drawn
+}
+
+// An evening that's up to two days later. On each day, some of the hours around midnight have
+// limits of their own.
+fn later_day(edit rng: random.Rng) -> Drawn {
+  var drawn = if rng.below(2) == 0 { varied(edit rng) } else { under_way(edit rng) }
+  edit evening = drawn.evening
+  shift = rng.below(3) * 24 * 3600
+  evening.start.seconds += shift
+  for edit item in evening.running_order {
+    if edit item is :join(join) { join.at.seconds += shift }
+  }
+
+  for edit commercial in evening.commercials {
+    commercial.window.to.seconds += shift
+    commercial.window.from.seconds += shift
+  }
+
+  for hour in [23, 24, 25, 47, 48, 49, 71, 72, 73] {
+    if rng.below(2) == 0 {
+      evening.limits.hours[ClockHour { hour }] = some_length(edit rng, 0, 40)
+    }
   }
 
   drawn

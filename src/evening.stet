@@ -1,6 +1,6 @@
 // What the station supplies: its running order, its commercials and its limits.
 import json { Json }
-import ./clock { Length, Seconds, Span, Time }
+import ./clock { Length, Seconds, Span, Time, hour_count }
 
 pub data Evening {
   start: Time,
@@ -72,7 +72,8 @@ pub fn Limits.for_hour(self, hour: Size) -> Seconds {
   (@hours.get(ClockHour { hour: hour % 24 }) else @per_hour).seconds
 }
 
-pub type HourOfDay = Int where 0 <= it < 24
+// A station's day goes on past midnight, so this is counted as a Time's hour is.
+pub type HourOfDay = Int where 0 <= it < hour_count
 
 // It has just one spelling, so that a file can't give the same hour two limits.
 pub data ClockHour { hour: HourOfDay }
@@ -82,7 +83,7 @@ ClockHour is Shown {
 }
 
 pub ClockHour is FromText {
-  misfit = "must be an hour from 00:00 to 23:00"
+  misfit = "must be an hour from 00:00 to 99:00"
 
   fn read(text: Str) -> ClockHour? {
     digits = try text.strip_suffix(":00")

@@ -28,6 +28,15 @@ test "an hour has its own limit or else the usual one, after midnight too" {
   expect [0, 18, 24, 25].map(hour => limits.for_hour(hour)) == [540, 720, 540, 720]
 }
 
+test "a limit can be for any hour, and only one before 24:00 comes round again" {
+  named = each(0..100)
+  limits = Evening.from_json(sample.replace("00:00", "{named.zero_pad(2)}:00")).limits
+  for hour in 0..100 {
+    applies = if named < 24 { hour % 24 == named } else { hour == named }
+    expect limits.for_hour(hour) == if applies { 540 } else { 720 }
+  }
+}
+
 test "a window holds a commercial only if it holds all of it" {
   window = Window { from: Time { seconds: 100 }, to: Time { seconds: 130 } }
   expect window.holds(Span { start: 100, end: 130 })
@@ -39,7 +48,9 @@ test "a mistake in the file is refused" {
   (right, wrong) = each(
     (`"hours"`, `"huors"`),
     (`"00:00"`, `"0:00"`),
-    (`"00:00"`, `"24:00"`),
+    (`"00:00"`, `"100:00"`),
+    (`"00:00"`, `"024:00"`),
+    (`"00:00"`, `"24:30"`),
     (`"00:00": "9:00"`, `"00:00": "9:00", "00:00": "8:00"`),
     (`"0:30"`, `"0:00"`),
     (`"to": "19:00"`, `"to": "01:00"`),

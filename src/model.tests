@@ -43,7 +43,11 @@ fn play(evening: Evening, turns: [Drawn]) -> List<Run> {
 }
 
 fn limit_of(evening: Evening, hour: Int) -> Int {
-  (evening.limits.hours.get(ClockHour { hour: hour % 24 }) else evening.limits.per_hour).seconds
+  for named in [hour, hour % 24] {
+    if evening.limits.hours.get(ClockHour { hour: named }) is some(limit) { return limit.seconds }
+  }
+
+  evening.limits.per_hour.seconds
 }
 
 // Counts commercials one second at a time.
@@ -427,8 +431,8 @@ test "a recount agrees with the model" (kind: Kind, seed: u64) { _ = audited([dr
 test "evenings that agree with the model reach every kind of outcome" {
   set_time_limit(120s)
   var kinds = Set<Text>()
-  for seed in 0..8000 {
-    result = audited([draw(Kind.all[seed % 4], u64(seed / 4))]) else {
+  for seed in 0..10_000 {
+    result = audited([draw(Kind.all[seed % 5], u64(seed / 5))]) else {
       kinds.add("refused")
       continue
     }
@@ -475,8 +479,8 @@ table name_of(outcome: Outcome) -> Str {
 test "nights that agree with the model go from each kind of outcome to each that can follow it" {
   set_time_limit(120s)
   var steps = Set<Text>()
-  for seed in 0..8000 {
-    recounts = audited_in_turn(draw_night(Kind.all[seed % 4], u64(seed / 4)))
+  for seed in 0..10_000 {
+    recounts = audited_in_turn(draw_night(Kind.all[seed % 5], u64(seed / 5)))
     for turn in 1..recounts.size {
       for at, outcome in recounts[turn].outcomes {
         steps.add("{name_of(recounts[turn - 1].outcomes[at])} to {name_of(outcome)}")

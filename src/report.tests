@@ -237,7 +237,8 @@ fn check_totals(evening: Evening, printed: Printed) {
   var hours = List<Row>()
   end = printed.items[printed.items.size - 1].end
   for hour in evening.start.seconds / 3600..(end + 3599) / 3600 {
-    limit = evening.limits.hours.get(ClockHour { hour: hour % 24 }) else evening.limits.per_hour
+    daily = evening.limits.hours.get(ClockHour { hour: hour % 24 }) else evening.limits.per_hour
+    limit = evening.limits.hours.get(ClockHour { hour }) else daily
     hours.push(
       counted(clock(hour * 3600)[..5], stages, limit.seconds, (_, second) => second / 3600 == hour)
     )
@@ -338,14 +339,14 @@ test "a report agrees with its own running order" (kind: Kind, seed: u64) {
 }
 
 // The model's tests show that these reach every kind of outcome.
-test "the reports of 8,000 evenings agree with their running orders" {
+test "the reports of 10,000 evenings agree with their running orders" {
   set_time_limit(120s)
   for seed in 0..2000 {
     for kind in Kind.all { check_reports([draw(kind, u64(seed))]) }
   }
 }
 
-test "the reports of 4,000 nights each follow from the one before" {
+test "the reports of 5,000 nights each follow from the one before" {
   set_time_limit(120s)
   for seed in 0..1000 {
     for kind in Kind.all { check_reports(draw_night(kind, u64(seed))) }

@@ -132,7 +132,9 @@ pub spec fn hour_total(airings: [Airing?], hour: Int) -> Int {
   })
 }
 
+// The hour's own limit if it has one, else that of its hour of the clock, else the general one.
 pub spec fn hour_limit(limits: Limits, hour: Size) -> Int {
+  if hour < 100 and limits.hours.get(ClockHour { hour }) is some(own) { return own.seconds }
   (limits.hours.get(ClockHour { hour: hour % 24 }) else limits.per_hour).seconds
 }
 
