@@ -12,8 +12,9 @@ booking is its place in the last recount: its break, and its offset in it. An ow
 aired has none.
 
 1. A network join never moves by even a second, and nothing runs over it.
-2. No clock hour has more advertising than its limit. A commercial that straddles the hour counts in
-   each hour by its actual seconds. Every second that airs counts, owed or not.
+2. No hour has more advertising than its limit: its own if it has one, else that of its hour of the
+   clock, else the general one. A commercial that straddles the hour counts in each hour by its
+   actual seconds. Every second that airs counts, owed or not.
 3. No program has more advertising than its limit, counting every second that airs, owed or not.
 4. Every commercial is either placed once, whole and within its window, or listed as owed. One that
    aired outside its window is always listed as owed, and no commercial airs twice.
@@ -88,7 +89,8 @@ aired has none.
   a place that it had, so one that was owed keeps its reason, whether or not it finds a place.
 - A break with no program counts only toward its hours. A program that a break names needs a limit.
 - Only the commercials in the running order are counted, so an evening that starts partway through
-  an hour should have a lower limit for that hour.
+  an hour should have a lower limit for that hour. If that's before 24:00 and the log reaches the same
+  hour on a later day, give the later hour a limit of its own.
 - The running order as planned has to meet each join to the second, or the evening is refused. So is
   one with a repeated id, an unknown field, an overbooked break, a commercial of 0:00, or a window
   that ends before the evening starts.

@@ -58,7 +58,13 @@ aired.
 | `limits` | `per_hour` is the limit for each clock hour, apart from any that are listed in `hours`. `programs` has the total for each program that a break names. |
 
 A time is `18:30` or `18:30:15`, and goes on past midnight, so 1 a.m. is `25:00`. A length is `0:30`,
-`12:00` or `1:05:00`. The keys of `hours` are `00:00` to `23:00`, and apply after midnight too.
+`12:00` or `1:05:00`.
+
+The keys of `hours` are `00:00` to `99:00`. One up to `23:00` applies on every day of the log. A later
+one is for that hour alone, and wins, whether it's higher or lower. So a log that starts at 05:30 can
+have `"05:00": "6:00"` for its first half hour, and `"29:00": "12:00"` for the next morning. In code,
+that key is `ClockHour { hour: 29 }`.
+
 [NOTES.md](NOTES.md) has the finer rules.
 
 ## The library
@@ -150,7 +156,8 @@ displaced.
 **The commercials**
 
 - No clock hour and no program has more advertising than its limit, counting every second that airs,
-  owed or not. A commercial that straddles the hour counts in each by its actual seconds.
+  owed or not. A commercial that straddles the hour counts in each by its actual seconds. An hour's
+  limit is its own if it has one, else that of its hour of the clock, else `per_hour`.
 - A commercial airs at most once: whole, inside a break, and never at the same time as another. It's
   owed just if it doesn't air within its window.
 - Only a commercial that aired before the first overrun can be outside its window. It stays where it
@@ -199,9 +206,10 @@ displaced.
 
 **The tests**
 
-- 8,000 random evenings, and more that the test runner draws, are checked against a model that plays
-  them second by second and tries every swap. So is each recount of 8,000 random nights, most with
-  several overruns. They have one advertiser, up to three, or one for each commercial.
+- 10,000 random evenings, and more that the test runner draws, are checked against a model that plays
+  them second by second and tries every swap. So is each recount of 10,000 random nights, most with
+  several overruns. They have one advertiser, up to three, or one for each commercial, and some
+  are on a later day, with limits for single hours.
 - The printed reports of those evenings, and of half the nights, are read back. The rows under MOVED
   and OWED, the totals and the changes have to agree with the printed running order, and that with
   the recount. SINCE THE LAST RECOUNT has to be just how that running order differs from the last

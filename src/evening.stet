@@ -67,8 +67,9 @@ pub data Limits {
   programs: Map<Text, Length> = Map(),    // Each program's total over all of its breaks.
 }
 
-// The hour is counted as a Time's is, so hour 24 has the limit for 00:00.
+// The hour is counted as a Time's is, so hour 24 has the limit for 24:00, or else that for 00:00.
 pub fn Limits.for_hour(self, hour: Size) -> Seconds {
+  if 24 <= hour < hour_count and @hours.get(ClockHour { hour }) is some(own) { return own.seconds }
   (@hours.get(ClockHour { hour: hour % 24 }) else @per_hour).seconds
 }
 

@@ -66,3 +66,21 @@ END
 night=$(stet run)
 expected=$(echo "Mattress Barn"; "$PROGRAM" evening.json news-2 3:45 drama 1:49:31)
 [ "$night" = "$expected" ] || { echo "expected $expected, but got: $night"; exit 1; }
+
+# A caller gives 44:00 a limit of its own, which keeps State Fair off the air a day late but not on time.
+cat > src/main.stet <<'END'
+import io
+import station/breaks { ClockHour, Evening, Length, Overrun, recount }
+
+fn main() {
+  var evening = Evening.from_json(io.read("evening.json"))
+  evening.commercials[5].window.to.seconds = 45 * 3600
+  evening.limits.hours[ClockHour { hour: 44 }] = Length { seconds: 0 }
+  for seconds in [0, 24 * 3600] {
+    result = recount(evening, Overrun { segment: "drama", extra: Length { seconds } })
+    Console.print(if result.outcomes[5] is :owed(reason) { "{reason}" } else { "airs" })
+  }
+}
+END
+fair=$(stet run | paste -sd ' ')
+[ "$fair" = "airs over_hour_limit(44)" ] || { echo "expected 44:00 to be full, but got: $fair"; exit 1; }
