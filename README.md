@@ -60,6 +60,11 @@ aired.
 A time is `18:30` or `18:30:15`, and goes on past midnight, so 1 a.m. is `25:00`. A length is `0:30`,
 `12:00` or `1:05:00`.
 
+**A window is always read as written.** `01:00` to `02:00` is on the log's first day, even if you meant
+`25:00` to `26:00`. That slip is caught only when the window ends before the log starts, or just as it
+does. So a log from 18:00 is refused, with a hint, but in one from 00:00, a commercial booked at 25:10
+is displaced as outside its window, with no warning.
+
 The keys of `hours` are `00:00` to `99:00`. One up to `23:00` applies on every day of the log. A later
 one is for that hour alone, and wins, whether it's higher or lower. So a log that starts at 05:30 can
 have `"05:00": "6:00"` for its first half hour, and `"29:00": "12:00"` for the next morning. In code,

@@ -562,6 +562,35 @@ test "a limit for any other hour is refused, with the range" with scenarios {
   })
 }
 
+// A log from `first_hour`, with a commercial at 25:10 that has this window.
+fn past_midnight(first_hour: Int, from: Str, to: Str) -> Text {
+  var evening = evening_of(
+    [segment("day", "{25 - first_hour}:10:00"), ad_break("last", "1:00")],
+    [spot("C1", "0:30", "last", from, to, "Acme")],
+    per_hour: "2:00",
+  )
+  evening.start = time("{first_hour}:00")
+  json.encode(evening)
+}
+
+test "a window is read as written, and never as the next day's" with scenarios {
+  with_tool(() => {
+    expect section(recounted(past_midnight(0, "01:00", "02:00"), "day 0:00"), "OWED")
+      == ["C1 Acme 0:30 01:00:00 to 02:00:00 outside its window"]
+    rows = recounted(past_midnight(0, "25:00", "26:00"), "day 0:00")
+    expect rows.has("25:10:00 0:30 C1 Acme") and section(rows, "OWED") == ["none"]
+  })
+}
+
+test "a window that's over when the log starts is refused, with a hint" with scenarios {
+  input = past_midnight(each(2, 18), "01:00", "02:00")
+  message = "the window of commercial C1 ends before the evening starts (write 1 a.m. as 25:00)"
+  with_tool(() => {
+    expect run_command("- day 0:00", input)
+      == CommandResult { exit_code: 1, stderr: "breaks: {message}\n" }
+  })
+}
+
 test "a wrong command line or a missing file exits with 2" with scenarios {
   with_tool(() => {
     expect run_command("x news-2 1:00")
