@@ -1,10 +1,7 @@
 # Notes
 
 ## Open questions about the spec
-- What should a displaced commercial do if every break with a free place for it has its advertiser?
-  The ticket says to pass over such breaks, but rule 7 says that it can't be owed while there's a
-  place. So it takes the earliest of those places, at its own turn, even if that's back to back with
-  its advertiser's other commercial. No swap is made to keep them apart.
+None.
 
 ## Rules that must always hold
 They hold after each recount, however many overruns there are. From the second on, a commercial's

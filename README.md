@@ -5,8 +5,10 @@ evening, drops filler, and finds the commercials that a network join cuts off, t
 windows or that break a limit. It moves those it can, and lists the rest as owed.
 
 A displaced commercial takes the earliest free place in a break that has no commercial of its
-advertiser. If there's none, it takes the earliest in any break, so as not to be owed. Swaps and
-going back to a booked place take no notice of advertisers.
+advertiser. If there's none, it takes the earliest in any break, even back to back, so as not to be
+owed. Swaps and going back to a booked place take no notice of advertisers. Avoiding an advertiser can
+leave another commercial owed, by taking the gap that it needed. And dropped filler can bring two of
+one advertiser together, when the breaks on either side of it meet.
 
 ## The command
 
