@@ -144,6 +144,8 @@ fn swap_in(
   for done, commercial in waiting {
     invariant every at in done..waiting.size { schedule.airings[waiting[at]] is none }
     invariant has_swapped or every at in 0..done { is_stuck(schedule, waiting[at], late_item) }
+
+    // A swap can free one that was stuck, which is why each empties the list.
     invariant are_stuck(schedule, stuck)
 
     spec before = schedule.airings
@@ -657,6 +659,14 @@ fn give_way(
   if can_place_both(edit schedule, commercial, worth_trying, other, choices[other]) {
     // They choose among all the breaks, so that their places don't depend on which are stuck.
     freed = choices[commercial].filter(item => gains_room(schedule, item, airing))
+    prove every place: Airing {
+      if place.item > late_item and schedule.fits(commercial, place) { freed.has(place.item) }
+    } by {
+      removal_is_local(old schedule, other, airing, commercial, place)
+      prove choices[commercial].has(place.item)
+      prove gains_room(schedule, place.item, airing)
+    }
+
     if place_both(edit schedule, commercial, freed, other, choices[other]) { return true }
   }
 

@@ -106,7 +106,6 @@ pub fn recount_night(evening: Evening, overruns: [Overrun]) -> Night fails Probl
   plan = Plan(evening)
   turns = in_running_order(evening.running_order, overruns)
   var lineup = Lineup(plan)
-  proof next_turn_has_time(items, lineup.slots, turns, 0)
   var latest = recount_from(evening, plan, lineup, turns[0])
   proof one_turn_is_taken(items, lineup.slots, latest.slots, turns, 0)
   spec var lineups: List<Lineup> = [lineup]

@@ -130,8 +130,6 @@ proof fn swap_is_worth_trying(schedule: Schedule, other: Size, commercial: Size,
       }
     }
   } by {
-    prove not never_swap_in(schedule, commercial, place.item, other)
-    prove not has_no_swap_in(schedule, commercial, place.item)
     if schedule.airings[other] is some(airing) {
       removal_is_local(schedule, other, airing, commercial, place)
     }
