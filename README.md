@@ -113,9 +113,22 @@ pub fn newly_owed(evening: Evening, overruns: [Overrun]) -> List<Text> {
 }
 ```
 
-A sold-out day of 576 commercials, with a quarter of them owed, takes about 0.2 seconds. The worst
-case grows with the cube of the size, so the same over 99 hours takes about 11. Each further
-overrun is another recount, of what's left of the night.
+## How long it takes
+
+Sold-out logs take the longest, since a swap is sought for each commercial that's owed.
+
+| The log | Commercials | Overruns | Seconds |
+|-|-:|-:|-:|
+| A day with every break full | 1,536 | 8 | under 0.1 |
+| A day that's oversold by the hour, with room in its breaks | 768 | 96 | 0.2 |
+| 99 hours with every break full | 2,376 | 1 | 0.1 |
+| A day that's oversold by the hour, with 36 different lengths | 1,100 | 8 | 1 |
+| The same over 99 hours | 4,500 | 1 | 5 |
+| A day that's one oversold program, with a different wide window for each commercial | 1,536 | 8 | 2 |
+| The same over 99 hours | 6,336 | 1 | 20 |
+
+The last four are the slowest kinds that were found. The worst case grows with the cube of the size.
+Each further overrun is another recount, of what's left of the night.
 
 ## What's proved, and what's only tested
 
@@ -203,7 +216,8 @@ displaced.
 - A commercial that takes a place which a swap left free avoids its advertiser as any other does.
   That's proved of each such choice, and not of a whole recount. That swaps take no notice of
   advertisers is only tested.
-- Reading the file and the command line, and printing the report, are only tested.
+- Reading the file and the command line, and printing the report, are only tested. That includes the
+  line that names the run which the changes are compared with.
 - Which fault a refusal names is only tested, apart from the limit that `recount` names. The command
   calls `recount_night`, so all of its messages are only tested.
 - Nothing is proved about how long a recount takes.
@@ -224,6 +238,8 @@ displaced.
 - Examples test the reading of the file, the messages and the exit codes, and damaged copies of the
   example evening mustn't cause a panic. The built program is run on a log of 99 hours, and on a day
   in which every hour runs long.
+- The built program has 5 seconds of CPU time for each of the first three logs in the table above,
+  and for each of 30 random days that are sold out by the break, the hour or the program.
 - A new project adds the library, runs the examples above, and reads when an owed commercial aired.
 
 **Checked at run time:** that a time is within the clock, a commercial isn't 0:00 long, and a window
