@@ -84,3 +84,18 @@ fn main() {
 END
 fair=$(stet run | paste -sd ' ')
 [ "$fair" = "airs over_hour_limit(44)" ] || { echo "expected 44:00 to be full, but got: $fair"; exit 1; }
+
+# The names that the library keeps only for its callers still work.
+cat > src/main.stet <<'END'
+import io
+import station/breaks { ClockHour, Evening, HourOfDay, Lineup, Plan }
+
+fn main() {
+  hour = HourOfDay.of(99) else panic("the clock runs to 99")
+  lineup = Lineup(Plan(Evening.from_json(io.read("evening.json"))))
+  prove lineup.booking(-1) is none
+  Console.print("{ClockHour { hour }} {lineup.bookings.size}")
+}
+END
+kept=$(stet run)
+[ "$kept" = "99:00 6" ] || { echo "expected 99:00 and 6 bookings, but got: $kept"; exit 1; }

@@ -2,8 +2,8 @@
 import breaks { ClockHour, Evening }
 import json
 import server/scenarios
-import ../samples { ad_break, length, segment, spot, time }
-import ./desk { example, example_report, owed_diner, recounted, rows_of, section, since }
+import ../samples { ad_break, filler, length, segment, spot, time }
+import ./desk { Since, example, example_report, owed_diner, recounted, rows_of, section, since }
 import ./main { with_tool }
 
 const barn_in_fourth = "C5 Mattress Barn break-3 break-4 20:10:30 cut by a network join"
@@ -102,5 +102,25 @@ test "a commercial shares a break with its advertiser sooner than be owed" with 
   with_tool(() => {
     expect recounted(example.replace("State Fair", "Mattress Barn"), "news-2 3:45")
       == rows_of(example_report.replace("State Fair", "Mattress Barn"))
+  })
+}
+
+test "dropped filler can bring two of one advertiser together" with scenarios {
+  var evening = Evening.from_json(example.replace("State Fair", "Mattress Barn"))
+  _ = evening.running_order.pop()
+  evening.running_order += [
+    ad_break("break-4", "0:30", "Drama"),
+    filler("bumper", "1:00"),
+    ad_break("break-5", "0:30", "Drama"),
+  ]
+  with_tool(() => {
+    rows = recounted(json.encode(evening), "news-2 3:45 drama 1:00")
+    expect section(rows, "RUNNING ORDER").last_items(4) == [
+      "20:11:00 0:30 C6 Mattress Barn",
+      "20:11:30 0:00 bumper dropped",
+      "20:11:30 0:30 break-5",
+      "20:11:30 0:30 C5 Mattress Barn moved from break-3",
+    ]
+    expect since(rows) == Since { run: "news-2 3:45", changes: ["none"] }
   })
 }

@@ -61,6 +61,19 @@ test "an evening with a mistake exits with 1, and says what it is" with scenario
       `"running_order[0].length": must be a length such as 0:30, 12:00 or 1:05:00`,
     ),
     (`"news-2"`, `"news-3"`, "the running order has no segment with the id news-2"),
+    (`"trailer"`, `"promo"`, "two items in the running order have the id promo"),
+    (`"C6"`, `"C5"`, "two commercials have the id C5"),
+    (`"Quiz": "1:00", `, "", "the program Quiz has no limit"),
+    (
+      `"booked_in": "break-4"`,
+      `"booked_in": "drama"`,
+      "commercial C6 is booked in drama, which isn't a break",
+    ),
+    (
+      `"Harbor Bank", "length": "1:00"`,
+      `"Harbor Bank", "length": "1:01"`,
+      "the commercials in break break-1 are longer than the break",
+    ),
   )
   with_tool(() => {
     expect run_command("- news-2 3:45", input: example.replace(right, wrong))

@@ -1,8 +1,8 @@
 // The command on logs that go past midnight: the limits of their hours, and their windows.
-import breaks { Commercial, Length }
+import breaks { ClockHour, Commercial, Length }
 import json
 import server/scenarios { CommandResult, run_command }
-import ../samples { ad_break, evening_of, segment, spot, time }
+import ../samples { ad_break, evening_of, length, segment, spot, time }
 import ./desk { recounted, section }
 import ./main { with_tool }
 
@@ -30,6 +30,19 @@ fn long_day(hours: Str, last_hour: Int = 29) -> Text {
   (from, to) = ("{last_hour}:00", "{last_hour + 1}:00")
   spots = ["C1", "C2"].map(id => spot(id, "1:00", "last", from, to, "Acme"))
   late_log("05:30", "{last_hour}:10", "2:00", spots, hours)
+}
+
+// C1 has 0:10 before midnight and 0:20 after it. The 00:00 hour's limit is 0:00.
+fn straddling_midnight(limit_at_24: Str) -> Text {
+  var evening = evening_of(
+    [segment("film", "59:50"), ad_break("midnight", "0:30"), segment("news", "10:00")],
+    [spot("C1", "0:30", "midnight", "23:00", "25:00", "Acme")],
+    per_hour: "2:00",
+  )
+  evening.start = time("23:00")
+  evening.limits.hours[ClockHour { hour: 0 }] = length("0:00")
+  evening.limits.hours[ClockHour { hour: 24 }] = length(limit_at_24)
+  json.encode(evening)
 }
 
 test "a day's first and last hours can have different limits" with scenarios {
@@ -69,6 +82,26 @@ test "a limit for any other hour is refused, with the range" with scenarios {
     result = run_command("- day 0:00", input: long_day("\"{hour}\": \"1:00\""))
     expect result.exit_code == 1 and result.stdout == ""
     expect result.stderr.ends_with("must be an hour from 00:00 to 99:00\n")
+  })
+}
+
+test "a commercial that straddles midnight needs room under the 24:00 hour's own limit"
+    with scenarios {
+  with_tool(() => {
+    rows = recounted(straddling_midnight("0:20"), "film 0:00")
+    expect section(rows, "OWED") == ["none"]
+    expect section(rows, "ADVERTISING BY HOUR")
+      == ["23:00 0:10 0:10 0:10 2:00", "24:00 0:20 0:20 0:20 0:20"]
+    expect section(recounted(straddling_midnight("0:19"), "film 0:00"), "OWED")
+      == ["C1 Acme 0:30 23:00:00 to 25:00:00 over the 24:00 hour's limit"]
+  })
+}
+
+test "an evening is refused if such a commercial has already aired over that limit" with scenarios {
+  message = "0:20 of advertising has already aired in the 24:00 hour, over its limit of 0:19"
+  with_tool(() => {
+    expect run_command("- news 0:00", input: straddling_midnight("0:19"))
+      == CommandResult { exit_code: 1, stderr: "breaks: {message}\n" }
   })
 }
 

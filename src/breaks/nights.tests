@@ -1,9 +1,9 @@
 // The command with several overruns: what each recount takes over from the last, and then which run
 // SINCE THE LAST RECOUNT names.
-import breaks { Evening, Overrun, recount_night, report_night }
+import breaks { Airing, Change, Evening, Overrun, recount_night, report_night }
 import json
 import server/scenarios { run_command }
-import ../samples { length }
+import ../samples { length, span }
 import ./desk {
   Since, example, example_report, owed_diner, recounted, rows_of, section, since, with_first_window,
 }
@@ -167,4 +167,24 @@ test "an id with control characters is written there as in the running order" {
   rows = rows_of(report_night(evening, recount_night(evening, overruns)))
   expect rows.has("18:00:00 14:00 a\u{fffd}\u{fffd}b")
   expect since(rows) == Since { run: "a\u{fffd}\u{fffd}b 0:00", changes: ["none"] }
+}
+
+// The command prints no changes for one overrun. C2 and C4 only slide.
+test "after just one overrun, a caller gets the changes to the original log" {
+  night = recount_night(Evening.from_json(example), [
+    Overrun { segment: "news-2", extra: length("3:45") },
+  ])
+  (break_2, break_3, break_4) = (3, 6, 10)
+  expect night.changes == [
+    Change {
+      commercial: 2,
+      was: Airing { item: break_2, span: span("18:56:30", "18:57") },
+      now: none,
+    },
+    Change {
+      commercial: 4,
+      was: Airing { item: break_3, span: span("19:28", "19:28:30") },
+      now: Airing { item: break_4, span: span("20:10:30", "20:11") },
+    },
+  ]
 }

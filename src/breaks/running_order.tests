@@ -1,11 +1,26 @@
 // What the command's running order says of lateness, filler and joins.
+import json
 import server/scenarios { run_command }
-import ./desk { example, recounted, section, since }
+import ../samples { evening_of, segment }
+import ./desk { example, owed_diner, recounted, section, since }
 import ./main { with_tool }
 
 test "with no overrun, nothing is moved or owed" with scenarios {
   with_tool(() => {
     expect run_command("evening.json news-2 0:00").stdout.ends_with("MOVED\nnone\n\nOWED\nnone\n")
+  })
+}
+
+test "an evening with no commercials still has a row for each of its hours" with scenarios {
+  evening = evening_of([segment("news", "30:00")], per_hour: "2:00")
+  with_tool(() => {
+    rows = recounted(json.encode(evening), "news 30:01")
+    expect section(rows, "RUNNING ORDER") == ["18:00:00 60:01 news 30:01 long"]
+    expect section(rows, "ADVERTISING BY HOUR")
+      == ["18:00 0:00 0:00 0:00 2:00", "19:00 0:00 0:00 0:00 2:00"]
+    for title in ["ADVERTISING BY PROGRAM", "MOVED", "OWED"] {
+      expect section(rows, title) == ["none"]
+    }
   })
 }
 
@@ -22,6 +37,27 @@ test "the report says when a join cuts off the segment that runs long" with scen
     expect run_command("evening.json news-2 40:00").stdout
       .contains("40:00 long, 6:00 cut by the join")
     expect run_command("evening.json news-2 99:59:59").stdout.contains("5965:59 cut by the join")
+  })
+}
+
+test "a commercial that's on time after a join can be the one that a limit displaces"
+    with scenarios {
+  input = example
+    .replace(`"40:00"`, `"10:00"`)
+    .replace(`"19:00": "0:45"`, `"19:00": "1:00"`)
+    .replace(`"from": "20:00"`, `"from": "19:30"`)
+  with_tool(() => {
+    on_time = recounted(input, "news-2 0:00")
+    for title in ["MOVED", "OWED"] { expect section(on_time, title) == ["none"] }
+
+    rows = recounted(input, "news-2 3:45")
+    expect rows.has("19:40:00 1:30 break-4")
+    expect section(rows, "MOVED") == ["none"]
+    expect section(rows, "OWED") == [
+      owed_diner,
+      "C5 Mattress Barn 0:30 19:00:00 to 22:00:00 cut by a network join",
+      "C6 State Fair 0:30 19:30:00 to 23:00:00 over the 19:00 hour's limit",
+    ]
   })
 }
 
