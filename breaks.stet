@@ -4,13 +4,14 @@ pub module
 import ./src/changes
 import ./src/clock
 import ./src/evening as supplied
+import ./src/lineup
 import ./src/night as following
+import ./src/outcome
 import ./src/plan
 import ./src/problem
 import ./src/recount as recounting
 import ./src/report as reporting
 import ./src/totals
-import ./src/lineup
 
 pub type Lineup = lineup.Lineup
 
@@ -59,8 +60,8 @@ pub type Overrun = recounting.Overrun
 pub type Recount = recounting.Recount
 pub type Night = following.Night
 pub type Change = changes.Change
-pub type Outcome = recounting.Outcome
-pub type Reason = recounting.Reason
+pub type Outcome = outcome.Outcome
+pub type Reason = outcome.Reason
 pub type Plan = plan.Plan
 pub type Airing = plan.Airing
 pub type Total = totals.Total

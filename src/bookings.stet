@@ -4,8 +4,8 @@ part proofs/limits
 import ./clock { Span, hour_count }
 import ./evening { Evening }
 import ./lineup { Lineup }
+import ./outcome { Reason }
 import ./plan { Airing }
-import ./recount { Reason }
 import ./rules
 import ./schedule { Schedule }
 import ./soundness

@@ -1,8 +1,8 @@
 // What a recount starts from: the evening as it was supplied, or as the last recount left it.
 import ./clock { Span }
 import ./evening { Evening }
+import ./outcome { Reason }
 import ./plan { Airing, Plan }
-import ./recount { Reason }
 import ./rules
 
 pub data Lineup {

@@ -3,8 +3,9 @@
 import ./drawn { Drawn, Kind, draw, draw_night }
 import ./evening { ClockHour, Commercial, Evening }
 import ./night { recount_night }
+import ./outcome { Outcome, Reason }
 import ./problem { Problem }
-import ./recount { Outcome, Reason, Recount, recount }
+import ./recount { Recount, recount }
 
 // The seconds that something is on the air. `item` is its place in the running order.
 data Run { item: Int, start: Int, end: Int }

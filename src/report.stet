@@ -3,8 +3,9 @@ import unicode
 import ./clock { Seconds, Span, Time, hour_name, length_text }
 import ./evening { Commercial, Evening, Item }
 import ./night { Night }
+import ./outcome { Reason }
 import ./plan { Airing }
-import ./recount { Overrun, Reason, Recount }
+import ./recount { Overrun, Recount }
 import ./totals { Total }
 
 type Row = List<Text>

@@ -4,7 +4,7 @@ import ./clock { Length }
 import ./drawn { Drawn, Kind, draw, draw_night }
 import ./evening { ClockHour }
 import ./night { recount_night }
-import ./recount { Outcome }
+import ./outcome { Outcome }
 
 // A row of the running order. `item` is the position of the item, or of the commercial's break.
 data Line { item: Int, start: Int, end: Int, change: Text }

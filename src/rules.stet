@@ -1,8 +1,8 @@
 // The terms that the claims are written in. None of this runs.
 import ./clock { Span, hour_count }
 import ./evening { ClockHour, Commercial, Evening, Item, Limits }
+import ./outcome { Outcome, Reason }
 import ./plan { Airing }
-import ./recount { Outcome, Reason }
 
 // There's a slot for each item, with no dead air between them and no two at once.
 pub spec fn runs_end_to_end(start: Int, items: [Item], slots: [Span]) -> Bool {
