@@ -7,6 +7,7 @@ import ./src/evening as supplied
 import ./src/lineup
 import ./src/night as following
 import ./src/outcome
+import ./src/places
 import ./src/plan
 import ./src/problem
 import ./src/recount as recounting
@@ -63,7 +64,7 @@ pub type Change = changes.Change
 pub type Outcome = outcome.Outcome
 pub type Reason = outcome.Reason
 pub type Plan = plan.Plan
-pub type Airing = plan.Airing
+pub type Airing = places.Airing
 pub type Total = totals.Total
 pub type Stages = totals.Stages
 pub type Problem = problem.Problem

@@ -5,7 +5,7 @@ import ./clock { Span, hour_count }
 import ./evening { Evening }
 import ./lineup { Lineup }
 import ./outcome { Reason }
-import ./plan { Airing }
+import ./places { Airing, at_same_offset, is_same_place, slid_start }
 import ./rules
 import ./schedule { Schedule }
 import ./soundness
@@ -24,7 +24,7 @@ pub fn keep_bookings(edit schedule: Schedule, lineup: Lineup) -> List<Reason?> {
   claim never panics
   claim schedule.has_timing_of(old schedule)
   claim result.size == schedule.airings.size and every at in 0..schedule.airings.size {
-    is_where_booked(schedule, lineup, at)
+    has_no_new_place(schedule, lineup, at)
       and (schedule.airings[at] is not none or not lineup.has_aired(at, late_item))
   }
 
@@ -43,7 +43,7 @@ pub fn keep_bookings(edit schedule: Schedule, lineup: Lineup) -> List<Reason?> {
   var reasons = List<Reason?>.filled(lineup.bookings.size, none)
   in_air_order = booked_in_air_order(lineup)
   for done, commercial in in_air_order {
-    invariant every at in 0..reasons.size { is_where_booked(schedule, lineup, at) }
+    invariant every at in 0..reasons.size { has_no_new_place(schedule, lineup, at) }
     invariant every turn in done..in_air_order.size {
       schedule.airings[in_air_order[turn]] is none and reasons[in_air_order[turn]] is none
     }
@@ -80,7 +80,7 @@ pub fn keep_bookings(edit schedule: Schedule, lineup: Lineup) -> List<Reason?> {
       )
       schedule.add(commercial, booking)
     } else {
-      start = slid_start(lineup.slots, schedule.slots, booking)
+      start = slid_start(lineup.slots, booking, schedule.slots)
       reasons[commercial] = first_fault(schedule, commercial, item, start)
       if reasons[commercial] is none {
         schedule.place(commercial, item, start) catch _ { panic("it has no fault") }
@@ -173,12 +173,6 @@ spec fn is_booked_before(lineup: Lineup, one: Int, other: Int) -> Bool {
     and first.span.start < second.span.start
 }
 
-// When a commercial starts if it's as far into its break as it was booked.
-spec fn booked_start(lineup: Lineup, slots: [Span], booking: Airing) -> Int {
-  if booking.item >= min(slots.size, lineup.slots.size) { return -1 }
-  slots[booking.item].start + booking.span.start - lineup.slots[booking.item].start
-}
-
 // The commercial stands in its booked place if it has aired or qualifies there, and otherwise has
 // no place.
 pub spec fn is_judged(
@@ -191,10 +185,10 @@ pub spec fn is_judged(
 ) -> Bool {
   place = standing.get(at) else return false
   booking = lineup.booking(at) else return place is none
-  start = booked_start(lineup, slots, booking)
+  start = at_same_offset(lineup.slots, booking, slots)
   if booking.item < late_item
       or rules.qualifies(evening, slots, ahead_of(lineup, standing, at), at, booking.item, start) {
-    place is some(airing) and airing.item == booking.item and airing.span.start == start
+    is_same_place(lineup.slots, booking, slots, place)
   } else {
     place is none
   }
@@ -209,7 +203,7 @@ pub spec fn is_reason_for(
   reason: Reason,
 ) -> Bool {
   booking = lineup.booking(at) else return false
-  start = booked_start(lineup, slots, booking)
+  start = at_same_offset(lineup.slots, booking, slots)
   rules.is_first_fault(
     evening,
     slots,
@@ -235,62 +229,7 @@ pub spec fn is_recorded(
     and if fault is some(reason) { is_reason_for(evening, lineup, slots, standing, at, reason) }
 }
 
-// If the commercial is placed, it's in its booked break, and as far into it as it was booked.
-pub spec fn is_where_booked(schedule: Schedule, lineup: Lineup, commercial: Size) -> Bool {
-  airing = schedule.airings.get(commercial) else return true
-  if airing is some(placed) {
-    lineup.booking(commercial) is some(booking)
-      and placed.item == booking.item
-      and placed.item < lineup.slots.size
-      and placed.span.start - schedule.slots[placed.item].start
-        == booking.span.start - lineup.slots[placed.item].start
-  }
-}
-
-// When a commercial starts if it keeps its place in its break, as that goes from `before` to
-// `slots`.
-pub fn slid_start(before: [Span], slots: [Span], booking: Airing) -> Int {
-  proved require booking.item < min(slots.size, before.size)
-  claim never panics
-
-  booking.span.start + slots[booking.item].start - before[booking.item].start
-}
-
-// The bookings that still fit in their breaks, at the times that they've slid to.
-pub fn slid_bookings(lineup: Lineup, slots: [Span]) -> List<Airing?> {
-  proved require slots.size == lineup.slots.size and every place in lineup.bookings {
-    if place is some(booking) {
-      booking.item < slots.size and lineup.slots[booking.item].start <= booking.span.start
-    }
-  }
-
-  claim never panics
-  claim are_slid(lineup, slots, result)
-
-  List.filled_by(lineup.bookings.size, commercial => {
-    booking = try lineup.bookings[commercial]
-    Airing { item, span } = booking
-    start = slid_start(lineup.slots, slots, booking)
-    end = start + span.length()
-    if end <= slots[item].end { some(Airing { item, span: Span { start, end } }) } else { none }
-  })
-}
-
-pub spec fn are_slid(lineup: Lineup, slots: [Span], slid: [Airing?]) -> Bool {
-  slid.size == lineup.bookings.size
-    and every at, place in lineup.bookings { is_slid(lineup, slots, place, slid[at]) }
-}
-
-spec fn is_slid(lineup: Lineup, slots: [Span], place: Airing?, slid: Airing?) -> Bool {
-  booking = place else return slid is none
-  start = booked_start(lineup, slots, booking)
-  end = start + booking.span.length()
-  if booking.item < slots.size and end <= slots[booking.item].end {
-    slid is some(airing)
-      and airing.item == booking.item
-      and airing.span.start == start
-      and airing.span.end == end
-  } else {
-    slid is none
-  }
+spec fn has_no_new_place(schedule: Schedule, lineup: Lineup, commercial: Size) -> Bool {
+  place = schedule.airings.get(commercial) else return true
+  place is none or is_same_place(lineup.slots, lineup.booking(commercial), schedule.slots, place)
 }

@@ -1,7 +1,7 @@
 // What the desk has to key in, to get from one recount to the next.
 import ./clock { Span }
 import ./lineup { Lineup }
-import ./plan { Airing }
+import ./places { Airing, is_same_place }
 import ./rules
 
 // A commercial that changed its break or its offset, lost its place or gained one.
@@ -17,10 +17,10 @@ pub spec fn are_changes(before: Lineup, after: Lineup, changes: [Change]) -> Boo
   (every change in changes {
     change.was == before.booking(change.commercial)
       and change.now == after.booking(change.commercial)
-      and not rules.is_same_place(before.slots, change.was, after.slots, change.now)
+      and not is_same_place(before.slots, change.was, after.slots, change.now)
   })
     and (every at in 0..before.bookings.size {
-      rules.is_same_place(before.slots, before.booking(at), after.slots, after.booking(at))
+      is_same_place(before.slots, before.booking(at), after.slots, after.booking(at))
         or any change in changes { change.commercial == at }
     })
     and every later in 1..changes.size { changes[later - 1].commercial < changes[later].commercial }

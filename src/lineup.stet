@@ -2,7 +2,8 @@
 import ./clock { Span }
 import ./evening { Evening }
 import ./outcome { Reason }
-import ./plan { Airing, Plan }
+import ./places { Airing, is_same_place }
+import ./plan { Plan }
 import ./rules
 
 pub data Lineup {
@@ -36,7 +37,7 @@ pub spec fn Lineup.has_aired(self, commercial: Int, late_item: Int) -> Bool {
 // The commercial had a place here, and `airing`, in an evening with these slots, isn't that place.
 pub spec fn Lineup.loses_place(self, commercial: Int, slots: [Span], airing: Airing?) -> Bool {
   @booking(commercial) is not none
-    and not rules.is_same_place(@slots, @booking(commercial), slots, airing)
+    and not is_same_place(@slots, @booking(commercial), slots, airing)
 }
 
 // The evening before any overrun.

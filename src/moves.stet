@@ -4,7 +4,7 @@ part proofs/counts, proofs/pairs
 
 import ./clock { Span, hour_count }
 import ./evening { Commercial, Evening }
-import ./plan { Airing }
+import ./places { Airing }
 import ./rules
 import ./schedule { Schedule }
 

@@ -1,5 +1,5 @@
 import ./clock { Time }
-import ./plan { Airing }
+import ./places { Airing }
 import ./recount { recount }
 import ./samples { ad_break, evening_of, filler, length, segment, span, spot }
 

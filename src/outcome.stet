@@ -1,5 +1,5 @@
 // What becomes of a commercial in a recount, and why.
-import ./plan { Airing }
+import ./places { Airing }
 
 // Why a commercial is moved or owed.
 pub type Reason =

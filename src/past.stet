@@ -2,7 +2,7 @@
 import ./clock { hour_count }
 import ./evening { Evening }
 import ./lineup { Lineup }
-import ./plan { Airing }
+import ./places { Airing }
 import ./problem { Problem }
 import ./rules
 import ./soundness

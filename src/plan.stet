@@ -1,15 +1,13 @@
 // Checks that an evening hangs together, and times it as it was booked, before any overrun.
 import ./clock { Seconds, Span, Time }
 import ./evening { Commercial, Evening, Item }
+import ./places { Airing }
 import ./problem { Problem }
 import ./rules { joins_are_on_time, programs_have_limits, runs_end_to_end, seconds_sold }
 import ./soundness { items_have_own_ids, total_length }
 
 // No Set holds more ids than this, which is why no total can overflow.
 pub const most_commercials = 1 << 32
-
-// When a commercial airs. `item` is the position of its break in the running order.
-pub data Airing { item: Size, span: Span }
 
 pub data Plan {
   slots: List<Span>,       // One for each item of the running order.

@@ -1,13 +1,14 @@
 // One recount: it takes an evening and an overrun, and says what becomes of every item and every
 // commercial.
-import ./bookings { are_slid, is_judged, is_reason_for, keep_bookings, slid_bookings, slid_start }
+import ./bookings { is_judged, is_reason_for, keep_bookings }
 import ./clock { Length, Span }
 import ./evening { Evening, Item }
 import ./lineup { Lineup }
 import ./moves
 import ./outcome { Outcome, Reason }
 import ./past
-import ./plan { Airing, Plan, is_booking_of }
+import ./places { Airing, are_slid, slid_start, slide }
+import ./plan { Plan, is_booking_of }
 import ./problem { Problem }
 import ./rules
 import ./schedule { Schedule }
@@ -251,7 +252,10 @@ pub fn recount_from(evening: Evening, plan: Plan, lineup: Lineup, overrun: Overr
   }
 
   // After that, one is only moved to save one that would be owed, or back to its booked place.
-  claim if succeeds { are_slid(lineup, result.slots, result.homes) }
+  claim if succeeds {
+    are_slid(lineup.slots, lineup.bookings, result.slots, result.homes)
+  }
+
   claim if succeeds {
     rules.moves_only_to_save(result.homes, result.before_swaps, result.airings())
   }
@@ -302,7 +306,7 @@ pub fn recount_from(evening: Evening, plan: Plan, lineup: Lineup, overrun: Overr
   // The totals are those of the bookings, of the bookings as they've slid, and of the outcomes.
   claim if succeeds {
     result.stages.booked == result.plan.bookings.map(booking => some(booking))
-      and are_slid(Lineup(plan), result.slots, result.stages.slid)
+      and are_slid(plan.slots, result.stages.booked, result.slots, result.stages.slid)
       and result.stages.placed == result.airings()
       and totals.are_by_hour(
         evening,
@@ -321,7 +325,7 @@ pub fn recount_from(evening: Evening, plan: Plan, lineup: Lineup, overrun: Overr
   var schedule = Schedule(evening, slots, late_item)
   faults = keep_bookings(edit schedule, lineup)
   spec standing = schedule.airings
-  homes = slid_bookings(lineup, slots)
+  homes = slide(lineup.slots, lineup.bookings, slots)
   before_swaps = moves.place_displaced(edit schedule, homes, late_item)
   outcomes = List.filled_by(faults.size, at => {
     is_home = homes[at] is not none and schedule.airings[at] == homes[at]
@@ -340,13 +344,8 @@ pub fn recount_from(evening: Evening, plan: Plan, lineup: Lineup, overrun: Overr
 
   prove every each in outcomes { each.why_displaced() is not some(:aired_outside_window(_)) }
 
-  original = Lineup(plan)
-  stages = Stages {
-    booked: original.bookings,
-    slid: slid_bookings(original, slots),
-    placed: schedule.airings,
-  }
-
+  booked = plan.bookings.map(booking => some(booking))
+  stages = Stages { booked, slid: slide(plan.slots, booked, slots), placed: schedule.airings }
   whole = Span { start: evening.start.seconds, end: slots[slots.size - 1].end }
   hours = totals.by_hour(evening, stages, whole)
   Recount {
@@ -386,7 +385,7 @@ fn outcome(schedule: Schedule, plan: Plan, commercial: Size, reason: Reason?) ->
 
   // One that was displaced may be back in its original place.
   if airing.item == plan.bookings[commercial].item
-      and airing.span.start == slid_start(plan.slots, schedule.slots, plan.bookings[commercial]) {
+      and airing.span.start == slid_start(plan.slots, plan.bookings[commercial], schedule.slots) {
     return :kept(airing)
   }
 

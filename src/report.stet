@@ -4,7 +4,7 @@ import ./clock { Seconds, Span, Time, hour_name, length_text }
 import ./evening { Commercial, Evening, Item }
 import ./night { Night }
 import ./outcome { Reason }
-import ./plan { Airing }
+import ./places { Airing }
 import ./recount { Overrun, Recount }
 import ./totals { Total }
 

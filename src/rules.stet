@@ -2,7 +2,7 @@
 import ./clock { Span, hour_count }
 import ./evening { ClockHour, Commercial, Evening, Item, Limits }
 import ./outcome { Outcome, Reason }
-import ./plan { Airing }
+import ./places { Airing }
 
 // There's a slot for each item, with no dead air between them and no two at once.
 pub spec fn runs_end_to_end(start: Int, items: [Item], slots: [Span]) -> Bool {
@@ -95,20 +95,6 @@ pub spec fn are_rightly_owed(evening: Evening, outcomes: [Outcome]) -> Bool {
 // The airing is in the break at `item`, at some time from start to end.
 pub spec fn clashes(airing: Airing?, item: Int, start: Int, end: Int) -> Bool {
   airing is some(other) and other.item == item and other.span.start < end and start < other.span.end
-}
-
-// The two have the same break and the same offset in it, or else neither is a place at all.
-pub spec fn is_same_place(
-  slots: [Span],
-  place: Airing?,
-  other_slots: [Span],
-  other_place: Airing?,
-) -> Bool {
-  one = place else return other_place is none
-  other = other_place else return false
-  one.item == other.item
-    and one.item < min(slots.size, other_slots.size)
-    and one.span.start - slots[one.item].start == other.span.start - other_slots[one.item].start
 }
 
 // No two commercials are ever on the air together.

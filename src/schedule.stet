@@ -4,7 +4,7 @@ part proofs/gaps
 
 import ./clock { Seconds, Span, hour_count, seconds_per_hour }
 import ./evening { Evening }
-import ./plan { Airing }
+import ./places { Airing }
 import ./rules
 
 pub type Schedule {

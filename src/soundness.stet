@@ -2,7 +2,7 @@
 import ./clock { Span, hour_count }
 import ./evening { Commercial, Evening, Item }
 import ./lineup { Lineup }
-import ./plan { Airing }
+import ./places { Airing }
 import ./problem { Problem }
 import ./rules
 

@@ -1,7 +1,8 @@
 // Adds up advertising time by clock hour and by program.
 import ./clock { Seconds, Span, hour_count }
 import ./evening { Evening }
-import ./plan { Airing, most_commercials }
+import ./places { Airing }
+import ./plan { most_commercials }
 import ./rules
 
 // Where each commercial airs, if it does, at each stage of a recount.
