@@ -15,26 +15,26 @@ pub data Change {
 // order that the commercials are listed.
 pub spec fn are_changes(before: Lineup, after: Lineup, changes: [Change]) -> Bool {
   (every change in changes {
-    change.was == before.booking(change.commercial)
-      and change.now == after.booking(change.commercial)
+    change.was == before.place(change.commercial)
+      and change.now == after.place(change.commercial)
       and not is_same_place(before.slots, change.was, after.slots, change.now)
   })
-    and (every at in 0..before.bookings.size {
-      is_same_place(before.slots, before.booking(at), after.slots, after.booking(at))
+    and (every at in 0..before.places().size {
+      is_same_place(before.slots, before.place(at), after.slots, after.place(at))
         or any change in changes { change.commercial == at }
     })
     and every later in 1..changes.size { changes[later - 1].commercial < changes[later].commercial }
 }
 
 pub fn changes_between(before: Lineup, after: Lineup) -> List<Change> {
-  proved require before.bookings.size == after.bookings.size
+  proved require before.places().size == after.places().size
   proved require has_every_slot(before) and has_every_slot(after)
   claim never panics
   claim are_changes(before, after, result)
 
   var changes = List<Change>()
-  for commercial, was in before.bookings {
-    now = after.bookings[commercial]
+  for commercial, was in before.places() {
+    now = after.places()[commercial]
     if break_and_offset(before.slots, was) != break_and_offset(after.slots, now) {
       changes.push(Change { commercial, was, now })
     }
@@ -44,8 +44,8 @@ pub fn changes_between(before: Lineup, after: Lineup) -> List<Change> {
 }
 
 spec fn has_every_slot(lineup: Lineup) -> Bool {
-  every place in lineup.bookings {
-    if place is some(booking) { booking.item < lineup.slots.size }
+  every place in lineup.places() {
+    if place is some(airing) { airing.item < lineup.slots.size }
   }
 }
 

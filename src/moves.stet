@@ -9,9 +9,8 @@ import ./rules
 import ./schedule { Schedule }
 
 // Places as many as it can of the commercials that have no place, in breaks after `late_item`. One
-// that has a place may be given another, but never loses it. `homes` has each one's booked place,
-// or none if a join cuts that off. For the claims, it returns the airings as they were before any
-// swap.
+// that has a place may be given another, but never loses it. For the claims, it returns the airings
+// as they were before any swap.
 pub fn place_displaced(
   edit schedule: Schedule,
   homes: [Airing?],
@@ -161,7 +160,7 @@ fn swap_in(
   has_swapped
 }
 
-// A swap can let a commercial that was moved qualify in its booked place again. This puts each such
+// A swap can let a commercial that was moved qualify in its home again. This puts each such
 // one back, and returns true if there were any.
 fn move_back(edit schedule: Schedule, homes: [Airing?]) -> Bool {
   proved require are_homes(schedule.evening, homes)
@@ -456,7 +455,7 @@ fn make_room(
   claim result
     or (schedule.airings == old schedule.airings and is_stuck(schedule, commercial, late_item))
 
-  // One only leaves its booked place if none that has left its own could make the room.
+  // One only leaves its home if none that has left its own could make the room.
   claim every at, home in homes {
     if home is not none and (old schedule.airings)[at] == home and schedule.airings[at] != home {
       every other in 0..homes.size {

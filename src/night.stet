@@ -1,10 +1,10 @@
 // Follows a night through its overruns, with one recount for each.
 part proofs/endings
 
-import ./bookings
 import ./changes { Change, are_changes, changes_between }
 import ./clock { Span }
 import ./evening { Evening, Item }
+import ./homes
 import ./lineup { Lineup }
 import ./plan { Plan }
 import ./problem { Problem }
@@ -137,7 +137,7 @@ pub fn recount_night(evening: Evening, overruns: [Overrun]) -> Night fails Probl
     spec lineups += [lineup]
 
     // The last recount kept every limit, so this one can't be refused for what has aired.
-    proof bookings.past_keeps_limits(evening, lineup, turns[turn].late_item(items))
+    proof homes.past_keeps_limits(evening, lineup, turns[turn].late_item(items))
 
     // If it's refused for ending too late, so is the whole night.
     proof next_turn_has_time(items, lineup.slots, turns, turn)
@@ -154,9 +154,9 @@ pub fn recount_night(evening: Evening, overruns: [Overrun]) -> Night fails Probl
 // Every item and commercial before `late_item` is the same in both, and nothing is added.
 spec fn has_same_past(before: Lineup, after: Lineup, late_item: Int) -> Bool {
   (every item in 0..late_item { after.slots.get(item) == before.slots.get(item) })
-    and every at in 0..before.bookings.size {
+    and every at in 0..before.places().size {
       if before.has_aired(at, late_item) or after.has_aired(at, late_item) {
-        after.booking(at) == before.booking(at)
+        after.place(at) == before.place(at)
       }
     }
 }

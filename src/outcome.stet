@@ -11,7 +11,7 @@ pub type Reason =
   | aired_outside_window(Airing)  // It's owed, though it aired there before the overrun.
 
 pub type Outcome =
-  | kept(Airing)  // It has its booked place in its break, which may have slid.
+  | kept(Airing)  // It has its booking, which may have slid.
   | moved(Airing, Reason)
   | owed(Reason)
 

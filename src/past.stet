@@ -11,7 +11,7 @@ import ./totals
 // Fails with the earliest hour that's already over its limit, or else the first such program in the
 // running order.
 pub fn check_limits(evening: Evening, lineup: Lineup, late_item: Size) fails Problem {
-  proved require totals.is_stage_of(evening, lineup.bookings)
+  proved require totals.is_stage_of(evening, lineup.places())
     and rules.programs_have_limits(evening)
   claim never panics
   claim succeeds == soundness.aired_within_limits(evening, lineup, late_item)
@@ -19,8 +19,8 @@ pub fn check_limits(evening: Evening, lineup: Lineup, late_item: Size) fails Pro
     soundness.names_first_broken_limit(evening, soundness.aired(lineup, late_item), problem)
   }
 
-  aired = lineup.bookings.map(place => {
-    if place is some(booking) and booking.item < late_item { place } else { none }
+  aired = lineup.places().map(place => {
+    if place is some(airing) and airing.item < late_item { place } else { none }
   })
 
   check_hours(evening, aired)

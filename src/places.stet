@@ -1,5 +1,13 @@
-// A commercial's place is a break and an offset in it. When the break starts later, the place
-// slides with it: it has new times, but it's still the same place.
+// Where a commercial is. The library has these words for that:
+//
+// - A place is a break and an offset in it. An Airing is a place with its times.
+// - A place slides when its break starts later. It has new times, but it's still the same place.
+// - A booking is the commercial's place in the original log. The Plan has the bookings, and every
+//   recount's outcomes and totals compare with them.
+// - A Lineup has the places that a recount starts from: the bookings for the first recount, and
+//   after that, those that the last one gave.
+// - A home is the commercial's place in the lineup, at the times that the new overrun slides it to.
+//   A recount leaves it there if it can. It has none if it had no place, or a join cuts that off.
 import ./clock { Span }
 
 // When a commercial airs. `item` is the position of its break in the running order.

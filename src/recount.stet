@@ -1,8 +1,8 @@
 // One recount: it takes an evening and an overrun, and says what becomes of every item and every
 // commercial.
-import ./bookings { is_judged, is_reason_for, keep_bookings }
 import ./clock { Length, Span }
 import ./evening { Evening, Item }
+import ./homes { is_judged, is_reason_for, keep_homes }
 import ./lineup { Lineup }
 import ./moves
 import ./outcome { Outcome, Reason }
@@ -44,8 +44,8 @@ pub data Recount {
   programs: Map<Text, Total>,
 
   // The steps on the way, for the claims.
-  homes: ProofOnly<List<Airing?>>,         // The bookings that it started from, as they've slid.
-  standing: ProofOnly<List<Airing?>>,      // The bookings that have aired, or still qualify.
+  homes: ProofOnly<List<Airing?>>,         // Each commercial's home, if it has one.
+  standing: ProofOnly<List<Airing?>>,      // The homes of those that have aired, or still qualify.
   before_swaps: ProofOnly<List<Airing?>>,  // Those, and the free places that the others then took.
   stages: ProofOnly<Stages>,               // What the totals add up.
 }
@@ -55,7 +55,7 @@ pub spec fn Recount.airings(self) -> [Airing?] { @outcomes.map(each => each.airi
 // What the next recount starts from.
 pub fn lineup_after(last: Recount) -> Lineup {
   claim never panics
-  claim result.slots == last.slots and result.bookings == last.airings()
+  claim result.slots == last.slots and result.places() == last.airings()
   claim result.reasons.size == last.outcomes.size
     and every at, each in last.outcomes { result.reasons[at] == each.why_displaced() }
 
@@ -125,8 +125,8 @@ pub fn recount(evening: Evening, overrun: Overrun) -> Recount fails Problem {
   recount_from(evening, plan, Lineup(plan), overrun)
 }
 
-// Recounts one overrun. Each commercial's place in the lineup counts as its booking, but the
-// outcomes and the totals compare with the plan.
+// Recounts one overrun. It starts from the lineup, but its outcomes and totals compare with the
+// plan. src/places.stet says what a booking and a home are.
 pub fn recount_from(evening: Evening, plan: Plan, lineup: Lineup, overrun: Overrun) -> Recount
     fails Problem {
   proved require soundness.items_have_own_ids(evening.running_order)
@@ -176,8 +176,7 @@ pub fn recount_from(evening: Evening, plan: Plan, lineup: Lineup, overrun: Overr
   // An advertiser is owed just if it doesn't get an airing in the window that it bought.
   claim if succeeds { rules.are_rightly_owed(evening, result.outcomes) }
 
-  // One that isn't owed is called kept just if it has its original place in its break, wherever
-  // the break now is.
+  // One that isn't owed is called kept just if it has its booking, wherever that has slid to.
   claim if succeeds {
     every at, each in result.outcomes {
       if each is :kept(airing) | :moved(airing, _) {
@@ -186,8 +185,8 @@ pub fn recount_from(evening: Evening, plan: Plan, lineup: Lineup, overrun: Overr
     }
   }
 
-  // A booking that hasn't aired stands just if it qualifies beside those that stand ahead of it, so
-  // it's the later commercial that a limit displaces.
+  // One that hasn't aired stands in its home just if it qualifies beside those that stand ahead of
+  // it, so it's the later commercial that a limit displaces.
   claim if succeeds {
     result.standing.size == result.outcomes.size and every at in 0..result.standing.size {
       is_judged(evening, lineup, result.slots, result.standing, late, at)
@@ -205,11 +204,11 @@ pub fn recount_from(evening: Evening, plan: Plan, lineup: Lineup, overrun: Overr
     }
   }
 
-  // One that hasn't aired and whose booking stands is never owed, and if it moves, that's reported
+  // One that hasn't aired and stands in its home is never owed, and if it moves, that's reported
   // as making room.
   claim if succeeds {
     every at, each in result.outcomes {
-      if result.standing[at] is some(booking) and booking.item >= late {
+      if result.standing[at] is some(home) and home.item >= late {
         each is :kept(_) | :moved(_, :makes_room)
           or (each is :moved(airing, _) and not lineup.loses_place(at, result.slots, airing))
       }
@@ -235,32 +234,32 @@ pub fn recount_from(evening: Evening, plan: Plan, lineup: Lineup, overrun: Overr
 
   // None chooses a break that has its advertiser over a place in one that hasn't.
   claim if succeeds {
-    every at, booking in result.standing {
+    every at, home in result.standing {
       placed = rules.at_turn_of(evening, result.standing, result.before_swaps, at)
-      booking is not none
+      home is not none
         or rules.avoids_advertiser(evening, result.slots, placed, at, late, result.before_swaps[at])
     }
   }
 
   // If no advertiser has two commercials, each just takes the earliest place that's free.
   claim if succeeds and rules.have_own_advertisers(evening) {
-    every at, booking in result.standing {
+    every at, home in result.standing {
       placed = rules.at_turn_of(evening, result.standing, result.before_swaps, at)
-      booking is not none
+      home is not none
         or rules.is_earliest(evening, result.slots, placed, at, late, result.before_swaps[at])
     }
   }
 
-  // After that, one is only moved to save one that would be owed, or back to its booked place.
+  // After that, one is only moved to save one that would be owed, or back to its home.
   claim if succeeds {
-    are_slid(lineup.slots, lineup.bookings, result.slots, result.homes)
+    are_slid(lineup.slots, lineup.places(), result.slots, result.homes)
   }
 
   claim if succeeds {
     rules.moves_only_to_save(result.homes, result.before_swaps, result.airings())
   }
 
-  // Whatever moved it, none stays away from a booked place that it could have.
+  // Whatever moved it, none stays away from a home that it could have.
   claim if succeeds {
     rules.cannot_go_back(evening, result.slots, result.homes, result.airings())
   }
@@ -272,12 +271,12 @@ pub fn recount_from(evening: Evening, plan: Plan, lineup: Lineup, overrun: Overr
   // What has aired stays as it was, and is owed if it missed its window. Nothing else is put in the
   // past.
   claim if succeeds {
-    lineup.bookings.size == result.outcomes.size and every at, each in result.outcomes {
-      if lineup.bookings[at] is some(booking) and booking.item < late {
-        if rules.is_in_window(evening, at, booking.span.start, booking.span.end) {
-          each is :kept(airing) | :moved(airing, _) and airing == booking
+    lineup.places().size == result.outcomes.size and every at, each in result.outcomes {
+      if lineup.places()[at] is some(aired) and aired.item < late {
+        if rules.is_in_window(evening, at, aired.span.start, aired.span.end) {
+          each is :kept(airing) | :moved(airing, _) and airing == aired
         } else {
-          each == :owed(:aired_outside_window(booking))
+          each == :owed(:aired_outside_window(aired))
         }
       } else {
         if each.airing() is some(airing) { airing.item > late }
@@ -323,19 +322,19 @@ pub fn recount_from(evening: Evening, plan: Plan, lineup: Lineup, overrun: Overr
   past.check_limits(evening, lineup, late_item)
 
   var schedule = Schedule(evening, slots, late_item)
-  faults = keep_bookings(edit schedule, lineup)
+  faults = keep_homes(edit schedule, lineup)
   spec standing = schedule.airings
-  homes = slide(lineup.slots, lineup.bookings, slots)
+  homes = slide(lineup.slots, lineup.places(), slots)
   before_swaps = moves.place_displaced(edit schedule, homes, late_item)
   outcomes = List.filled_by(faults.size, at => {
     is_home = homes[at] is not none and schedule.airings[at] == homes[at]
-    has_lost_place = lineup.bookings[at] is not none and not is_home
+    has_lost_place = lineup.places()[at] is not none and not is_home
     outcome(schedule, plan, at, if has_lost_place { faults[at] } else { lineup.reasons[at] })
   })
 
   prove outcomes.map(each => each.airing()) == schedule.airings
   prove every at in 0..outcomes.size {
-    if lineup.has_aired(at, late) { schedule.airings[at] == lineup.bookings[at] }
+    if lineup.has_aired(at, late) { schedule.airings[at] == lineup.places()[at] }
   }
 
   prove every at, place in schedule.airings {
@@ -383,7 +382,7 @@ fn outcome(schedule: Schedule, plan: Plan, commercial: Size, reason: Reason?) ->
     return :owed(:aired_outside_window(airing))
   }
 
-  // One that was displaced may be back in its original place.
+  // One that was displaced may be back in its booking.
   if airing.item == plan.bookings[commercial].item
       and airing.span.start == slid_start(plan.slots, plan.bookings[commercial], schedule.slots) {
     return :kept(airing)

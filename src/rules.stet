@@ -464,8 +464,7 @@ pub spec fn avoids_advertiser(
 
 pub spec fn count_unplaced(airings: [Airing?]) -> Int { airings.count(each => each is none) }
 
-// How many of the commercials that had a place have left it, other than to go home. A commercial's
-// home is its booked place, wherever that has slid to.
+// How many of the commercials that had a place have left it, other than to go home.
 pub spec fn count_moved(homes: [Airing?], before: [Airing?], after: [Airing?]) -> Int {
   range_list(0, before.size).count(at => has_moved(homes, before, after, at))
 }

@@ -120,7 +120,7 @@ pub spec fn names_first_broken_limit(
 }
 
 pub spec fn aired(lineup: Lineup, late_item: Int) -> [Airing?] {
-  lineup.bookings.map(place => {
-    if place is some(booking) and booking.item < late_item { place } else { none }
+  lineup.places().map(place => {
+    if place is some(airing) and airing.item < late_item { place } else { none }
   })
 }

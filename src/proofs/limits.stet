@@ -1,5 +1,5 @@
 // Leaving commercials out never breaks a limit.
-part of bookings
+part of homes
 
 spec fn is_part_of(part: [Airing?], whole: [Airing?]) -> Bool {
   part.size == whole.size and every at in 0..part.size { part[at] is none or part[at] == whole[at] }
@@ -19,7 +19,7 @@ proof fn less_keeps_limits(evening: Evening, part: [Airing?], whole: [Airing?]) 
 
 // So nothing that a recount has placed can make a later one refuse the evening.
 pub proof fn past_keeps_limits(evening: Evening, lineup: Lineup, late_item: Int) {
-  require rules.keeps_hour_limits(evening, lineup.bookings)
-  require rules.keeps_program_limits(evening, lineup.bookings)
+  require rules.keeps_hour_limits(evening, lineup.places())
+  require rules.keeps_program_limits(evening, lineup.places())
   claim soundness.aired_within_limits(evening, lineup, late_item)
 }

@@ -1,4 +1,4 @@
-// Slides each booking along with its break, and finds those that no longer qualify there.
+// Leaves each commercial in its home if it still qualifies there, and displaces the others.
 part proofs/limits
 
 import ./clock { Span, hour_count }
@@ -10,11 +10,11 @@ import ./rules
 import ./schedule { Schedule }
 import ./soundness
 
-// Places each commercial where its booking has slid to, and returns the reason for each one that
-// can't stay there. They're taken in the order that they air, so it's the later ones that a limit
-// displaces. One that has aired stays where it was, even if that's outside its window. One with no
-// booking gets neither a place nor a reason.
-pub fn keep_bookings(edit schedule: Schedule, lineup: Lineup) -> List<Reason?> {
+// Places each commercial in its home, and returns the reason for each one that can't stay there.
+// They're taken in the order that they air, so it's the later ones that a limit displaces. One that
+// has aired stays where it was, even if that's outside its window. One with no place in the lineup
+// gets neither a place nor a reason.
+pub fn keep_homes(edit schedule: Schedule, lineup: Lineup) -> List<Reason?> {
   spec late_item = (old schedule).late_item
   proved require lineup.is_of(schedule.evening)
   proved require every airing in schedule.airings { airing is none }
@@ -40,8 +40,8 @@ pub fn keep_bookings(edit schedule: Schedule, lineup: Lineup) -> List<Reason?> {
     )
   }
 
-  var reasons = List<Reason?>.filled(lineup.bookings.size, none)
-  in_air_order = booked_in_air_order(lineup)
+  var reasons = List<Reason?>.filled(lineup.places().size, none)
+  in_air_order = placed_in_air_order(lineup)
   for done, commercial in in_air_order {
     invariant every at in 0..reasons.size { has_no_new_place(schedule, lineup, at) }
     invariant every turn in done..in_air_order.size {
@@ -50,11 +50,11 @@ pub fn keep_bookings(edit schedule: Schedule, lineup: Lineup) -> List<Reason?> {
 
     invariant every at in 0..reasons.size {
       if schedule.airings[at] is not none {
-        done == in_air_order.size or is_booked_before(lineup, at, in_air_order[done])
+        done == in_air_order.size or is_ahead(lineup, at, in_air_order[done])
       }
     }
 
-    invariant every at in 0..reasons.size { lineup.bookings[at] is not none or reasons[at] is none }
+    invariant every at in 0..reasons.size { lineup.places()[at] is not none or reasons[at] is none }
 
     invariant every turn in 0..done {
       is_recorded(
@@ -70,17 +70,17 @@ pub fn keep_bookings(edit schedule: Schedule, lineup: Lineup) -> List<Reason?> {
 
     spec before = schedule.airings
     prove ahead_of(lineup, before, commercial) == before
-    booking = lineup.bookings[commercial] else panic("only those with bookings are listed")
-    item = booking.item
+    was = lineup.places()[commercial] else panic("only those with places are listed")
+    item = was.item
     if item < schedule.late_item {
       proof less_keeps_limits(
         schedule.evening,
-        before.with_item_at(commercial, booking),
+        before.with_item_at(commercial, was),
         soundness.aired(lineup, late_item),
       )
-      schedule.add(commercial, booking)
+      schedule.add(commercial, was)
     } else {
-      start = slid_start(lineup.slots, booking, schedule.slots)
+      start = slid_start(lineup.slots, was, schedule.slots)
       reasons[commercial] = first_fault(schedule, commercial, item, start)
       if reasons[commercial] is none {
         schedule.place(commercial, item, start) catch _ { panic("it has no fault") }
@@ -96,35 +96,35 @@ pub fn keep_bookings(edit schedule: Schedule, lineup: Lineup) -> List<Reason?> {
   reasons
 }
 
-// The commercials that have bookings, earliest first.
-fn booked_in_air_order(lineup: Lineup) -> List<Size> {
-  proved require rules.are_apart(lineup.bookings) and every place in lineup.bookings {
-    if place is some(booking) { booking.span.start < booking.span.end }
+// The commercials that have places in the lineup, earliest first.
+fn placed_in_air_order(lineup: Lineup) -> List<Size> {
+  proved require rules.are_apart(lineup.places()) and every place in lineup.places() {
+    if place is some(airing) { airing.span.start < airing.span.end }
   }
 
   claim never panics
-  claim every at in 0..lineup.bookings.size { lineup.bookings[at] is none or result.has(at) }
+  claim every at in 0..lineup.places().size { lineup.places()[at] is none or result.has(at) }
   claim every at in result {
-    at < lineup.bookings.size and lineup.bookings[at] is not none
+    at < lineup.places().size and lineup.places()[at] is not none
   }
 
   claim every later in 0..result.size {
-    every earlier in 0..later { is_booked_before(lineup, result[earlier], result[later]) }
+    every earlier in 0..later { is_ahead(lineup, result[earlier], result[later]) }
   }
 
-  var booked = List<Size>()
-  for commercial, place in lineup.bookings {
-    invariant every later in 0..booked.size {
-      every earlier in 0..later { booked[earlier] < booked[later] }
+  var placed = List<Size>()
+  for commercial, place in lineup.places() {
+    invariant every later in 0..placed.size {
+      every earlier in 0..later { placed[earlier] < placed[later] }
     }
 
-    if place is not none { booked.push(commercial) }
+    if place is not none { placed.push(commercial) }
   }
 
-  booked.sorted_by(at => (lineup.bookings[at] else panic("it has a booking")).span.start)
+  placed.sorted_by(at => (lineup.places()[at] else panic("it has a place")).span.start)
 }
 
-// Returns why a booking that has slid to `start` can't stay there, or none if it can.
+// Returns why a commercial that has slid to `start` can't stay there, or none if it can.
 fn first_fault(schedule: Schedule, commercial: Size, item: Size, start: Int) -> Reason? {
   proved require item < schedule.slots.size and schedule.slots[item].start <= start
   proved require schedule.evening.running_order[item] is :ad_break(_)
@@ -151,30 +151,29 @@ fn first_fault(schedule: Schedule, commercial: Size, item: Size, start: Int) -> 
     :outside_window => :misses_window
     :program_full => :over_program_limit
     :hour_full(hour) => :over_hour_limit(hour)
-    :taken(_) => panic("bookings don't overlap")
+    :taken(_) => panic("homes don't overlap")
   }
 }
 
-// Those of the airings that were booked to air before the commercial.
+// Those of the airings that the lineup has before the commercial.
 pub spec fn ahead_of(lineup: Lineup, airings: [Airing?], commercial: Int) -> [Airing?] {
   claim result.size == airings.size
   claim every at in 0..airings.size {
-    result[at] == if is_booked_before(lineup, at, commercial) { airings[at] } else { none }
+    result[at] == if is_ahead(lineup, at, commercial) { airings[at] } else { none }
   }
 
   range_list(0, airings.size).map(at => {
-    if is_booked_before(lineup, at, commercial) { airings.get(at) else none } else { none }
+    if is_ahead(lineup, at, commercial) { airings.get(at) else none } else { none }
   })
 }
 
-spec fn is_booked_before(lineup: Lineup, one: Int, other: Int) -> Bool {
-  lineup.booking(one) is some(first)
-    and lineup.booking(other) is some(second)
+spec fn is_ahead(lineup: Lineup, one: Int, other: Int) -> Bool {
+  lineup.place(one) is some(first)
+    and lineup.place(other) is some(second)
     and first.span.start < second.span.start
 }
 
-// The commercial stands in its booked place if it has aired or qualifies there, and otherwise has
-// no place.
+// The commercial stands in its home if it has aired or qualifies there, and otherwise has no place.
 pub spec fn is_judged(
   evening: Evening,
   lineup: Lineup,
@@ -184,11 +183,11 @@ pub spec fn is_judged(
   at: Int,
 ) -> Bool {
   place = standing.get(at) else return false
-  booking = lineup.booking(at) else return place is none
-  start = at_same_offset(lineup.slots, booking, slots)
-  if booking.item < late_item
-      or rules.qualifies(evening, slots, ahead_of(lineup, standing, at), at, booking.item, start) {
-    is_same_place(lineup.slots, booking, slots, place)
+  was = lineup.place(at) else return place is none
+  start = at_same_offset(lineup.slots, was, slots)
+  if was.item < late_item
+      or rules.qualifies(evening, slots, ahead_of(lineup, standing, at), at, was.item, start) {
+    is_same_place(lineup.slots, was, slots, place)
   } else {
     place is none
   }
@@ -202,17 +201,9 @@ pub spec fn is_reason_for(
   at: Int,
   reason: Reason,
 ) -> Bool {
-  booking = lineup.booking(at) else return false
-  start = at_same_offset(lineup.slots, booking, slots)
-  rules.is_first_fault(
-    evening,
-    slots,
-    ahead_of(lineup, standing, at),
-    at,
-    booking.item,
-    start,
-    reason,
-  )
+  was = lineup.place(at) else return false
+  start = at_same_offset(lineup.slots, was, slots)
+  rules.is_first_fault(evening, slots, ahead_of(lineup, standing, at), at, was.item, start, reason)
 }
 
 pub spec fn is_recorded(
@@ -225,11 +216,11 @@ pub spec fn is_recorded(
   fault: Reason?,
 ) -> Bool {
   is_judged(evening, lineup, slots, standing, late_item, at)
-    and (fault is none) == (standing[at] is not none or lineup.booking(at) is none)
+    and (fault is none) == (standing[at] is not none or lineup.place(at) is none)
     and if fault is some(reason) { is_reason_for(evening, lineup, slots, standing, at, reason) }
 }
 
 spec fn has_no_new_place(schedule: Schedule, lineup: Lineup, commercial: Size) -> Bool {
   place = schedule.airings.get(commercial) else return true
-  place is none or is_same_place(lineup.slots, lineup.booking(commercial), schedule.slots, place)
+  place is none or is_same_place(lineup.slots, lineup.place(commercial), schedule.slots, place)
 }
