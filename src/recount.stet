@@ -78,13 +78,13 @@ pub fn recount(evening: Evening, overrun: Overrun) -> Recount fails Problem {
   claim if not soundness.is_well_formed(evening) { fails }
   claim if soundness.is_well_formed(evening) {
     succeeds
-      == (soundness.still_ends_in_time(evening.start.seconds, items, late, overrun.extra.seconds)
+      == (soundness.has_time_for(items, Plan(evening).slots, late, overrun.extra.seconds)
         and soundness.aired_within_limits(evening, Lineup(Plan(evening)), late))
   }
 
   // If its only fault is that it was already over a limit, the refusal says which, and by how much.
   claim if soundness.is_well_formed(evening)
-      and soundness.still_ends_in_time(evening.start.seconds, items, late, overrun.extra.seconds)
+      and soundness.has_time_for(items, Plan(evening).slots, late, overrun.extra.seconds)
       and fails Problem(problem) {
     soundness.names_first_broken_limit(
       evening,
@@ -121,7 +121,6 @@ pub fn recount(evening: Evening, overrun: Overrun) -> Recount fails Problem {
   }
 
   plan = Plan(evening)
-  proof timeline.lengths_give_times(evening.start.seconds, items, plan.slots)
   recount_from(evening, plan, Lineup(plan), overrun)
 }
 

@@ -51,22 +51,8 @@ pub spec fn fit_their_breaks(commercials: [Commercial], items: [Item]) -> Bool {
 
 pub spec fn total_length(items: [Item]) -> Int { items.sum(item => item.length()) }
 
-pub spec fn length_without_filler(items: [Item]) -> Int {
-  items.sum(item => if item is :filler(_) { 0 } else { item.length() })
-}
-
 // A join takes up the overrun, or else dropping the filler after it ends the evening by 99:59:59.
-pub spec fn still_ends_in_time(start: Int, items: [Item], late_item: Int, extra: Int) -> Bool {
-  if not 0 <= late_item < items.size { return false }
-  (any at in late_item..items.size { items[at] is :join(_) })
-    or start
-        + total_length(items[..late_item + 1])
-        + extra
-        + length_without_filler(items[late_item + 1..])
-      <= last_second
-}
-
-// The same, of an evening that earlier overruns have left with these slots.
+// `slots` are the plan's, or those that earlier overruns have left.
 pub spec fn has_time_for(items: [Item], slots: [Span], late_item: Int, extra: Int) -> Bool {
   slot = slots.get(late_item) else return false
   (any at in late_item..items.size { items[at] is :join(_) })

@@ -5,7 +5,7 @@ import ./clock { Seconds, Span }
 import ./evening { Item }
 import ./problem { Problem }
 import ./rules { joins_are_on_time, runs_end_to_end }
-import ./soundness { has_time_for, length_without_filler, time_without_filler, total_length }
+import ./soundness { has_time_for, time_without_filler }
 
 // Returns each item's new slot, when the item at `late_item` runs `extra` seconds long. What
 // follows it slides later, and each filler gives up as much as the evening is still late. A join

@@ -13,16 +13,6 @@ proof fn filler_only_adds_time(items: [Item], slots: [Span], from: Size) {
   if from + 1 < items.size { filler_only_adds_time(items, slots, from + 1) }
 }
 
-// Before any overrun, the slots say the same as the lengths that the station supplied.
-pub proof fn lengths_give_times(start: Int, items: [Item], planned: [Span]) {
-  require runs_end_to_end(start, items, planned)
-  require every at, item in items { planned[at].length() == item.length() }
-  claim every at in 0..items.size { planned[at].end == start + total_length(items[..at + 1]) }
-  claim every at in 0..=items.size {
-    time_without_filler(items, planned, at) == length_without_filler(items[at..])
-  }
-}
-
 // When the evening would end if all the filler after `at` were dropped.
 spec fn soonest_end(items: [Item], slots: [Span], at: Int) -> Int {
   slot = slots.get(at) else return 0
