@@ -83,7 +83,8 @@ pub fn keep_homes(edit schedule: Schedule, lineup: Lineup) -> List<Reason?> {
       start = slid_start(lineup.slots, was, schedule.slots)
       reasons[commercial] = first_fault(schedule, commercial, item, start)
       if reasons[commercial] is none {
-        schedule.place(commercial, item, start) catch _ { panic("it has no fault") }
+        span = Span { start, end: start + was.span.length() }
+        schedule.add(commercial, Airing { item, span })
       }
     }
 

@@ -200,7 +200,7 @@ fn move_back(edit schedule: Schedule, homes: [Airing?]) -> Bool {
 
     schedule.remove(commercial)
     is_free = schedule.obstacle(commercial, home.item, home.span.start) is none
-    put(edit schedule, commercial, if is_free { home } else { airing })
+    schedule.add(commercial, if is_free { home } else { airing })
     if is_free { has_moved = true }
   }
 
@@ -361,7 +361,7 @@ fn choose_place(edit schedule: Schedule, commercial: Size, breaks: [Size]) -> Bo
     if place_earliest(edit schedule, commercial, [item]) { return true }
   }
 
-  put(edit schedule, commercial, earliest)
+  schedule.add(commercial, earliest)
   true
 }
 
@@ -400,7 +400,7 @@ fn place_earliest(edit schedule: Schedule, commercial: Size, breaks: [Size]) -> 
     schedule.airings[commercial] == earliest_place(old schedule, commercial, breaks)
   }
 
-  put(edit schedule, commercial, earliest_place(schedule, commercial, breaks) else return false)
+  schedule.add(commercial, earliest_place(schedule, commercial, breaks) else return false)
   true
 }
 
@@ -669,7 +669,7 @@ fn give_way(
     if place_both(edit schedule, commercial, freed, other, choices[other]) { return true }
   }
 
-  put(edit schedule, other, airing)
+  schedule.add(other, airing)
   false
 }
 
@@ -859,20 +859,8 @@ fn place_pair(
     }
   }
 
-  put(edit schedule, first, place)
+  schedule.add(first, place)
   if place_earliest(edit schedule, second, second_breaks) { return true }
   schedule.remove(first)
   false
-}
-
-fn put(edit schedule: Schedule, commercial: Size, place: Airing) {
-  proved require schedule.fits(commercial, place)
-  proved require schedule.airings[commercial] is none
-  claim never panics
-  claim schedule.has_timing_of(old schedule)
-  claim schedule.airings == (old schedule.airings).with_item_at(commercial, place)
-
-  schedule.place(commercial, place.item, place.span.start) catch _ {
-    panic("nothing is in its way")
-  }
 }

@@ -1,5 +1,5 @@
-// Which commercial airs when. A schedule accepts only placements that keep every rule, so the code
-// that chooses them is free to try anything. Only what has already aired can be outside its window.
+// Which commercial airs when. A schedule always keeps every rule, so whoever adds a commercial has
+// to prove that it fits. Only what has already aired can be outside its window.
 part proofs/gaps
 
 import ./clock { Seconds, Span, hour_count, seconds_per_hour }
@@ -59,6 +59,21 @@ pub spec fn Schedule.allows(self, commercial: Int, item: Int, start: Int) -> Boo
 
 pub spec fn Schedule.fits(self, commercial: Int, place: Airing) -> Bool {
   rules.fits(@evening, @slots, @airings, commercial, place)
+}
+
+// The place is before the overrun, and the commercial keeps every rule there but perhaps its
+// window.
+pub spec fn Schedule.could_have_aired(self, commercial: Int, place: Airing) -> Bool {
+  if not 0 <= commercial < @airings.size { return false }
+
+  after = @airings.with_item_at(commercial, place)
+  place.item < @late_item
+    and rules.are_well_placed(@evening, @slots, after, @late_item)
+    and rules.keeps_hour_limits(@evening, after)
+    and rules.keeps_program_limits(@evening, after)
+    and every other in @airings {
+      not rules.clashes(other, place.item, place.span.start, place.span.end)
+    }
 }
 
 // It's the same evening, with the same timing.
@@ -176,39 +191,11 @@ fn Schedule.hour_room(self, hour: Size) -> Int {
   @evening.limits.for_hour(hour) - @hour_seconds[hour]
 }
 
-// Places a commercial, or else fails with what's in its way and changes nothing.
-pub fn Schedule.place(edit self, commercial: Size, item: Size, start: Int) fails Obstacle {
-  require @airings[commercial] is none
-  proved require commercial < @airings.size and item < @slots.size
-  claim never panics
-  claim @has_timing_of(old self)
-  claim succeeds == (old self).allows(commercial, item, start)
-  claim if fails { @airings == old @airings }
-  claim if succeeds {
-    @airings[commercial] is some(airing)
-      and airing.item == item
-      and airing.span.start == start
-      and @airings == (old @airings).with_item_at(commercial, airing)
-  }
-
-  if @obstacle(commercial, item, start) is some(obstacle) { fail obstacle }
-
-  end = start + @evening.commercials[commercial].length.seconds
-  @add(commercial, Airing { item, span: Span { start, end } })
-}
-
-// Puts a commercial on the air without testing it, which is how one that has aired is counted. Its
-// caller has to prove that the rules are kept.
+// Puts a commercial on the air. Nothing is tested here, so ask `obstacle` or `earliest_start`
+// first.
 pub fn Schedule.add(edit self, commercial: Size, airing: Airing) {
   proved require commercial < @airings.size and @airings[commercial] is none
-  spec after = (old @airings).with_item_at(commercial, airing)
-  proved require rules.are_well_placed(@evening, @slots, after, @late_item)
-  proved require rules.keeps_hour_limits(@evening, after)
-  proved require rules.keeps_program_limits(@evening, after)
-  proved require every other in @airings {
-    not rules.clashes(other, airing.item, airing.span.start, airing.span.end)
-  }
-
+  proved require @fits(commercial, airing) or @could_have_aired(commercial, airing)
   claim never panics
   claim @has_timing_of(old self)
   claim @airings == (old @airings).with_item_at(commercial, airing)

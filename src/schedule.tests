@@ -17,6 +17,13 @@ fn straddling(at_18: Str = "9:00", at_19: Str = "9:00", in_news: Str = "9:00") -
 
 fn at(text: Str) -> Int { time(text).seconds }
 
+// Adds the commercial where nothing should be in its way.
+fn Schedule.add_at(edit self, commercial: Size, item: Size, start: Int) {
+  expect @obstacle(commercial, item, start) is none
+  end = start + @evening.commercials[commercial].length.seconds
+  @add(commercial, Airing { item, span: Span { start, end } })
+}
+
 test "a commercial has to be wholly inside a break and its window" {
   evening = straddling()
   slots = Plan(evening).slots
@@ -34,9 +41,9 @@ test "a commercial that straddles the hour needs room for its seconds in each" {
   evening = straddling(at_18: "0:10", at_19: "0:20")
   slots = Plan(evening).slots
   var schedule = Schedule(evening, slots, late_item: 0)
-  expect schedule.place(0, 1, at("18:59:49")) fails :hour_full(18)
-  expect schedule.place(0, 1, at("18:59:51")) fails :hour_full(19)
-  schedule.place(0, 1, at("18:59:50"))
+  expect schedule.obstacle(0, 1, at("18:59:49")) == :hour_full(18)
+  expect schedule.obstacle(0, 1, at("18:59:51")) == :hour_full(19)
+  schedule.add_at(0, 1, at("18:59:50"))
   expect schedule.hour_seconds[18..20] == [10, 20]
 }
 
@@ -44,13 +51,13 @@ test "two commercials can't overlap or overfill their program, until one is remo
   evening = straddling(in_news: "1:00")
   slots = Plan(evening).slots
   var schedule = Schedule(evening, slots, late_item: 0)
-  schedule.place(0, 1, at("18:59"))
-  expect schedule.place(1, 1, at("18:58:31")) fails :taken(at("18:59:30"))
-  schedule.place(1, 1, at("18:58:30"))
-  expect schedule.place(2, 1, at("18:59:30")) fails :program_full
+  schedule.add_at(0, 1, at("18:59"))
+  expect schedule.obstacle(1, 1, at("18:58:31")) == :taken(at("18:59:30"))
+  schedule.add_at(1, 1, at("18:58:30"))
+  expect schedule.obstacle(2, 1, at("18:59:30")) == :program_full
 
   schedule.remove(0)
-  schedule.place(2, 1, at("18:59"))
+  schedule.add_at(2, 1, at("18:59"))
   expect schedule.airings.map(airing => airing is not none) == [false, true, true]
 }
 
@@ -61,11 +68,11 @@ test "a commercial can have a break's last unsold seconds, once they're in one g
   )
   slots = Plan(evening).slots
   var schedule = Schedule(evening, slots, late_item: 0)
-  schedule.place(0, 1, at("18:58:01"))
+  schedule.add_at(0, 1, at("18:58:01"))
   expect schedule.earliest_start(1, 1) is none
 
   schedule.remove(0)
-  schedule.place(0, 1, at("18:58"))
+  schedule.add_at(0, 1, at("18:58"))
   expect schedule.earliest_start(1, 1) == at("18:58:30")
   expect schedule.earliest_start(2, 1) is none
 }
