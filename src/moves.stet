@@ -8,15 +8,11 @@ import ./places { Airing }
 import ./rules
 import ./schedule { Schedule }
 
-// Places as many as it can of the commercials that have no place, in breaks after `late_item`. One
+// Places as many as it can of the commercials that have no place, in breaks after the overrun. One
 // that has a place may be given another, but never loses it. For the claims, it returns the airings
 // as they were before any swap.
-pub fn place_displaced(
-  edit schedule: Schedule,
-  homes: [Airing?],
-  late_item: Size,
-) -> ProofOnly<List<Airing?>> {
-  proved require late_item == schedule.late_item
+pub fn place_displaced(edit schedule: Schedule, homes: [Airing?]) -> ProofOnly<List<Airing?>> {
+  spec late_item = (old schedule).late_item
   proved require late_item < schedule.slots.size and are_homes(schedule.evening, homes)
   proved require every at, home in homes {
     schedule.airings[at] is none or schedule.airings[at] == home
@@ -31,7 +27,7 @@ pub fn place_displaced(
   claim never panics
   claim schedule.has_timing_of(old schedule)
   claim only_moves_ahead(old schedule.airings, schedule.airings, late_item)
-  claim is_settled(schedule, late_item)
+  claim is_settled(schedule)
   claim rules.choose_in_turn(
     schedule.evening,
     schedule.slots,
@@ -43,8 +39,8 @@ pub fn place_displaced(
   claim rules.cannot_go_back(schedule.evening, schedule.slots, homes, schedule.airings)
   claim terminates
 
-  choices = List.filled_by(schedule.airings.size, at => breaks_in_window(schedule, at, late_item))
-  place_in_order(edit schedule, choices, late_item)
+  choices = List.filled_by(schedule.airings.size, at => breaks_in_window(schedule, at))
+  place_in_order(edit schedule, choices)
   spec before_swaps = schedule.airings
 
   // A move can free a place that another commercial had been refused, so each one starts a new
@@ -58,7 +54,7 @@ pub fn place_displaced(
     )
 
     spec before = schedule.airings
-    if swap_in(edit schedule, homes, choices, late_item) {
+    if swap_in(edit schedule, homes, choices) {
       proof savings_add_up(homes, before_swaps, before, schedule.airings)
     } else if move_back(edit schedule, homes) {
       proof settling_is_no_loss(homes, before_swaps, before, schedule.airings)
@@ -68,15 +64,15 @@ pub fn place_displaced(
     }
 
     spec moved = schedule.airings
-    place_in_order(edit schedule, choices, late_item)
+    place_in_order(edit schedule, choices)
     proof settling_is_no_loss(homes, before_swaps, moved, schedule.airings)
     proof settling_is_no_loss(homes, homes, moved, schedule.airings)
   }
 }
 
 // Lets each commercial that has no place choose one of those that are free.
-fn place_in_order(edit schedule: Schedule, choices: [List<Size>], late_item: Size) {
-  proved require late_item == schedule.late_item
+fn place_in_order(edit schedule: Schedule, choices: [List<Size>]) {
+  spec late_item = (old schedule).late_item
   proved require are_all_choices(schedule.evening, schedule.slots, late_item, choices)
   claim never panics
   claim schedule.has_timing_of(old schedule)
@@ -120,18 +116,14 @@ fn place_in_order(edit schedule: Schedule, choices: [List<Size>], late_item: Siz
 }
 
 // Tries to make room for each commercial that has no place, and returns true if it placed any.
-fn swap_in(
-  edit schedule: Schedule,
-  homes: [Airing?],
-  choices: [List<Size>],
-  late_item: Size,
-) -> Bool {
-  proved require late_item == schedule.late_item and homes.size == schedule.airings.size
+fn swap_in(edit schedule: Schedule, homes: [Airing?], choices: [List<Size>]) -> Bool {
+  spec late_item = (old schedule).late_item
+  proved require homes.size == schedule.airings.size
   proved require are_all_choices(schedule.evening, schedule.slots, late_item, choices)
   claim never panics
   claim schedule.has_timing_of(old schedule)
   claim only_moves_ahead(old schedule.airings, schedule.airings, late_item)
-  claim result or (schedule.airings == old schedule.airings and is_settled(schedule, late_item))
+  claim result or (schedule.airings == old schedule.airings and is_settled(schedule))
   claim rules.moves_only_to_save(homes, old schedule.airings, schedule.airings)
   claim if result {
     rules.count_unplaced(schedule.airings) < rules.count_unplaced(old schedule.airings)
@@ -142,13 +134,13 @@ fn swap_in(
   waiting = hardest_first(schedule)
   for done, commercial in waiting {
     invariant every at in done..waiting.size { schedule.airings[waiting[at]] is none }
-    invariant has_swapped or every at in 0..done { is_stuck(schedule, waiting[at], late_item) }
+    invariant has_swapped or every at in 0..done { is_stuck(schedule, waiting[at]) }
 
     // A swap can free one that was stuck, which is why each empties the list.
     invariant are_stuck(schedule, stuck)
 
     spec before = schedule.airings
-    if make_room(edit schedule, commercial, stuck, homes, choices, late_item) {
+    if make_room(edit schedule, commercial, stuck, homes, choices) {
       proof savings_add_up(homes, old schedule.airings, before, schedule.airings)
       has_swapped = true
       stuck.clear()
@@ -229,16 +221,18 @@ pub spec fn only_moves_ahead(before: [Airing?], after: [Airing?], late_item: Int
 }
 
 // Nothing more can be done for any commercial that has no place.
-pub spec fn is_settled(schedule: Schedule, late_item: Int) -> Bool {
+pub spec fn is_settled(schedule: Schedule) -> Bool {
   every commercial in 0..schedule.airings.size {
-    schedule.airings[commercial] is not none or is_stuck(schedule, commercial, late_item)
+    schedule.airings[commercial] is not none or is_stuck(schedule, commercial)
   }
 }
 
-spec fn is_stuck(schedule: Schedule, commercial: Int, late_item: Int) -> Bool {
-  rules.qualifies_nowhere(schedule.evening, schedule.slots, schedule.airings, commercial, late_item)
+spec fn is_stuck(schedule: Schedule, commercial: Int) -> Bool {
+  rules.qualifies_nowhere(
+    schedule.evening, schedule.slots, schedule.airings, commercial, schedule.late_item,
+  )
     and rules.no_swap_saves(
-      schedule.evening, schedule.slots, schedule.airings, commercial, late_item,
+      schedule.evening, schedule.slots, schedule.airings, commercial, schedule.late_item,
     )
 }
 
@@ -246,7 +240,7 @@ spec fn are_stuck(schedule: Schedule, commercials: [Size]) -> Bool {
   every commercial in commercials {
     commercial < schedule.airings.size
       and schedule.airings[commercial] is none
-      and is_stuck(schedule, commercial, schedule.late_item)
+      and is_stuck(schedule, commercial)
   }
 }
 
@@ -291,14 +285,14 @@ spec fn is_ascending(positions: [Size]) -> Bool {
 }
 
 // The breaks still to come that have enough of their time in the commercial's window.
-fn breaks_in_window(schedule: Schedule, commercial: Size, late_item: Size) -> List<Size> {
-  proved require commercial < schedule.airings.size and late_item < schedule.slots.size
+fn breaks_in_window(schedule: Schedule, commercial: Size) -> List<Size> {
+  proved require commercial < schedule.airings.size and schedule.late_item < schedule.slots.size
   claim never panics
-  claim are_choices(schedule.evening, schedule.slots, commercial, late_item, result)
+  claim are_choices(schedule.evening, schedule.slots, commercial, schedule.late_item, result)
 
   Commercial { length, window, .. } = schedule.evening.commercials[commercial]
   var breaks = List<Size>()
-  for item in late_item + 1..schedule.slots.size {
+  for item in schedule.late_item + 1..schedule.slots.size {
     slot = schedule.slots[item]
     shared = min(slot.end, window.to.seconds) - max(slot.start, window.from.seconds)
     if schedule.evening.running_order[item] is :ad_break(_) and shared >= length.seconds {
@@ -434,9 +428,9 @@ fn make_room(
   stuck: [Size],
   homes: [Airing?],
   choices: [List<Size>],
-  late_item: Size,
 ) -> Bool {
-  proved require late_item == schedule.late_item and homes.size == schedule.airings.size
+  spec late_item = (old schedule).late_item
+  proved require homes.size == schedule.airings.size
   proved require are_all_choices(schedule.evening, schedule.slots, late_item, choices)
   proved require commercial < schedule.airings.size and schedule.airings[commercial] is none
   proved require are_stuck(schedule, stuck)
@@ -452,15 +446,14 @@ fn make_room(
       and rules.count_unplaced(schedule.airings) == rules.count_unplaced(old schedule.airings) - 1
   }
 
-  claim result
-    or (schedule.airings == old schedule.airings and is_stuck(schedule, commercial, late_item))
+  claim result or (schedule.airings == old schedule.airings and is_stuck(schedule, commercial))
 
   // One only leaves its home if none that has left its own could make the room.
   claim every at, home in homes {
     if home is not none and (old schedule.airings)[at] == home and schedule.airings[at] != home {
       every other in 0..homes.size {
         (old schedule.airings)[other] == homes[other]
-          or cannot_give_way(old schedule, other, commercial, late_item)
+          or cannot_give_way(old schedule, other, commercial)
       }
     }
   }
@@ -480,9 +473,7 @@ fn make_room(
 
   hopeful = hopeful_breaks(schedule, commercial, choices[commercial], stuck)
   if hopeful.is_empty() {
-    prove every other in 0..homes.size {
-      cannot_give_way(schedule, other, commercial, late_item)
-    } by {
+    prove every other in 0..homes.size { cannot_give_way(schedule, other, commercial) } by {
       swap_is_worth_trying(schedule, other, commercial, hopeful)
     }
 
@@ -493,11 +484,11 @@ fn make_room(
   for other, home in homes {
     invariant schedule.has_timing_of(old schedule) and schedule.airings == old schedule.airings
     invariant every at in 0..other {
-      schedule.airings[at] == homes[at] or cannot_give_way(old schedule, at, commercial, late_item)
+      schedule.airings[at] == homes[at] or cannot_give_way(old schedule, at, commercial)
     }
 
     if schedule.airings[other] == home { continue }
-    if give_way(edit schedule, other, commercial, hopeful, choices, late_item) {
+    if give_way(edit schedule, other, commercial, hopeful, choices) {
       proof saves_one(homes, old schedule.airings, schedule.airings, commercial, other)
       return true
     }
@@ -505,10 +496,10 @@ fn make_room(
 
   for other, home in homes {
     invariant schedule.has_timing_of(old schedule) and schedule.airings == old schedule.airings
-    invariant every at in 0..other { cannot_give_way(old schedule, at, commercial, late_item) }
+    invariant every at in 0..other { cannot_give_way(old schedule, at, commercial) }
 
     if schedule.airings[other] != home { continue }
-    if give_way(edit schedule, other, commercial, hopeful, choices, late_item) {
+    if give_way(edit schedule, other, commercial, hopeful, choices) {
       proof saves_one(homes, old schedule.airings, schedule.airings, commercial, other)
       return true
     }
@@ -618,9 +609,8 @@ fn give_way(
   commercial: Size,
   hopeful: [Size],
   choices: [List<Size>],
-  late_item: Size,
 ) -> Bool {
-  proved require late_item == schedule.late_item
+  spec late_item = (old schedule).late_item
   proved require are_all_choices(schedule.evening, schedule.slots, late_item, choices)
   proved require max(other, commercial) < schedule.airings.size
     and schedule.airings[commercial] is none
@@ -639,12 +629,11 @@ fn give_way(
         at == other or at == commercial or schedule.airings[at] == (old schedule.airings)[at]
       }
   } else {
-    schedule.airings == old schedule.airings
-      and cannot_give_way(old schedule, other, commercial, late_item)
+    schedule.airings == old schedule.airings and cannot_give_way(old schedule, other, commercial)
   }
 
   airing = schedule.airings[other] else return false
-  if airing.item < late_item { return false }
+  if airing.item < schedule.late_item { return false }
 
   proof swap_is_worth_trying(schedule, other, commercial, hopeful)
   worth_trying = hopeful.filter(item => gains_room(schedule, item, airing))
@@ -652,7 +641,7 @@ fn give_way(
 
   schedule.remove(other)
   prove if never_fit_together(schedule, commercial, worth_trying, other, choices[other]) {
-    cannot_give_way(old schedule, other, commercial, late_item)
+    cannot_give_way(old schedule, other, commercial)
   }
 
   if can_place_both(edit schedule, commercial, worth_trying, other, choices[other]) {
@@ -674,12 +663,14 @@ fn give_way(
 }
 
 // Moving `other` never leaves a place for the commercial.
-spec fn cannot_give_way(schedule: Schedule, other: Int, commercial: Int, late_item: Int) -> Bool {
+spec fn cannot_give_way(schedule: Schedule, other: Int, commercial: Int) -> Bool {
   if 0 <= other < schedule.airings.size
       and schedule.airings[other] is some(airing)
-      and airing.item > late_item {
+      and airing.item > schedule.late_item {
     without = schedule.airings.with_item_at(other, none)
-    rules.never_both(schedule.evening, schedule.slots, without, commercial, other, late_item)
+    rules.never_both(
+      schedule.evening, schedule.slots, without, commercial, other, schedule.late_item,
+    )
   }
 }
 

@@ -324,7 +324,7 @@ pub fn recount_from(evening: Evening, plan: Plan, lineup: Lineup, overrun: Overr
   faults = keep_homes(edit schedule, lineup)
   spec standing = schedule.airings
   homes = slide(lineup.slots, lineup.places(), slots)
-  before_swaps = moves.place_displaced(edit schedule, homes, late_item)
+  before_swaps = moves.place_displaced(edit schedule, homes)
   outcomes = List.filled_by(faults.size, at => {
     is_home = homes[at] is not none and schedule.airings[at] == homes[at]
     has_lost_place = lineup.places()[at] is not none and not is_home
