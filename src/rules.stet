@@ -462,6 +462,17 @@ pub spec fn avoids_advertiser(
   }
 }
 
+// Each commercial is where it was, or else it hadn't aired and is now in a break that's still to
+// come.
+pub spec fn only_moves_ahead(before: [Airing?], after: [Airing?], late_item: Int) -> Bool {
+  before.size == after.size and every commercial in 0..before.size {
+    after[commercial] == before[commercial]
+      or (after[commercial] is some(to)
+        and to.item > late_item
+        and not (before[commercial] is some(from) and from.item < late_item))
+  }
+}
+
 pub spec fn count_unplaced(airings: [Airing?]) -> Int { airings.count(each => each is none) }
 
 // How many of the commercials that had a place have left it, other than to go home.

@@ -1,7 +1,8 @@
 // How each step of the search changes the numbers that are moved and that have no place.
-part of moves
+import ../../places { Airing }
+import ../../rules
 
-proof fn saves_one(
+pub proof fn saves_one(
   homes: [Airing?],
   before: [Airing?],
   after: [Airing?],
@@ -16,7 +17,12 @@ proof fn saves_one(
   claim rules.count_unplaced(after) == rules.count_unplaced(before) - 1
 }
 
-proof fn savings_add_up(homes: [Airing?], first: [Airing?], second: [Airing?], third: [Airing?]) {
+pub proof fn savings_add_up(
+  homes: [Airing?],
+  first: [Airing?],
+  second: [Airing?],
+  third: [Airing?],
+) {
   require rules.moves_only_to_save(homes, first, second),
     rules.moves_only_to_save(homes, second, third)
   claim rules.moves_only_to_save(homes, first, third)
@@ -41,7 +47,7 @@ proof fn moves_add_up(
 }
 
 // Commercials have only gained places, or gone home.
-proof fn settling_is_no_loss(
+pub proof fn settling_is_no_loss(
   homes: [Airing?],
   start: [Airing?],
   before: [Airing?],
