@@ -99,7 +99,9 @@ pub fn choose_place(edit schedule: Schedule, commercial: Size, breaks: [Size]) -
     }
 
     if item < earliest.item or schedule.has_advertiser_of(commercial, item) { continue }
-    if place_earliest(edit schedule, commercial, [item]) { return true }
+    place = earliest_place(schedule, commercial, [item]) else continue
+    schedule.add(commercial, place)
+    return true
   }
 
   schedule.add(commercial, earliest)
@@ -118,31 +120,6 @@ pub spec fn has_chosen(before: Schedule, commercial: Size, after: [Airing?]) -> 
       before.late_item,
       after[commercial],
     )
-}
-
-// Returns false if the commercial qualifies in none of the breaks.
-pub fn place_earliest(edit schedule: Schedule, commercial: Size, breaks: [Size]) -> Bool {
-  proved require are_items(schedule, breaks)
-  proved require commercial < schedule.airings.size and schedule.airings[commercial] is none
-  claim never panics
-  claim schedule.has_timing_of(old schedule)
-  claim if result {
-    (old schedule.airings)[commercial] is none
-      and schedule.airings[commercial] is some(airing)
-      and breaks.has(airing.item)
-      and schedule.airings == (old schedule.airings).with_item_at(commercial, airing)
-  } else {
-    schedule.airings == old schedule.airings and every item in breaks {
-      every start: Int { not schedule.allows(commercial, item, start) }
-    }
-  }
-
-  claim if result {
-    schedule.airings[commercial] == earliest_place(old schedule, commercial, breaks)
-  }
-
-  schedule.add(commercial, earliest_place(schedule, commercial, breaks) else return false)
-  true
 }
 
 pub fn earliest_place(schedule: Schedule, commercial: Size, breaks: [Size]) -> Airing? {

@@ -1,81 +1,69 @@
-// Finds places for two commercials at once, as a swap has to.
+// Finds places for two commercials at once, as a swap has to. These functions try a place by adding
+// a commercial there, but each leaves the schedule as it found it.
 part proofs/pairs
 
 import ../clock { hour_count }
 import ../places { Airing }
 import ../rules
 import ../schedule { Schedule }
-import ./choosing { are_items, earliest_place, place_earliest }
+import ./choosing { are_items, earliest_place }
 
-// Whether there's a way to place two commercials in their breaks. It leaves the schedule as it was.
-pub fn can_place_both(
+// Returns places for two commercials in their breaks if there are any, whichever has to air first.
+pub fn find_pair(
   edit schedule: Schedule,
   one: Size,
   breaks: [Size],
   other: Size,
   other_breaks: [Size],
-) -> Bool {
+) -> (Airing, Airing)? {
   proved require are_items(schedule, breaks) and are_items(schedule, other_breaks)
   proved require are_waiting(schedule, one, other)
   claim never panics
   claim schedule.has_timing_of(old schedule) and schedule.airings == old schedule.airings
-  claim result or never_fit_together(old schedule, one, breaks, other, other_breaks)
-
-  if not place_both(edit schedule, one, breaks, other, other_breaks) { return false }
-  schedule.remove(one)
-  schedule.remove(other)
-  true
-}
-
-// Places two commercials in their breaks if there's any way to, whichever of them has to air first.
-// Otherwise it returns false and changes nothing.
-pub fn place_both(
-  edit schedule: Schedule,
-  one: Size,
-  breaks: [Size],
-  other: Size,
-  other_breaks: [Size],
-) -> Bool {
-  proved require are_items(schedule, breaks) and are_items(schedule, other_breaks)
-  proved require are_waiting(schedule, one, other)
-  claim never panics
-  claim schedule.has_timing_of(old schedule)
-  claim if result {
-    places_two(old schedule.airings, schedule.airings, one, breaks, other, other_breaks)
-  } else {
-    schedule.airings == old schedule.airings
+  claim if result is some((place, other_place)) {
+    breaks.has(place.item)
+      and other_breaks.has(other_place.item)
+      and fit_together(old schedule, one, place, other, other_place)
   }
 
-  claim result or never_fit_together(old schedule, one, breaks, other, other_breaks)
+  claim result is not none or every place: Airing {
+    every other_place: Airing {
+      if breaks.has(place.item) and other_breaks.has(other_place.item) {
+        not fit_together(old schedule, one, place, other, other_place)
+      }
+    }
+  }
 
-  if earliest_place(schedule, one, breaks) is none { return false }
+  if earliest_place(schedule, one, breaks) is none { return none }
 
   proof either_airs_first(schedule, one, other)
-  place_in_turn(edit schedule, one, breaks, other, other_breaks)
-    or place_in_turn(edit schedule, other, other_breaks, one, breaks)
+  proof either_airs_first(schedule, other, one)
+  if pair_in_order(edit schedule, one, breaks, other, other_breaks) is some(pair) { return pair }
+  (other_place, place) = try pair_in_order(edit schedule, other, other_breaks, one, breaks)
+  (place, other_place)
 }
 
-// Places two commercials, and always succeeds if `first` can air before `second`. Starting earlier
+// Finds places for both, and always succeeds if `first` can air before `second`. Starting earlier
 // can only hurt `second` by using up its program's limit, so there are just two places to try: the
 // earliest of all, and the earliest in any other program.
-fn place_in_turn(
+fn pair_in_order(
   edit schedule: Schedule,
   first: Size,
   breaks: [Size],
   second: Size,
   second_breaks: [Size],
-) -> Bool {
+) -> (Airing, Airing)? {
   proved require are_items(schedule, breaks) and are_items(schedule, second_breaks)
   proved require are_waiting(schedule, first, second)
   claim never panics
-  claim schedule.has_timing_of(old schedule)
-  claim if result {
-    places_two(old schedule.airings, schedule.airings, first, breaks, second, second_breaks)
-  } else {
-    schedule.airings == old schedule.airings
+  claim schedule.has_timing_of(old schedule) and schedule.airings == old schedule.airings
+  claim if result is some((place, second_place)) {
+    breaks.has(place.item)
+      and second_breaks.has(second_place.item)
+      and fit_together(old schedule, first, place, second, second_place)
   }
 
-  claim result or every place: Airing {
+  claim result is not none or every place: Airing {
     every second_place: Airing {
       if breaks.has(place.item)
           and second_breaks.has(second_place.item)
@@ -85,46 +73,48 @@ fn place_in_turn(
     }
   }
 
-  earliest = earliest_place(schedule, first, breaks) else return false
+  earliest = try earliest_place(schedule, first, breaks)
   proof earlier_is_no_worse(schedule, first, earliest, second)
-  if place_pair(edit schedule, first, earliest, second, second_breaks) { return true }
+  if complete_pair(edit schedule, first, earliest, second, second_breaks) is some(pair) {
+    return pair
+  }
 
   items = schedule.evening.running_order
-  program = items[earliest.item].program() else return false
+  program = try items[earliest.item].program()
   elsewhere = breaks.filter(item => item > earliest.item and items[item].program() != program)
-  next = earliest_place(schedule, first, elsewhere) else return false
+  next = try earliest_place(schedule, first, elsewhere)
   proof earlier_is_no_worse(old schedule, first, next, second)
-  place_pair(edit schedule, first, next, second, second_breaks)
+  complete_pair(edit schedule, first, next, second, second_breaks)
 }
 
-// Gives `first` a place that it qualifies for, unless that leaves none for `second`.
-fn place_pair(
+// Pairs a place that `first` qualifies for with the earliest that it leaves for `second`.
+fn complete_pair(
   edit schedule: Schedule,
   first: Size,
   place: Airing,
   second: Size,
   second_breaks: [Size],
-) -> Bool {
+) -> (Airing, Airing)? {
   proved require schedule.fits(first, place) and are_items(schedule, second_breaks)
   proved require are_waiting(schedule, first, second)
   claim never panics
-  claim schedule.has_timing_of(old schedule)
-  claim if result {
-    places_two(old schedule.airings, schedule.airings, first, [place.item], second, second_breaks)
-  } else {
-    schedule.airings == old schedule.airings
+  claim schedule.has_timing_of(old schedule) and schedule.airings == old schedule.airings
+  claim if result is some((given, second_place)) {
+    given == place
+      and second_breaks.has(second_place.item)
+      and fit_together(old schedule, first, place, second, second_place)
   }
 
-  claim result or every second_place: Airing {
+  claim result is not none or every second_place: Airing {
     if second_breaks.has(second_place.item) {
       not fit_together(old schedule, first, place, second, second_place)
     }
   }
 
   schedule.add(first, place)
-  if place_earliest(edit schedule, second, second_breaks) { return true }
+  earliest = earliest_place(schedule, second, second_breaks)
   schedule.remove(first)
-  false
+  (place, try earliest)
 }
 
 spec fn are_waiting(schedule: Schedule, one: Size, other: Size) -> Bool {
@@ -144,39 +134,4 @@ spec fn fit_together(
   rules.fit_together(
     schedule.evening, schedule.slots, schedule.airings, one, place, other, other_place,
   )
-}
-
-// Two commercials that had no place are now in their breaks, and nothing else has changed.
-spec fn places_two(
-  before: [Airing?],
-  after: [Airing?],
-  one: Size,
-  breaks: [Size],
-  other: Size,
-  other_breaks: [Size],
-) -> Bool {
-  after.size == before.size
-    and one < before.size
-    and other < before.size
-    and before[one] is none
-    and before[other] is none
-    and (after[one] is some(airing) and breaks.has(airing.item))
-    and (after[other] is some(second) and other_breaks.has(second.item))
-    and every at in 0..before.size { at == one or at == other or after[at] == before[at] }
-}
-
-pub spec fn never_fit_together(
-  schedule: Schedule,
-  one: Size,
-  breaks: [Size],
-  other: Size,
-  other_breaks: [Size],
-) -> Bool {
-  every place: Airing {
-    every other_place: Airing {
-      if breaks.has(place.item) and other_breaks.has(other_place.item) {
-        not fit_together(schedule, one, place, other, other_place)
-      }
-    }
-  }
 }

@@ -1,6 +1,6 @@
 // Seeks a swap for each commercial that has no free place. In a swap, one other commercial gives
 // way, and both end up with places.
-part proofs/skips
+part shortcuts, proofs/skips
 
 import ../clock { Span, hour_count }
 import ../evening { Commercial }
@@ -10,7 +10,7 @@ import ../schedule { Schedule }
 import ./choosing {
   are_all_choices, are_choices, are_items, choose_place, hardest_first, has_chosen,
 }
-import ./pairs { can_place_both, never_fit_together, place_both }
+import ./pairs { find_pair }
 import ./proofs/counts { saves_one, savings_add_up }
 
 // Tries to make room for each commercial that has no place, and returns true if it placed any.
@@ -111,162 +111,83 @@ fn make_room(
   }
 
   // Those that are moved anyway are asked first, since that disturbs nobody else.
+  other = first_to_give_way(edit schedule, commercial, hopeful, homes, choices, is_home: false)
+    else first_to_give_way(edit schedule, commercial, hopeful, homes, choices, is_home: true)
+    else return false
+
+  give_way(edit schedule, other, commercial, choices)
+  proof saves_one(homes, old schedule.airings, schedule.airings, commercial, other)
+  true
+}
+
+// Returns the first that could give way to the commercial, of those that are in their homes, or of
+// those that aren't. It leaves the schedule as it was.
+fn first_to_give_way(
+  edit schedule: Schedule,
+  commercial: Size,
+  hopeful: [Size],
+  homes: [Airing?],
+  choices: [List<Size>],
+  is_home: Bool,
+) -> Size? {
+  proved require are_all_choices(schedule.evening, schedule.slots, schedule.late_item, choices)
+  proved require needs_swap(schedule, commercial) and has_every_swap(schedule, commercial, hopeful)
+  proved require homes.size == schedule.airings.size
+  claim never panics
+  claim schedule.has_timing_of(old schedule) and schedule.airings == old schedule.airings
+  claim if result is some(other) {
+    other < homes.size
+      and (schedule.airings[other] == homes[other]) == is_home
+      and not cannot_give_way(old schedule, other, commercial)
+  } else {
+    every at, home in homes {
+      (schedule.airings[at] == home) != is_home or cannot_give_way(old schedule, at, commercial)
+    }
+  }
+
   for other, home in homes {
     invariant schedule.has_timing_of(old schedule) and schedule.airings == old schedule.airings
     invariant every at in 0..other {
-      schedule.airings[at] == homes[at] or cannot_give_way(old schedule, at, commercial)
+      (schedule.airings[at] == homes[at]) != is_home
+        or cannot_give_way(old schedule, at, commercial)
     }
 
-    if schedule.airings[other] == home { continue }
-    if give_way(edit schedule, other, commercial, hopeful, choices) {
-      proof saves_one(homes, old schedule.airings, schedule.airings, commercial, other)
-      return true
-    }
+    if (schedule.airings[other] == home) != is_home { continue }
+    if can_give_way(edit schedule, other, commercial, hopeful, choices) { return other }
   }
 
-  for other, home in homes {
-    invariant schedule.has_timing_of(old schedule) and schedule.airings == old schedule.airings
-    invariant every at in 0..other { cannot_give_way(old schedule, at, commercial) }
-
-    if schedule.airings[other] != home { continue }
-    if give_way(edit schedule, other, commercial, hopeful, choices) {
-      proof saves_one(homes, old schedule.airings, schedule.airings, commercial, other)
-      return true
-    }
-  }
-
-  false
+  none
 }
 
-// Moves `other` so that the commercial has a place, or else returns false and changes nothing.
-fn give_way(
-  edit schedule: Schedule,
-  other: Size,
-  commercial: Size,
-  hopeful: [Size],
-  choices: [List<Size>],
-) -> Bool {
-  spec late_item = (old schedule).late_item
-  proved require are_all_choices(schedule.evening, schedule.slots, late_item, choices)
-  proved require max(other, commercial) < schedule.airings.size
-    and schedule.airings[commercial] is none
-  proved require rules.qualifies_nowhere(
-    schedule.evening, schedule.slots, schedule.airings, commercial, late_item,
-  )
-  proved require has_every_swap(schedule, commercial, hopeful)
+// The swap itself. The two choose among all their breaks, so no shortcut can affect their places.
+fn give_way(edit schedule: Schedule, other: Size, commercial: Size, choices: [List<Size>]) {
+  proved require are_all_choices(schedule.evening, schedule.slots, schedule.late_item, choices)
+  proved require commercial < schedule.airings.size and schedule.airings[commercial] is none
+  proved require not cannot_give_way(schedule, other, commercial)
   claim never panics
   claim schedule.has_timing_of(old schedule)
-  claim rules.only_moves_ahead(old schedule.airings, schedule.airings, late_item)
-  claim if result {
-    (old schedule.airings)[other] is not none
-      and schedule.airings[other] is not none
-      and schedule.airings[commercial] is not none
-      and every at in 0..schedule.airings.size {
-        at == other or at == commercial or schedule.airings[at] == (old schedule.airings)[at]
-      }
-  } else {
-    schedule.airings == old schedule.airings and cannot_give_way(old schedule, other, commercial)
+  claim rules.only_moves_ahead(old schedule.airings, schedule.airings, schedule.late_item)
+  claim (old schedule.airings)[other] is not none
+    and schedule.airings[other] is not none
+    and schedule.airings[commercial] is not none
+  claim every at in 0..schedule.airings.size {
+    at == other or at == commercial or schedule.airings[at] == (old schedule.airings)[at]
   }
-
-  airing = schedule.airings[other] else return false
-  if airing.item < schedule.late_item { return false }
-
-  proof swap_is_worth_trying(schedule, other, commercial, hopeful)
-  worth_trying = hopeful.filter(item => gains_room(schedule, item, airing))
-  if worth_trying.is_empty() { return false }
 
   schedule.remove(other)
-  prove if never_fit_together(schedule, commercial, worth_trying, other, choices[other]) {
-    cannot_give_way(old schedule, other, commercial)
-  }
-
-  if can_place_both(edit schedule, commercial, worth_trying, other, choices[other]) {
-    // They choose among all the breaks, so that their places don't depend on which are stuck.
-    freed = choices[commercial].filter(item => gains_room(schedule, item, airing))
-    prove every place: Airing {
-      if place.item > late_item and schedule.fits(commercial, place) { freed.has(place.item) }
-    } by {
-      removal_is_local(old schedule, other, airing, commercial, place)
-      prove choices[commercial].has(place.item)
-      prove gains_room(schedule, place.item, airing)
-    }
-
-    if place_both(edit schedule, commercial, freed, other, choices[other]) { return true }
-  }
-
-  schedule.add(other, airing)
-  false
+  pair = find_pair(edit schedule, commercial, choices[commercial], other, choices[other])
+  (place, other_place) = pair else panic("the other can give way")
+  schedule.add(commercial, place)
+  schedule.add(other, other_place)
 }
 
-// The breaks in which a swap might place the commercial.
-fn hopeful_breaks(
-  schedule: Schedule,
-  commercial: Size,
-  breaks: [Size],
-  stuck: [Size],
-) -> List<Size> {
-  proved require are_choices(
-    schedule.evening, schedule.slots, commercial, schedule.late_item, breaks,
-  )
-  proved require commercial < schedule.airings.size and schedule.airings[commercial] is none
-  proved require are_stuck(schedule, stuck)
-  claim never panics
-  claim has_every_swap(schedule, commercial, result)
-
-  var hopeful = List<Size>()
-  for done, item in breaks {
-    invariant are_items(schedule, hopeful)
-      and every each in hopeful { done == breaks.size or each < breaks[done] }
-    invariant every at in 0..done {
-      hopeful.has(breaks[at]) or has_no_swap_in(schedule, commercial, breaks[at])
-    }
-
-    if not is_hopeless(schedule, commercial, item, stuck) { hopeful.push(item) }
-  }
-
-  hopeful
-}
-
-// No swap can put the commercial in a break where a stuck one is as easy to place. That spares a
-// sold-out log from trying every swap for each commercial that it owes.
-fn is_hopeless(schedule: Schedule, commercial: Size, item: Size, stuck: [Size]) -> Bool {
-  proved require commercial < schedule.airings.size and schedule.airings[commercial] is none
-  proved require schedule.late_item < item < schedule.slots.size and are_stuck(schedule, stuck)
-  claim never panics
-  claim if result { has_no_swap_in(schedule, commercial, item) }
-
-  // The latest to get stuck are the most like it, so the search starts with them.
-  commercials = schedule.evening.commercials
-  for _, earlier in reverse stuck {
-    if is_as_easy(commercials[earlier], commercials[commercial], schedule.slots[item]) {
-      prove every other in 0..schedule.airings.size {
-        if schedule.airings[other] is some(airing) and airing.item > schedule.late_item {
-          never_swap_in(schedule, commercial, item, other)
-        }
-      } by {
-        harder_is_stuck_too(schedule, earlier, commercial, item, other)
-      }
-
-      return true
-    }
-  }
-
-  false
-}
-
-// Wherever `other` could start in this slot, so could `one`.
-fn is_as_easy(one: Commercial, other: Commercial, slot: Span) -> Bool {
-  one.length.seconds <= other.length.seconds
-    and one.window.from.seconds <= max(other.window.from.seconds, slot.start)
-    and one.window.to.seconds >= min(other.window.to.seconds, slot.end)
-}
-
-// Taking a commercial off the air only helps the breaks that share one of its hours or its program.
-fn gains_room(schedule: Schedule, item: Size, removed: Airing) -> Bool {
-  slot = schedule.slots[item]
-  items = schedule.evening.running_order
-  (slot.first_hour() < removed.span.end_hour() and removed.span.first_hour() < slot.end_hour())
-    or (items[item].program() is some(program) and items[removed.item].program() == program)
+// The commercial has no place, and none is free for it.
+spec fn needs_swap(schedule: Schedule, commercial: Size) -> Bool {
+  commercial < schedule.airings.size
+    and schedule.airings[commercial] is none
+    and rules.qualifies_nowhere(
+      schedule.evening, schedule.slots, schedule.airings, commercial, schedule.late_item,
+    )
 }
 
 // Nothing more can be done for any commercial that has no place.
@@ -302,13 +223,6 @@ spec fn cannot_give_way(schedule: Schedule, other: Int, commercial: Int) -> Bool
     rules.never_both(
       schedule.evening, schedule.slots, without, commercial, other, schedule.late_item,
     )
-  }
-}
-
-// Any swap that saves the commercial puts it in one of these breaks.
-spec fn has_every_swap(schedule: Schedule, commercial: Int, breaks: [Size]) -> Bool {
-  are_items(schedule, breaks) and every item in schedule.late_item + 1..schedule.slots.size {
-    breaks.has(item) or has_no_swap_in(schedule, commercial, item)
   }
 }
 
