@@ -275,8 +275,29 @@ pub spec fn fit_together(
     and fits(evening, slots, airings.with_item_at(one, place), other, other_place)
 }
 
-// Taking one other commercial off the air never leaves places for both, in breaks after
-// `late_item`.
+// These places make a swap: `other` is still to air, and once it's taken off, the commercial and it
+// fit together in them. Both are in breaks after `late_item`.
+pub spec fn is_swap(
+  evening: Evening,
+  slots: [Span],
+  airings: [Airing?],
+  late_item: Int,
+  commercial: Int,
+  place: Airing,
+  other: Int,
+  other_place: Airing,
+) -> Bool {
+  if not 0 <= other < airings.size { return false }
+
+  airing = airings[other] else return false
+  without = airings.with_item_at(other, none)
+  airing.item > late_item
+    and place.item > late_item
+    and other_place.item > late_item
+    and fit_together(evening, slots, without, commercial, place, other, other_place)
+}
+
+// There's no swap for the commercial, with any other and in any places.
 pub spec fn no_swap_saves(
   evening: Evening,
   slots: [Span],
@@ -285,24 +306,9 @@ pub spec fn no_swap_saves(
   late_item: Int,
 ) -> Bool {
   every other in 0..airings.size {
-    if airings[other] is some(airing) and airing.item > late_item {
-      never_both(evening, slots, airings.with_item_at(other, none), commercial, other, late_item)
-    }
-  }
-}
-
-pub spec fn never_both(
-  evening: Evening,
-  slots: [Span],
-  airings: [Airing?],
-  one: Int,
-  other: Int,
-  late_item: Int,
-) -> Bool {
-  every place: Airing {
-    every other_place: Airing {
-      if place.item > late_item and other_place.item > late_item {
-        not fit_together(evening, slots, airings, one, place, other, other_place)
+    every place: Airing {
+      every other_place: Airing {
+        not is_swap(evening, slots, airings, late_item, commercial, place, other, other_place)
       }
     }
   }

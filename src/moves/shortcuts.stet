@@ -21,7 +21,7 @@ fn hopeful_breaks(
     invariant are_items(schedule, hopeful)
       and every each in hopeful { done == breaks.size or each < breaks[done] }
     invariant every at in 0..done {
-      hopeful.has(breaks[at]) or has_no_swap_in(schedule, commercial, breaks[at])
+      hopeful.has(breaks[at]) or no_swap_into(schedule, commercial, breaks[at])
     }
 
     if not is_hopeless(schedule, commercial, item, stuck) { hopeful.push(item) }
@@ -36,20 +36,13 @@ fn is_hopeless(schedule: Schedule, commercial: Size, item: Size, stuck: [Size]) 
   proved require commercial < schedule.airings.size and schedule.airings[commercial] is none
   proved require schedule.late_item < item < schedule.slots.size and are_stuck(schedule, stuck)
   claim never panics
-  claim if result { has_no_swap_in(schedule, commercial, item) }
+  claim if result { no_swap_into(schedule, commercial, item) }
 
   // The latest to get stuck are the most like it, so the search starts with them.
   commercials = schedule.evening.commercials
   for _, earlier in reverse stuck {
     if is_as_easy(commercials[earlier], commercials[commercial], schedule.slots[item]) {
-      prove every other in 0..schedule.airings.size {
-        if schedule.airings[other] is some(airing) and airing.item > schedule.late_item {
-          never_swap_in(schedule, commercial, item, other)
-        }
-      } by {
-        harder_is_stuck_too(schedule, earlier, commercial, item, other)
-      }
-
+      proof harder_is_stuck_too(schedule, earlier, commercial, item)
       return true
     }
   }
@@ -77,7 +70,7 @@ fn can_give_way(
   proved require other < schedule.airings.size
   claim never panics
   claim schedule.has_timing_of(old schedule) and schedule.airings == old schedule.airings
-  claim result == not cannot_give_way(old schedule, other, commercial)
+  claim result == not no_swap_with(old schedule, commercial, other)
 
   airing = schedule.airings[other] else return false
   if airing.item <= schedule.late_item { return false }
@@ -105,6 +98,6 @@ spec fn has_every_swap(schedule: Schedule, commercial: Int, breaks: [Size]) -> B
   are_items(schedule, breaks)
     and (every item in breaks { item > schedule.late_item })
     and every item in schedule.late_item + 1..schedule.slots.size {
-      breaks.has(item) or has_no_swap_in(schedule, commercial, item)
+      breaks.has(item) or no_swap_into(schedule, commercial, item)
     }
 }

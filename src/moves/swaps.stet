@@ -83,7 +83,7 @@ fn make_room(
     if home is not none and (old schedule.airings)[at] == home and schedule.airings[at] != home {
       every other in 0..homes.size {
         (old schedule.airings)[other] == homes[other]
-          or cannot_give_way(old schedule, other, commercial)
+          or no_swap_with(old schedule, commercial, other)
       }
     }
   }
@@ -103,7 +103,7 @@ fn make_room(
 
   hopeful = hopeful_breaks(schedule, commercial, choices[commercial], stuck)
   if hopeful.is_empty() {
-    prove every other in 0..homes.size { cannot_give_way(schedule, other, commercial) } by {
+    prove every other in 0..homes.size { no_swap_with(schedule, commercial, other) } by {
       swap_is_worth_trying(schedule, other, commercial, hopeful)
     }
 
@@ -138,18 +138,17 @@ fn first_to_give_way(
   claim if result is some(other) {
     other < homes.size
       and (schedule.airings[other] == homes[other]) == is_home
-      and not cannot_give_way(old schedule, other, commercial)
+      and not no_swap_with(old schedule, commercial, other)
   } else {
     every at, home in homes {
-      (schedule.airings[at] == home) != is_home or cannot_give_way(old schedule, at, commercial)
+      (schedule.airings[at] == home) != is_home or no_swap_with(old schedule, commercial, at)
     }
   }
 
   for other, home in homes {
     invariant schedule.has_timing_of(old schedule) and schedule.airings == old schedule.airings
     invariant every at in 0..other {
-      (schedule.airings[at] == homes[at]) != is_home
-        or cannot_give_way(old schedule, at, commercial)
+      (schedule.airings[at] == homes[at]) != is_home or no_swap_with(old schedule, commercial, at)
     }
 
     if (schedule.airings[other] == home) != is_home { continue }
@@ -163,7 +162,7 @@ fn first_to_give_way(
 fn give_way(edit schedule: Schedule, other: Size, commercial: Size, choices: [List<Size>]) {
   proved require are_all_choices(schedule.evening, schedule.slots, schedule.late_item, choices)
   proved require commercial < schedule.airings.size and schedule.airings[commercial] is none
-  proved require not cannot_give_way(schedule, other, commercial)
+  proved require not no_swap_with(schedule, commercial, other)
   claim never panics
   claim schedule.has_timing_of(old schedule)
   claim rules.only_moves_ahead(old schedule.airings, schedule.airings, schedule.late_item)
@@ -214,37 +213,32 @@ spec fn are_stuck(schedule: Schedule, commercials: [Size]) -> Bool {
   }
 }
 
-// Moving `other` never leaves a place for the commercial.
-spec fn cannot_give_way(schedule: Schedule, other: Int, commercial: Int) -> Bool {
-  if 0 <= other < schedule.airings.size
-      and schedule.airings[other] is some(airing)
-      and airing.item > schedule.late_item {
-    without = schedule.airings.with_item_at(other, none)
-    rules.never_both(
-      schedule.evening, schedule.slots, without, commercial, other, schedule.late_item,
-    )
-  }
+spec fn is_swap(
+  schedule: Schedule,
+  commercial: Int,
+  place: Airing,
+  other: Int,
+  other_place: Airing,
+) -> Bool {
+  rules.is_swap(
+    schedule.evening, schedule.slots, schedule.airings, schedule.late_item, commercial, place,
+    other, other_place,
+  )
 }
 
-// Moving one other commercial never leaves a place for this one in the break at `item`.
-spec fn has_no_swap_in(schedule: Schedule, commercial: Int, item: Int) -> Bool {
-  every other in 0..schedule.airings.size {
-    if schedule.airings[other] is some(airing) and airing.item > schedule.late_item {
-      never_swap_in(schedule, commercial, item, other)
-    }
-  }
-}
-
-spec fn never_swap_in(schedule: Schedule, commercial: Int, item: Int, other: Int) -> Bool {
-  if not 0 <= other < schedule.airings.size { return true }
-
-  without = schedule.airings.with_item_at(other, none)
+// The commercial has no swap with this other one, in any breaks.
+spec fn no_swap_with(schedule: Schedule, commercial: Int, other: Int) -> Bool {
   every place: Airing {
-    every other_place: Airing {
-      if place.item == item and other_place.item > schedule.late_item {
-        not rules.fit_together(
-          schedule.evening, schedule.slots, without, commercial, place, other, other_place,
-        )
+    every other_place: Airing { not is_swap(schedule, commercial, place, other, other_place) }
+  }
+}
+
+// It has no swap that puts it into the break at `item`, with any other.
+spec fn no_swap_into(schedule: Schedule, commercial: Int, item: Int) -> Bool {
+  every other in 0..schedule.airings.size {
+    every place: Airing {
+      every other_place: Airing {
+        if place.item == item { not is_swap(schedule, commercial, place, other, other_place) }
       }
     }
   }

@@ -34,20 +34,14 @@ proof fn removal_is_local(
 
 // A swap with `other` puts the commercial in a hopeful break that `gains_room` picks.
 proof fn swap_is_worth_trying(schedule: Schedule, other: Size, commercial: Size, hopeful: [Size]) {
-  spec evening = schedule.evening
-  spec slots = schedule.slots
-  spec late_item = schedule.late_item
-
-  require other < schedule.airings.size, has_every_swap(schedule, commercial, hopeful)
-  require rules.qualifies_nowhere(evening, slots, schedule.airings, commercial, late_item)
-
-  spec without = schedule.airings.with_item_at(other, none)
+  require other < schedule.airings.size, needs_swap(schedule, commercial)
+  require has_every_swap(schedule, commercial, hopeful)
   claim every place: Airing {
     every other_place: Airing {
-      if schedule.airings[other] is some(airing)
-          and min(airing.item, min(place.item, other_place.item)) > late_item
-          and rules.fit_together(evening, slots, without, commercial, place, other, other_place) {
-        hopeful.has(place.item) and gains_room(schedule, place.item, airing)
+      if is_swap(schedule, commercial, place, other, other_place) {
+        hopeful.has(place.item)
+          and schedule.airings[other] is some(airing)
+          and gains_room(schedule, place.item, airing)
       }
     }
   } by {
@@ -57,39 +51,28 @@ proof fn swap_is_worth_trying(schedule: Schedule, other: Size, commercial: Size,
   }
 }
 
-// Any swap with `other` that put `harder` in this break would have done for `stuck`, starting at
-// the same second.
-proof fn harder_is_stuck_too(
-  schedule: Schedule,
-  stuck: Size,
-  harder: Size,
-  item: Size,
-  other: Size,
-) {
-  spec evening = schedule.evening
-  spec slots = schedule.slots
+// Any swap that put `harder` into this break would have done for `stuck`, starting at the same
+// second.
+proof fn harder_is_stuck_too(schedule: Schedule, stuck: Size, harder: Size, item: Size) {
+  spec commercials = schedule.evening.commercials
 
-  require max(stuck, max(harder, other)) < schedule.airings.size
+  require max(stuck, harder) < schedule.airings.size, item < schedule.slots.size
   require schedule.airings[stuck] is none, schedule.airings[harder] is none
-  require schedule.late_item < item < slots.size
-  require is_as_easy(evening.commercials[stuck], evening.commercials[harder], slots[item])
+  require is_as_easy(commercials[stuck], commercials[harder], schedule.slots[item])
 
-  spec without = schedule.airings.with_item_at(other, none)
-  claim if rules.never_both(evening, slots, without, stuck, other, schedule.late_item) {
-    never_swap_in(schedule, harder, item, other)
-  }
+  claim if is_stuck(schedule, stuck) { no_swap_into(schedule, harder, item) }
 
-  prove every place: Airing {
-    every other_place: Airing {
-      if place.item == item
-          and other_place.item > schedule.late_item
-          and rules.fit_together(evening, slots, without, harder, place, other, other_place) {
-        not rules.never_both(evening, slots, without, stuck, other, schedule.late_item)
+  prove every other in 0..schedule.airings.size {
+    every place: Airing {
+      every other_place: Airing {
+        if place.item == item and is_swap(schedule, harder, place, other, other_place) {
+          not is_stuck(schedule, stuck)
+        }
       }
     }
   } by {
-    end = place.span.start + evening.commercials[stuck].length.seconds
+    end = place.span.start + commercials[stuck].length.seconds
     shorter = Airing { item, span: Span { ..place.span, end } }
-    prove rules.fit_together(evening, slots, without, stuck, shorter, other, other_place)
+    prove is_swap(schedule, stuck, shorter, other, other_place)
   }
 }
