@@ -14,8 +14,6 @@ import ./src/recount as recounting
 import ./src/report as reporting
 import ./src/totals
 
-pub type Lineup = lineup.Lineup
-
 // Says what becomes of every item and every commercial. Its claims are in src/recount.stet.
 pub fn recount(evening: Evening, overrun: Overrun) -> Recount fails Problem {
   recounting.recount(evening, overrun)
@@ -54,7 +52,8 @@ pub type Commercial = supplied.Commercial
 pub type Window = supplied.Window
 pub type Limits = supplied.Limits
 pub type ClockHour = supplied.ClockHour
-pub type HourOfDay = supplied.HourOfDay
+pub type LogHour = supplied.LogHour
+pub type HourOfDay = LogHour  // Its old name, which callers may still import.
 pub type Overrun = recounting.Overrun
 
 // What it gets back.
@@ -68,3 +67,6 @@ pub type Airing = places.Airing
 pub type Total = totals.Total
 pub type Stages = totals.Stages
 pub type Problem = problem.Problem
+
+// This is exported only because `Night` exposes it, in a field that's there for the claims.
+pub type Lineup = lineup.Lineup

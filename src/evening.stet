@@ -73,11 +73,11 @@ pub fn Limits.for_hour(self, hour: Size) -> Seconds {
   (@hours.get(ClockHour { hour: hour % 24 }) else @per_hour).seconds
 }
 
-// A station's day goes on past midnight, so this is counted as a Time's hour is.
-pub type HourOfDay = Int where 0 <= it < hour_count
+// A station's log goes on past midnight, so this is counted as a Time's hour is, up to 99.
+pub type LogHour = Int where 0 <= it < hour_count
 
 // It has just one spelling, so that a file can't give the same hour two limits.
-pub data ClockHour { hour: HourOfDay }
+pub data ClockHour { hour: LogHour }
 
 ClockHour is Shown {
   fn text(self) -> Text { "{@hour.zero_pad(2)}:00" }
@@ -89,7 +89,7 @@ pub ClockHour is FromText {
   fn read(text: Str) -> ClockHour? {
     digits = try text.strip_suffix(":00")
     if digits.size != 2 { return none }
-    ClockHour { hour: try HourOfDay.of(try digits.parse_digits(10)) }
+    ClockHour { hour: try LogHour.of(try digits.parse_digits(10)) }
   }
 }
 

@@ -157,7 +157,7 @@ fn first_fault(schedule: Schedule, commercial: Size, item: Size, start: Int) -> 
 }
 
 // Those of the airings that the lineup has before the commercial.
-pub spec fn ahead_of(lineup: Lineup, airings: [Airing?], commercial: Int) -> [Airing?] {
+spec fn ahead_of(lineup: Lineup, airings: [Airing?], commercial: Int) -> [Airing?] {
   claim result.size == airings.size
   claim every at in 0..airings.size {
     result[at] == if is_ahead(lineup, at, commercial) { airings[at] } else { none }
@@ -207,7 +207,7 @@ pub spec fn is_reason_for(
   rules.is_first_fault(evening, slots, ahead_of(lineup, standing, at), at, was.item, start, reason)
 }
 
-pub spec fn is_recorded(
+spec fn is_recorded(
   evening: Evening,
   lineup: Lineup,
   slots: [Span],

@@ -144,7 +144,7 @@ pub spec fn is_booking_of(evening: Evening, slots: [Span], at: Int, airing: Airi
 }
 
 // In each break, a booking ends before the next one that's listed starts.
-pub spec fn are_in_listed_order(bookings: [Airing]) -> Bool {
+spec fn are_in_listed_order(bookings: [Airing]) -> Bool {
   every later in 0..bookings.size {
     every earlier in 0..later {
       bookings[earlier].item != bookings[later].item

@@ -368,7 +368,7 @@ pub spec fn is_earliest(
     }
 }
 
-pub spec fn have_same_advertiser(evening: Evening, one: Int, other: Int) -> Bool {
+spec fn have_same_advertiser(evening: Evening, one: Int, other: Int) -> Bool {
   0 <= one < evening.commercials.size
     and 0 <= other < evening.commercials.size
     and evening.commercials[one].advertiser == evening.commercials[other].advertiser

@@ -63,7 +63,7 @@ pub spec fn Schedule.fits(self, commercial: Int, place: Airing) -> Bool {
 
 // The place is before the overrun, and the commercial keeps every rule there but perhaps its
 // window.
-pub spec fn Schedule.could_have_aired(self, commercial: Int, place: Airing) -> Bool {
+spec fn Schedule.could_have_aired(self, commercial: Int, place: Airing) -> Bool {
   if not 0 <= commercial < @airings.size { return false }
 
   after = @airings.with_item_at(commercial, place)
