@@ -4,15 +4,32 @@ import ./clock { Length, Time }
 import ./evening { Break, ClockHour, Commercial, Evening, Join, Limits, Segment, Window }
 import ./recount { Overrun }
 
-// The segment at `late_item` runs `extra` seconds long.
-pub data Drawn { evening: Evening, late_item: Int, extra: Int }
+// An evening and its overruns, which are in running order.
+pub data Drawn { evening: Evening, turns: List<Turn> }
 
-pub fn Drawn.overrun(self) -> Overrun {
-  Overrun { segment: @evening.running_order[@late_item].id(), extra: Length { seconds: @extra } }
+// The segment at `late_item` runs `extra` seconds long.
+pub data Turn { late_item: Int, extra: Int }
+
+pub fn Drawn.overruns(self) -> List<Overrun> {
+  @turns.map(turn => Overrun {
+    segment: @evening.running_order[turn.late_item].id(),
+    extra: Length { seconds: turn.extra },
+  })
+}
+
+// The night as it was when only this many segments had run long.
+pub fn Drawn.first_turns(self, count: Size) -> Drawn {
+  Drawn { ..self, turns: copy @turns[..count] }
 }
 
 pub type Kind = varied | crowded | under_way | few_advertisers | later_day
 
+// This many ways to draw, shared evenly among the kinds. They're the same in every run.
+pub fn kinds_and_seeds(count: Size) -> List<(Kind, u64)> {
+  List.filled_by(count, at => (Kind.all[at % Kind.all.size], u64(at / Kind.all.size)))
+}
+
+// An evening with one overrun.
 pub fn draw(kind: Kind, seed: u64) -> Drawn {
   var rng = random.new(seed)
   match kind {
@@ -64,7 +81,8 @@ fn varied(edit rng: random.Rng) -> Drawn {
   }
 
   rng.shuffle(edit evening.commercials)
-  Drawn { evening, late_item, extra: rng.below([10, 60, 60, 4000][rng.below(4)]) }
+  extra = rng.below([10, 60, 60, 4000][rng.below(4)])
+  Drawn { evening, turns: [Turn { late_item, extra }] }
 }
 
 // Most windows hold the whole break as it's planned, and some have little to spare.
@@ -140,20 +158,20 @@ fn crowded(edit rng: random.Rng) -> Drawn {
   }
 
   rng.shuffle(edit evening.commercials)
-  Drawn { evening, late_item: 0, extra: rng.below(8) }
+  Drawn { evening, turns: [Turn { late_item: 0, extra: rng.below(8) }] }
 }
 
 // A crowded evening whose overrun comes later, so some of those wrong bookings have already aired.
 fn under_way(edit rng: random.Rng) -> Drawn {
-  Drawn { evening, extra, .. } = crowded(edit rng)
-  var later = evening
-  late_item = 2 + rng.below(evening.running_order.size - 1)
-  later.running_order.insert(late_item, :segment(Segment {
+  var drawn = crowded(edit rng)
+  late_item = 2 + rng.below(drawn.evening.running_order.size - 1)
+  drawn.turns[0].late_item = late_item
+  drawn.evening.running_order.insert(late_item, :segment(Segment {
     id: "live",
     length: Length { seconds: 0 },
   }))
 
-  Drawn { evening: later, late_item, extra }
+  drawn
 }
 
 // An evening that's sold to three advertisers, so a displaced commercial finds its own in some
@@ -194,7 +212,7 @@ fn later_day(edit rng: random.Rng) -> Drawn {
 
 // One evening with several overruns, in running order. It's a drawn one with a few live segments
 // added, which are planned to take no time. Any of its segments may run long.
-pub fn draw_night(kind: Kind, seed: u64) -> List<Drawn> {
+pub fn draw_night(kind: Kind, seed: u64) -> Drawn {
   drawn = draw(kind, seed)
   var rng = random.new(~seed), evening = drawn.evening
   for live in 0..1 + rng.below(3) {
@@ -202,14 +220,14 @@ pub fn draw_night(kind: Kind, seed: u64) -> List<Drawn> {
     evening.running_order.insert(1 + rng.below(evening.running_order.size), :segment(segment))
   }
 
-  var turns = List<Drawn>()
+  var turns = List<Turn>()
   for late_item, item in evening.running_order {
-    if item.id() == drawn.overrun().segment {
-      turns.push(Drawn { evening, late_item, extra: drawn.extra })
+    if item.id() == drawn.overruns()[0].segment {
+      turns.push(Turn { late_item, extra: drawn.turns[0].extra })
     } else if item is :segment(_) and rng.below(4) > 0 {
-      turns.push(Drawn { evening, late_item, extra: rng.below([4, 10, 30, 4000][rng.below(4)]) })
+      turns.push(Turn { late_item, extra: rng.below([4, 10, 30, 4000][rng.below(4)]) })
     }
   }
 
-  turns
+  Drawn { evening, turns }
 }

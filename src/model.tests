@@ -1,6 +1,6 @@
 // Checks recounts of random evenings against a slow model, which plays the evening one second at a
 // time. It's written from the spec and NOTES.md, and calls none of the library's logic.
-import ./drawn { Drawn, Kind, draw, draw_night }
+import ./drawn { Drawn, Kind, Turn, draw, draw_night, kinds_and_seeds }
 import ./evening { ClockHour, Commercial, Evening }
 import ./night { recount_night }
 import ./outcome { Outcome, Reason }
@@ -18,7 +18,7 @@ fn planned_seconds(evening: Evening, item: Int) -> Int {
   }
 }
 
-fn play(evening: Evening, turns: [Drawn]) -> List<Run> {
+fn play(evening: Evening, turns: [Turn]) -> List<Run> {
   items = evening.running_order
   var runs = List<Run>(), now: Int = evening.start.seconds, behind = 0
   for position, item in items {
@@ -318,10 +318,11 @@ fn run_of(outcome: Outcome) -> Run? {
 
 // Returns the recount once it has passed every check, or none if the evening is rightly refused.
 // `last` is the audited recount of all but the last overrun, if there's more than one.
-fn audited(turns: [Drawn], last: Recount? = none) -> Recount? {
-  Drawn { evening, late_item, .. } = turns[turns.size - 1]
+fn audited(drawn: Drawn, last: Recount? = none) -> Recount? {
+  Drawn { evening, turns } = drawn
+  late_item = turns[turns.size - 1].late_item
   slots = play(evening, turns)
-  overruns = turns.map(turn => turn.overrun())
+  overruns = drawn.overruns()
   original = bookings(evening, slots)
   booked = if last is some(earlier) {
     last_places(earlier, slots)
@@ -427,13 +428,13 @@ fn audited(turns: [Drawn], last: Recount? = none) -> Recount? {
   result
 }
 
-test "a recount agrees with the model" (kind: Kind, seed: u64) { _ = audited([draw(kind, seed)]) }
+test "a recount agrees with the model" (kind: Kind, seed: u64) { _ = audited(draw(kind, seed)) }
 
 test "evenings that agree with the model reach every kind of outcome" {
   set_time_limit(120s)
   var kinds = Set<Text>()
-  for seed in 0..10_000 {
-    result = audited([draw(Kind.all[seed % 5], u64(seed / 5))]) else {
+  for (kind, seed) in kinds_and_seeds(10_000) {
+    result = audited(draw(kind, seed)) else {
       kinds.add("refused")
       continue
     }
@@ -456,10 +457,10 @@ test "evenings that agree with the model reach every kind of outcome" {
 }
 
 // Audits the recount after each overrun, and returns them all, or none if the evening is refused.
-fn audited_in_turn(turns: [Drawn]) -> List<Recount> {
+fn audited_in_turn(drawn: Drawn) -> List<Recount> {
   var recounts = List<Recount>()
-  for done in 0..turns.size {
-    recounts.push(audited(turns[..done + 1], recounts.last()) else break)
+  for count in 1..=drawn.turns.size {
+    recounts.push(audited(drawn.first_turns(count), recounts.last()) else break)
   }
 
   recounts
@@ -480,8 +481,8 @@ table name_of(outcome: Outcome) -> Str {
 test "nights that agree with the model go from each kind of outcome to each that can follow it" {
   set_time_limit(120s)
   var steps = Set<Text>()
-  for seed in 0..10_000 {
-    recounts = audited_in_turn(draw_night(Kind.all[seed % 5], u64(seed / 5)))
+  for (kind, seed) in kinds_and_seeds(10_000) {
+    recounts = audited_in_turn(draw_night(kind, seed))
     for turn in 1..recounts.size {
       for at, outcome in recounts[turn].outcomes {
         steps.add("{name_of(recounts[turn - 1].outcomes[at])} to {name_of(outcome)}")

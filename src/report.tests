@@ -1,7 +1,7 @@
 // Reads the printed reports of random evenings back, as the traffic desk would. What the other
 // sections should say is worked out from the printed running order and the supplied evening.
 import ./clock { Length }
-import ./drawn { Drawn, Kind, draw, draw_night }
+import ./drawn { Drawn, Kind, Turn, draw, draw_night, kinds_and_seeds }
 import ./evening { ClockHour }
 import ./night { recount_night }
 import ./outcome { Outcome }
@@ -125,7 +125,7 @@ fn booking(evening: Evening, items: [Line], at: Int) -> Line {
 }
 
 // The items run end to end and meet each join, and the changes account for every second.
-fn check_items(evening: Evening, turns: [Drawn], printed: Printed) {
+fn check_items(evening: Evening, turns: [Turn], printed: Printed) {
   planned = planned_items(evening)
   expect printed.items.size == planned.size
 
@@ -271,11 +271,10 @@ fn counted(name: Str, stages: [List<Line>], limit: Int, counts: fn(Int, Int) -> 
 }
 
 // Returns the report after these overruns, or none if the evening is refused.
-fn checked_report(turns: [Drawn]) -> Printed? {
-  evening = turns[0].evening
-  night = recount_night(evening, turns.map(turn => turn.overrun())) catch :aired_over_hour_limit(
-    _, _, _,
-  ) | :aired_over_program_limit(_, _, _) {
+fn checked_report(drawn: Drawn) -> Printed? {
+  Drawn { evening, turns } = drawn
+  night = recount_night(evening, drawn.overruns()) catch :aired_over_hour_limit(_, _, _)
+      | :aired_over_program_limit(_, _, _) {
     return none
   }
 
@@ -305,8 +304,8 @@ fn Printed.place(self, evening: Evening, at: Size) -> (Text, Int) {
 
 // `last` is the report for the `earlier` overruns. The rows above the new overrun are the same, and
 // the last section names that run and has just what differs from it.
-fn check_since(earlier: [Drawn], last: Printed, turn: Drawn, printed: Printed) {
-  Drawn { evening, late_item, .. } = turn
+fn check_since(earlier: Drawn, last: Printed, late_item: Int, printed: Printed) {
+  evening = earlier.evening
   expect printed.items[..late_item] == last.items[..late_item]
   expect printed.aired.filter((_, line) => line.item < late_item)
     == last.aired.filter((_, line) => line.item < late_item)
@@ -320,35 +319,32 @@ fn check_since(earlier: [Drawn], last: Printed, turn: Drawn, printed: Printed) {
     rows.push(row)
   }
 
-  expect printed.since == Since { overruns: earlier.map(each => each.overrun()), rows }
+  expect printed.since == Since { overruns: earlier.overruns(), rows }
 }
 
 // Checks the report that the desk gets after each overrun.
-fn check_reports(turns: [Drawn]) {
-  var last = checked_report(turns[..1]) else return
-  for done in 1..turns.size {
-    printed = checked_report(turns[..done + 1]) else panic("the last recount kept every limit")
-    check_since(turns[..done], last, turns[done], printed)
+fn check_reports(drawn: Drawn) {
+  var last = checked_report(drawn.first_turns(1)) else return
+  for done in 1..drawn.turns.size {
+    printed =
+      checked_report(drawn.first_turns(done + 1)) else panic("the last recount kept every limit")
+    check_since(drawn.first_turns(done), last, drawn.turns[done].late_item, printed)
     last = printed
   }
 }
 
 test "a report agrees with its own running order" (kind: Kind, seed: u64) {
-  check_reports([draw(kind, seed)])
+  check_reports(draw(kind, seed))
   check_reports(draw_night(kind, seed))
 }
 
 // The model's tests show that these reach every kind of outcome.
 test "the reports of 10,000 evenings agree with their running orders" {
   set_time_limit(120s)
-  for seed in 0..2000 {
-    for kind in Kind.all { check_reports([draw(kind, u64(seed))]) }
-  }
+  for (kind, seed) in kinds_and_seeds(10_000) { check_reports(draw(kind, seed)) }
 }
 
 test "the reports of 5,000 nights each follow from the one before" {
   set_time_limit(120s)
-  for seed in 0..1000 {
-    for kind in Kind.all { check_reports(draw_night(kind, u64(seed))) }
-  }
+  for (kind, seed) in kinds_and_seeds(5000) { check_reports(draw_night(kind, seed)) }
 }

@@ -20,7 +20,7 @@ test "the example is recounted from a file or from standard input" with scenario
 
 test "the command prints the report of a random evening" (kind: Kind, seed: u64) with scenarios {
   drawn = draw(kind, seed)
-  overrun = drawn.overrun()
+  overrun = drawn.overruns()[0]
   expected = CommandResult {
     stdout: report(drawn.evening, overrun, recount(drawn.evening, overrun)),
   } catch problem {
@@ -37,9 +37,9 @@ test "the command prints the report of a random night, given its overruns backwa
   kind: Kind,
   seed: u64,
 ) with scenarios {
-  turns = draw_night(kind, seed)
-  evening = turns[0].evening
-  overruns = turns.map(turn => turn.overrun())
+  drawn = draw_night(kind, seed)
+  evening = drawn.evening
+  overruns = drawn.overruns()
   expected = CommandResult {
     stdout: report_night(evening, recount_night(evening, overruns)),
   } catch problem {
