@@ -106,7 +106,7 @@ fn bookings(evening: Evening, slots: [Run]) -> List<Run> {
 }
 
 // Where each commercial would air if it kept its break and offset from the last recount.
-fn last_places(last: Recount, slots: [Run]) -> List<Run?> {
+fn homes_after(last: Recount, slots: [Run]) -> List<Run?> {
   last.outcomes.map(outcome => {
     run = try run_of(outcome)
     shift = slots[run.item].start - last.slots[run.item].start
@@ -114,15 +114,13 @@ fn last_places(last: Recount, slots: [Run]) -> List<Run?> {
   })
 }
 
-fn has_aired(booking: Run?, late_item: Int) -> Bool {
-  booking is some(run) and run.item < late_item
-}
+fn has_aired(home: Run?, late_item: Int) -> Bool { home is some(run) and run.item < late_item }
 
-// Whether the commercials are all booked, and all qualify there.
-fn bookings_qualify(evening: Evening, slots: [Run], booked: [Run?]) -> Bool {
+// Whether the commercials all have homes, and all qualify there.
+fn homes_qualify(evening: Evening, slots: [Run], homes: [Run?]) -> Bool {
   var tally = Tally {}
-  for at, booking in booked {
-    run = booking else return false
+  for at, home in homes {
+    run = home else return false
     if not tally.allows(evening, slots, evening.commercials[at], run) { return false }
     tally.add(evening, run)
   }
@@ -130,13 +128,18 @@ fn bookings_qualify(evening: Evening, slots: [Run], booked: [Run?]) -> Bool {
   true
 }
 
-// The limit that was already broken when the overrun began, if any was.
-fn broken_limit(evening: Evening, booked: [Run?], late_item: Int) -> Problem? {
+fn tally_aired(evening: Evening, homes: [Run?], late_item: Int) -> Tally {
   var aired = Tally {}
-  for booking in booked {
-    if booking is some(run) and run.item < late_item { aired.add(evening, run) }
+  for home in homes {
+    if home is some(run) and run.item < late_item { aired.add(evening, run) }
   }
 
+  aired
+}
+
+// The limit that was already broken when the overrun began, if any was.
+fn broken_limit(evening: Evening, homes: [Run?], late_item: Int) -> Problem? {
+  aired = tally_aired(evening, homes, late_item)
   for hour in aired.by_hour.keys().sorted() {
     seconds = aired.by_hour.get(hour) else 0
     limit = limit_of(evening, hour)
@@ -156,13 +159,13 @@ fn broken_limit(evening: Evening, booked: [Run?], late_item: Int) -> Problem? {
   none
 }
 
-// Plays the bookings in the order that they air, and says why each one is displaced, if it is.
+// Plays the homes in the order that they air, and says why each one is displaced, if it is.
 // What has aired can't be.
-fn faults(evening: Evening, slots: [Run], booked: [Run?], late_item: Int) -> List<Reason?> {
-  var found = List<Reason?>.filled(booked.size, none), tally = Tally {}
+fn faults(evening: Evening, slots: [Run], homes: [Run?], late_item: Int) -> List<Reason?> {
+  var found = List<Reason?>.filled(homes.size, none), tally = Tally {}
   var runs = List<(Int, Run)>()
-  for at, booking in booked {
-    if booking is some(run) { runs.push((at, run)) }
+  for at, home in homes {
+    if home is some(run) { runs.push((at, run)) }
   }
 
   for (at, run) in runs.sorted_by(((_, each_run)) => (each_run.item, each_run.start)) {
@@ -249,12 +252,12 @@ fn Board.swapped(self, at: Int, may_move: fn(Int) -> Bool) -> Board? {
   none
 }
 
-// Leaves each commercial that has no fault where it's booked, and lets the others choose in turn.
-fn before_swaps(evening: Evening, slots: [Run], booked: [Run?], late_item: Int) -> Board {
+// Leaves each commercial that has no fault in its home, and lets the others choose in turn.
+fn before_swaps(evening: Evening, slots: [Run], homes: [Run?], late_item: Int) -> Board {
   var board = Board { evening, slots, late_item, runs: [] }, waiting = List<Int>()
-  for at, fault in faults(evening, slots, booked, late_item) {
-    board.runs.push(if fault is none { booked[at] } else { none })
-    if fault is not none or booked[at] is none { waiting.push(at) }
+  for at, fault in faults(evening, slots, homes, late_item) {
+    board.runs.push(if fault is none { homes[at] } else { none })
+    if fault is not none or homes[at] is none { waiting.push(at) }
   }
 
   while not waiting.is_empty() {
@@ -280,16 +283,127 @@ fn chooses_sooner(one: Commercial, other: Commercial) -> Bool {
   one.length.seconds > other.length.seconds
 }
 
+fn run_of(outcome: Outcome) -> Run? {
+  (:kept(airing) | :moved(airing, _) | :owed(:aired_outside_window(airing))) =
+    outcome else return none
+  Run { item: airing.item, start: airing.span.start, end: airing.span.end }
+}
+
+// What the model works out for one recount, before it looks at the library's answer.
+data Setting {
+  evening: Evening,
+  late_item: Int,
+  slots: List<Run>,
+  bookings: List<Run>,  // As they've slid.
+  homes: List<Run?>,    // The model keeps even those that a join cuts off.
+}
+
+fn Setting.new(drawn: Drawn, last: Recount?) -> Setting {
+  Drawn { evening, turns } = drawn
+  slots = play(evening, turns)
+  slid = bookings(evening, slots)
+  homes = if last is some(earlier) {
+    homes_after(earlier, slots)
+  } else {
+    slid.map(run => some(run))
+  }
+
+  Setting { evening, late_item: turns[turns.size - 1].late_item, slots, bookings: slid, homes }
+}
+
+// Returns the recount once it has passed every check, or none if the evening is rightly refused.
+// `last` is the audited recount of all but the last overrun, if there's more than one.
+fn audited(drawn: Drawn, last: Recount? = none) -> Recount? {
+  setting = Setting(drawn, last)
+  overruns = drawn.overruns()
+  if broken_limit(drawn.evening, setting.homes, setting.late_item) is some(problem) {
+    expect recount(drawn.evening, overruns[0]) fails problem
+    expect recount_night(drawn.evening, overruns) fails problem
+    return none
+  }
+
+  result = recount_night(drawn.evening, overruns).recount
+  if last is none { check_same(recount(drawn.evening, overruns[0]), result) }
+  expect result.outcomes.size == drawn.evening.commercials.size
+  check_slots(setting, result)
+  check_past(setting, result.outcomes)
+  check_places(setting, result.outcomes)
+  check_moves(setting, result.outcomes)
+  check_reasons(setting, result.outcomes, last)
+  check_totals(setting, result)
+  result
+}
+
+fn check_same(one: Recount, other: Recount) {
+  expect one.slots == other.slots and one.outcomes == other.outcomes
+  expect one.hours == other.hours and one.programs.entry_list() == other.programs.entry_list()
+}
+
+fn check_slots(setting: Setting, result: Recount) {
+  expect result.slots.map(slot => (Int(slot.start), Int(slot.end)))
+    == setting.slots.map(slot => (slot.start, slot.end))
+}
+
+// What has aired stays where it was, and is owed just if it missed its window.
+fn check_past(setting: Setting, outcomes: [Outcome]) {
+  for at, outcome in outcomes {
+    run = setting.homes[at] else continue
+    if run.item > setting.late_item { continue }
+    window = setting.evening.commercials[at].window
+    expect run_of(outcome) == run
+    if window.from.seconds <= run.start and run.end <= window.to.seconds {
+      expect if run == setting.bookings[at] { outcome is :kept(_) } else { outcome is :moved(_, _) }
+    } else {
+      expect outcome is :owed(:aired_outside_window(_))
+    }
+  }
+}
+
+// The rest have to qualify beside all that has aired, owed or not.
+fn check_places(setting: Setting, outcomes: [Outcome]) {
+  Setting { evening, late_item, slots, homes, .. } = setting
+  var tally = tally_aired(evening, homes, late_item)
+  for at, outcome in outcomes {
+    if has_aired(homes[at], late_item) { continue }
+    run = run_of(outcome) else continue
+    expect outcome is not :owed(_)
+    expect (outcome is :kept(_)) == (run == setting.bookings[at])
+    expect run.item > late_item
+    expect tally.allows(evening, slots, evening.commercials[at], run)
+    tally.add(evening, run)
+  }
+}
+
+// None is moved without need, none is owed that could have a place, and none could go home.
+fn check_moves(setting: Setting, outcomes: [Outcome]) {
+  Setting { evening, late_item, slots, homes, .. } = setting
+  board = Board { evening, slots, late_item, runs: outcomes.map(each => run_of(each)) }
+  if homes_qualify(evening, slots, homes) { expect board.runs == homes }
+
+  unswapped = before_swaps(evening, slots, homes, late_item)
+  check_swaps(unswapped, board, homes)
+  check_who_gave_way(unswapped, board, homes)
+  for at, outcome in outcomes {
+    if outcome is :owed(_) and not has_aired(homes[at], late_item) {
+      expect board.places(at).is_empty() and board.swapped(at, _ => true) is none
+    }
+
+    if homes[at] is some(home) and board.runs[at] != home {
+      expect not board.with_run(at, none).places(at).has(home)
+    }
+  }
+}
+
 // Nothing that had a place before the swaps loses it, and each one that they move saves another,
-// unless it goes back to its booked place.
-fn check_swaps(before: Board, after: Board, booked: [Run?]) {
+// unless it goes back to its home.
+fn check_swaps(before: Board, after: Board, homes: [Run?]) {
   var saved = 0, moved = 0
   for at, run in before.runs {
     if run is none {
       if after.runs[at] is not none { saved += 1 }
     } else {
       expect after.runs[at] is not none
-      if after.runs[at] != run and after.runs[at] != booked[at] { moved += 1 }
+      if after.runs[at] != run and after.runs[at] != homes[at] { moved += 1 }
     }
   }
 
@@ -297,102 +411,26 @@ fn check_swaps(before: Board, after: Board, booked: [Run?]) {
   if saved == 0 { expect after.runs == before.runs }
 }
 
-// If a single swap was made, and one that had left its booking could have given way, then no other
+// If a single swap was made, and one that had left its home could have given way, then no other
 // has left its own.
-fn check_who_gave_way(before: Board, after: Board, booked: [Run?]) {
-  commercials = List.filled_by(booked.size, at => at)
+fn check_who_gave_way(before: Board, after: Board, homes: [Run?]) {
+  commercials = List.filled_by(homes.size, at => at)
   saved = commercials.filter(at => before.runs[at] is none and after.runs[at] is not none)
   [only] = saved else return
-  if before.swapped(only, other => before.runs[other] != booked[other]) is none { return }
+  if before.swapped(only, other => before.runs[other] != homes[other]) is none { return }
 
   expect commercials.all(at => {
-    booked[at] is none or before.runs[at] != booked[at] or after.runs[at] == booked[at]
+    homes[at] is none or before.runs[at] != homes[at] or after.runs[at] == homes[at]
   })
 }
 
-fn run_of(outcome: Outcome) -> Run? {
-  (:kept(airing) | :moved(airing, _) | :owed(:aired_outside_window(airing))) =
-    outcome else return none
-  Run { item: airing.item, start: airing.span.start, end: airing.span.end }
-}
-
-// Returns the recount once it has passed every check, or none if the evening is rightly refused.
-// `last` is the audited recount of all but the last overrun, if there's more than one.
-fn audited(drawn: Drawn, last: Recount? = none) -> Recount? {
-  Drawn { evening, turns } = drawn
-  late_item = turns[turns.size - 1].late_item
-  slots = play(evening, turns)
-  overruns = drawn.overruns()
-  original = bookings(evening, slots)
-  booked = if last is some(earlier) {
-    last_places(earlier, slots)
-  } else {
-    original.map(run => some(run))
-  }
-
-  if broken_limit(evening, booked, late_item) is some(problem) {
-    expect recount(evening, overruns[0]) fails problem
-    expect recount_night(evening, overruns) fails problem
-    return none
-  }
-
-  result = recount_night(evening, overruns).recount
-  if last is none {
-    alone = recount(evening, overruns[0])
-    expect alone.slots == result.slots and alone.outcomes == result.outcomes
-    expect alone.hours == result.hours
-      and alone.programs.entry_list() == result.programs.entry_list()
-  }
-
-  expect result.slots.map(slot => (Int(slot.start), Int(slot.end)))
-    == slots.map(slot => (slot.start, slot.end))
-  expect result.outcomes.size == evening.commercials.size
-
-  var tally = Tally {}
-  for at, outcome in result.outcomes {
-    run = booked[at] else continue
-    if run.item > late_item { continue }
-    window = evening.commercials[at].window
-    expect run_of(outcome) == run
-    if window.from.seconds <= run.start and run.end <= window.to.seconds {
-      expect if run == original[at] { outcome is :kept(_) } else { outcome is :moved(_, _) }
-    } else {
-      expect outcome is :owed(:aired_outside_window(_))
-    }
-
-    tally.add(evening, run)
-  }
-
-  // The rest have to qualify beside all that has aired, owed or not.
-  for at, outcome in result.outcomes {
-    if has_aired(booked[at], late_item) { continue }
-    run = run_of(outcome) else continue
-    expect outcome is not :owed(_)
-    expect (outcome is :kept(_)) == (run == original[at])
-    expect run.item > late_item
-    expect tally.allows(evening, slots, evening.commercials[at], run)
-    tally.add(evening, run)
-  }
-
-  board = Board { evening, slots, late_item, runs: result.outcomes.map(each => run_of(each)) }
-  unswapped = before_swaps(evening, slots, booked, late_item)
-  check_swaps(unswapped, board, booked)
-  check_who_gave_way(unswapped, board, booked)
-  for at, outcome in result.outcomes {
-    if outcome is :owed(_) and not has_aired(booked[at], late_item) {
-      expect board.places(at).is_empty() and board.swapped(at, _ => true) is none
-    }
-
-    if booked[at] is some(home) and board.runs[at] != home {
-      expect not board.with_run(at, none).places(at).has(home)
-    }
-  }
-
-  // One that still qualified is never owed, and each of the others is reported with its fault. One
-  // that had no place, or still has its last one, keeps its reason.
-  for at, fault in faults(evening, slots, booked, late_item) {
-    has_lost_place = booked[at] is not none and board.runs[at] != booked[at]
-    match result.outcomes[at] {
+// One that still qualified is never owed, and each of the others is reported with its fault. One
+// that had no place, or is still in its home, keeps its reason.
+fn check_reasons(setting: Setting, outcomes: [Outcome], last: Recount?) {
+  Setting { evening, late_item, slots, homes, .. } = setting
+  for at, fault in faults(evening, slots, homes, late_item) {
+    has_lost_place = homes[at] is not none and run_of(outcomes[at]) != homes[at]
+    match outcomes[at] {
       :kept(_) | :owed(:aired_outside_window(_)) => {}
       :moved(_, reason) | :owed(reason) if not has_lost_place => {
         expect last is some(earlier)
@@ -403,14 +441,21 @@ fn audited(drawn: Drawn, last: Recount? = none) -> Recount? {
       :owed(reason) => expect fault == reason
     }
   }
+}
 
-  var as_booked = Tally {}, as_slid = Tally {}
+fn check_totals(setting: Setting, result: Recount) {
+  evening = setting.evening
+  var as_booked = Tally {}, as_slid = Tally {}, as_placed = Tally {}
   for run in bookings(evening, play(evening, [])) { as_booked.add(evening, run) }
-  for run in original {
-    if run.end <= slots[run.item].end { as_slid.add(evening, run) }
+  for run in setting.bookings {
+    if run.end <= setting.slots[run.item].end { as_slid.add(evening, run) }
   }
 
-  tallies = [as_booked, as_slid, tally]
+  for outcome in result.outcomes {
+    if run_of(outcome) is some(run) { as_placed.add(evening, run) }
+  }
+
+  tallies = [as_booked, as_slid, as_placed]
   expect tallies.all(counted => counted.by_hour.all((hour, _) => result.hours.has(hour)))
   for hour, total in result.hours {
     expect [total.booked, total.slid, total.placed]
@@ -422,10 +467,6 @@ fn audited(drawn: Drawn, last: Recount? = none) -> Recount? {
     expect [total.booked, total.slid, total.placed]
       == tallies.map(counted => counted.by_program.get(name) else 0)
   }
-
-  if bookings_qualify(evening, slots, booked) { expect board.runs == booked }
-
-  result
 }
 
 test "a recount agrees with the model" (kind: Kind, seed: u64) { _ = audited(draw(kind, seed)) }
