@@ -14,6 +14,12 @@ fn after_both(evening: Evening, news: Str, quiz: Str) -> List<Text> {
   describe_outcomes(recount_from(evening, first.plan, lineup_after(first), overrun))
 }
 
+// Says why the evening is refused when the segment "news" runs long.
+fn refusal(evening: Evening) -> Text {
+  _ = after(evening, "1:00") catch problem { return "{problem}" }
+  "none"
+}
+
 fn describe_outcomes(recounted: Recount) -> List<Text> {
   recounted.outcomes.map(outcome => match outcome {
     :kept(airing) => "kept at {Time { seconds: airing.span.start }}"
@@ -46,6 +52,24 @@ fn three_breaks(take commercials: List<Commercial>, per_hour: Str = "12:00") -> 
     commercials,
     per_hour,
   )
+}
+
+// A join at 18:30 cuts the break "lost" when the news runs 1:00 long. The `rest` follow the join.
+fn with_lost_break(
+  rest: [Item],
+  take commercials: List<Commercial>,
+  per_hour: Str = "12:00",
+) -> Evening {
+  opening: List<Item> = [segment("news", "29:00"), ad_break("lost", "1:00"), join("net", "18:30")]
+  evening_of(opening + rest, commercials, per_hour)
+}
+
+// One of those, with a quiz until 19:00 and then breaks of these lengths: "first", "second" and
+// perhaps "third".
+fn breaks_after_quiz(lengths: [Str], take commercials: List<Commercial>) -> Evening {
+  var rest: List<Item> = [segment("quiz", "30:00")]
+  for at, runs in lengths { rest.push(ad_break(["first", "second", "third"][at], runs)) }
+  with_lost_break(rest, commercials)
 }
 
 test "commercials after the overrun slide with their breaks" {
@@ -121,12 +145,6 @@ test "an evening is refused if what has aired is a second over a limit" {
   expect after(three_breaks(spots, per_hour: "0:30"), "0:00")[0] == "kept at 18:00:00"
 }
 
-// Says why the evening is refused when the segment "news" runs long.
-fn refusal(evening: Evening) -> Text {
-  _ = after(evening, "1:00") catch problem { return "{problem}" }
-  "none"
-}
-
 // "first" has 0:20 before 25:00 and 0:40 after it, and "second" is in the 25:00 hour too.
 test "a refusal names the earliest hour that's over, as the report does, with all that aired in it" {
   (per_hour, message) = each(
@@ -169,14 +187,8 @@ test "a refusal names the first program in the running order that's over" {
 }
 
 test "a commercial that a join cuts off moves to the first gap after it" {
-  evening = evening_of(
-    [
-      segment("news", "29:00"),
-      ad_break("lost", "1:00"),
-      join("net", "18:30"),
-      ad_break("full", "0:45"),
-      ad_break("open", "1:00"),
-    ],
+  evening = with_lost_break(
+    [ad_break("full", "0:45"), ad_break("open", "1:00")],
     [spot("a", "0:30", "lost"), spot("b", "0:30", "full"), spot("c", "0:30", "open")],
   )
   expect after(evening, "1:00")
@@ -199,13 +211,8 @@ test "a commercial moves to straddle an hour that has only part of the room it n
 }
 
 test "the commercial whose window closes first chooses first" {
-  evening = evening_of(
-    [
-      segment("news", "29:00"),
-      ad_break("lost", "1:00"),
-      join("net", "18:30"),
-      ad_break("b", "1:00"),
-    ],
+  evening = with_lost_break(
+    [ad_break("b", "1:00")],
     [spot("a", "0:30", "lost"), spot("b", "0:30", "lost", to: "18:30:30")],
   )
   expect after(evening, "1:00") == ["moved to 18:30:30, cut", "moved to 18:30:00, cut"]
@@ -227,13 +234,8 @@ test "a commercial with a wide window gives up its share of the hour to one with
 }
 
 test "a commercial shifts in its break to join two gaps" {
-  evening = evening_of(
-    [
-      segment("news", "29:00"),
-      ad_break("lost", "1:00"),
-      join("net", "18:30"),
-      ad_break("b", "1:30"),
-    ],
+  evening = with_lost_break(
+    [ad_break("b", "1:30")],
     [
       spot("long", "1:00", "lost"),
       spot("gone", "0:30", "b", to: "18:30"),
@@ -245,13 +247,8 @@ test "a commercial shifts in its break to join two gaps" {
 }
 
 test "a commercial shifts to the top of its break, when its window ends too soon for it to follow" {
-  evening = evening_of(
-    [
-      segment("news", "29:00"),
-      ad_break("lost", "1:00"),
-      join("net", "18:30"),
-      ad_break("b", "1:30"),
-    ],
+  evening = with_lost_break(
+    [ad_break("b", "1:30")],
     [
       spot("long", "1:00", "lost"),
       spot("gone", "0:30", "b", to: "18:30"),
@@ -265,11 +262,8 @@ test "a commercial shifts to the top of its break, when its window ends too soon
 // Either commercial fills the quiz's limit, and the hour has room for only one of them.
 test "a swap passes over the first break, if that would use up the other commercial's program" {
   wide_from = each("18:00", "18:30:30")  // The second keeps it out of the first break.
-  var evening = evening_of(
+  var evening = with_lost_break(
     [
-      segment("news", "29:00"),
-      ad_break("lost", "1:00"),
-      join("net", "18:30"),
       ad_break("quiz-1", "0:30", "Quiz"),
       ad_break("between", "0:30"),
       segment("quiz", "30:00"),
@@ -367,34 +361,22 @@ test "an owed commercial tries again, and keeps its reason" {
   expect after_both(evening, "1:00", "0:30") == ["moved to 19:32:00, window"]
 }
 
-// A join cuts "lost" when the news runs 1:00 long. "first" is at 19:00 and "second" at 19:00:30.
-fn two_breaks_after_a_join(take commercials: List<Commercial>) -> Evening {
-  evening_of(
-    [
-      segment("news", "29:00"),
-      ad_break("lost", "1:00"),
-      join("net", "18:30"),
-      segment("quiz", "30:00"),
-      ad_break("first", "0:30"),
-      ad_break("second", "1:00"),
-    ],
-    commercials,
-  )
-}
-
 test "a moved commercial keeps its reason until it loses that place too" {
-  evening = two_breaks_after_a_join([spot("a", "0:30", "lost", to: "19:01")])
+  evening = breaks_after_quiz(["0:30", "1:00"], [spot("a", "0:30", "lost", to: "19:01")])
   expect after_both(evening, "1:00", "0:30") == ["moved to 19:00:30, cut"]
   expect after_both(evening, "1:00", "0:31") == ["owed, window"]
 }
 
 // "narrow" could have the place of either of the others, so the one that's listed first gives way.
 test "a commercial that an earlier recount moved isn't asked first to make room" {
-  evening = two_breaks_after_a_join([
-    spot("sound", "0:30", "second"),
-    spot("moved", "0:30", "lost"),
-    spot("narrow", "0:30", "lost", "19:05", "19:06"),
-  ])
+  evening = breaks_after_quiz(
+    ["0:30", "1:00"],
+    [
+      spot("sound", "0:30", "second"),
+      spot("moved", "0:30", "lost"),
+      spot("narrow", "0:30", "lost", "19:05", "19:06"),
+    ],
+  )
   expect after(evening, "1:00") == ["kept at 19:00:30", "moved to 19:00:00, cut", "owed, cut"]
   expect after_both(evening, "1:00", "5:00")
     == ["moved to 19:06:00, room", "moved to 19:05:00, cut", "moved to 19:05:30, cut"]
@@ -402,11 +384,8 @@ test "a commercial that an earlier recount moved isn't asked first to make room"
 
 // "narrow" slides into an hour that "wide" has filled, and "wide" then gives way.
 test "a commercial that a swap leaves in its last place keeps the reason that it had" {
-  evening = evening_of(
+  evening = with_lost_break(
     [
-      segment("news", "29:00"),
-      ad_break("lost", "1:00"),
-      join("net", "18:30"),
       segment("quiz", "29:30"),
       ad_break("b1", "0:30"),
       ad_break("b2", "0:30"),
@@ -421,63 +400,58 @@ test "a commercial that a swap leaves in its last place keeps the reason that it
     == ["moved to 20:01:00, room", "moved to 19:00:30, cut"]
 }
 
-// A join cuts "lost" when the news runs 1:00 long. "first" is at 19:00, "second" at 19:01 and
-// "third" at 19:02.
-fn three_breaks_after_a_join(take commercials: List<Commercial>) -> Evening {
-  evening_of(
-    [
-      segment("news", "29:00"),
-      ad_break("lost", "1:00"),
-      join("net", "18:30"),
-      segment("quiz", "30:00"),
-      ad_break("first", "1:00"),
-      ad_break("second", "1:00"),
-      ad_break("third", "1:00"),
-    ],
-    commercials,
-  )
-}
-
 test "a commercial takes the earliest place with its advertiser, if it qualifies in no other" {
   (other_runs, to, start) = each(
     ("0:30", "19:03:00", "19:02:30"),
     ("0:31", "19:03:00", "19:00:30"),
     ("0:30", "19:02:59", "19:00:30"),
   )
-  evening = three_breaks_after_a_join([
-    spot("cut", "0:30", "lost", to: to, sold_to: "Acme"),
-    spot("a", "0:30", "first", sold_to: "Acme"),
-    spot("b", "0:30", "second", sold_to: "Acme"),
-    spot("other", other_runs, "third"),
-  ])
+  evening = breaks_after_quiz(
+    ["1:00", "1:00", "1:00"],
+    [
+      spot("cut", "0:30", "lost", to: to, sold_to: "Acme"),
+      spot("a", "0:30", "first", sold_to: "Acme"),
+      spot("b", "0:30", "second", sold_to: "Acme"),
+      spot("other", other_runs, "third"),
+    ],
+  )
   expect after(evening, "1:00")
     == ["moved to {start}, cut", "kept at 19:00:00", "kept at 19:01:00", "kept at 19:02:00"]
 }
 
 test "a commercial that can't avoid its advertiser doesn't lose its turn" {
-  evening = three_breaks_after_a_join([
-    spot("sooner", "0:30", "lost", to: "19:01", sold_to: "Acme"),
-    spot("later", "0:30", "lost", to: "19:01"),
-    spot("sound", "0:30", "first", to: "19:01", sold_to: "Acme"),
-  ])
+  evening = breaks_after_quiz(
+    ["1:00", "1:00", "1:00"],
+    [
+      spot("sooner", "0:30", "lost", to: "19:01", sold_to: "Acme"),
+      spot("later", "0:30", "lost", to: "19:01"),
+      spot("sound", "0:30", "first", to: "19:01", sold_to: "Acme"),
+    ],
+  )
   expect after(evening, "1:00") == ["moved to 19:00:30, cut", "owed, cut", "kept at 19:00:00"]
 }
 
 // The quiz slides "second" into the window of "cut".
 test "a move beside the same advertiser stands, even if another break would now do" {
-  evening = three_breaks_after_a_join([
-    spot("cut", "0:30", "lost", from: "19:02", sold_to: "Acme"),
-    spot("sound", "0:30", "third", sold_to: "Acme"),
-  ])
+  evening = breaks_after_quiz(
+    ["1:00", "1:00", "1:00"],
+    [
+      spot("cut", "0:30", "lost", from: "19:02", sold_to: "Acme"),
+      spot("sound", "0:30", "third", sold_to: "Acme"),
+    ],
+  )
   expect after_both(evening, "1:00", "1:00") == ["moved to 19:03:30, cut", "kept at 19:03:00"]
 }
 
 test "a commercial that makes room takes no notice of its advertiser" {
-  evening = three_breaks_after_a_join([
-    spot("cut", "1:00", "lost", to: "19:01"),
-    spot("wide", "0:30", "first", sold_to: "Acme"),
-    spot("sound", "0:30", "second", sold_to: "Acme"),
-  ])
+  evening = breaks_after_quiz(
+    ["1:00", "1:00", "1:00"],
+    [
+      spot("cut", "1:00", "lost", to: "19:01"),
+      spot("wide", "0:30", "first", sold_to: "Acme"),
+      spot("sound", "0:30", "second", sold_to: "Acme"),
+    ],
+  )
   expect after(evening, "1:00")
     == ["moved to 19:00:00, cut", "moved to 19:01:30, room", "kept at 19:01:00"]
 }
@@ -486,11 +460,8 @@ test "a commercial that makes room takes no notice of its advertiser" {
 // that's booked in "quiz-1", it can then go back there.
 test "a commercial avoids its advertiser in the room left by a swap, unless it can go back" {
   (booked_in, expected) = each(("lost", "moved to 18:32:00, cut"), ("quiz-1", "kept at 18:31:00"))
-  var evening = evening_of(
+  var evening = with_lost_break(
     [
-      segment("news", "29:00"),
-      ad_break("lost", "1:00"),
-      join("net", "18:30"),
       ad_break("quiz-1", "2:00", "Quiz"),
       ad_break("quiz-2", "0:30", "Quiz"),
       ad_break("open", "1:00"),
@@ -513,11 +484,14 @@ test "a commercial that no swap can save doesn't stop one that's a second easier
     ("0:30", "19:00:01", "19:00:30"),
     ("0:30", "19:00", "19:00:29"),
   )
-  evening = three_breaks_after_a_join([
-    spot("stuck", runs, "third", from, to),
-    spot("cut", "0:30", "lost", "19:00", "19:00:30"),
-    spot("wide", "1:00", "first"),
-  ])
+  evening = breaks_after_quiz(
+    ["1:00", "1:00", "1:00"],
+    [
+      spot("stuck", runs, "third", from, to),
+      spot("cut", "0:30", "lost", "19:00", "19:00:30"),
+      spot("wide", "1:00", "first"),
+    ],
+  )
   expect after(evening, "1:00")
     == ["owed, window", "moved to 19:00:00, cut", "moved to 19:01:00, room"]
 }
@@ -525,11 +499,8 @@ test "a commercial that no swap can save doesn't stop one that's a second easier
 // "wide" uses part of both hours. If "cut" skipped the breaks where "stuck" had no luck, it would
 // take "quiz-2", and send "wide" to "open-2".
 test "a commercial that no swap can save doesn't change the places that the next swap gives" {
-  var evening = evening_of(
+  var evening = with_lost_break(
     [
-      segment("news", "29:00"),
-      ad_break("lost", "1:00"),
-      join("net", "18:30"),
       ad_break("open-1", "0:30"),
       ad_break("quiz-1", "0:30", "Quiz"),
       ad_break("open-2", "0:30"),
