@@ -5,53 +5,19 @@ Three regular logs come first. Drawn days follow, for each thing that a station 
 lengths and windows that are all alike or that all differ.
 """
 import itertools
-import json
-import os
 import random
-import resource
-import subprocess
-import time
+
+from logs import log_of, make_one_program, recount
 
 CPU_SECONDS = 5  # For each run. Unlike the clock, it leaves out time that other tests take.
 
 
-def length(seconds):
-    return f"{seconds // 60}:{seconds % 60:02}"
-
-
-def log_of(hours, break_seconds, breaks, per_hour="20:00"):
-    """`breaks` has the lengths of each break's commercials. Each hour is a program of its own."""
-    in_hour = len(breaks) // hours
-    items, commercials = [], []
-    for at, spots in enumerate(breaks):
-        items.append({"type": "segment", "id": f"s{at}", "length": length(3600 // in_hour - break_seconds)})
-        items.append({"type": "break", "id": f"b{at}", "length": length(break_seconds), "program": f"P{at // in_hour}"})
-        for nth, seconds in enumerate(spots):
-            commercials.append({
-                "id": f"C{at}-{nth}",
-                "advertiser": f"A{nth}",
-                "length": length(seconds),
-                "booked_in": f"b{at}",
-                "window": {"from": "00:00", "to": f"{hours}:00"},
-            })
-
-    items.append({"type": "join", "id": "network", "at": f"{hours}:00"})
-    limits = {"per_hour": per_hour, "programs": {f"P{hour}": "20:00" for hour in range(hours)}}
-    return {"start": "00:00", "running_order": items, "commercials": commercials, "limits": limits}
-
-
 def moved_and_owed(name, log, overruns):
     """Returns how many rows those two sections have."""
-    began = time.monotonic()
-    run = subprocess.run(
-        [os.environ["PROGRAM"], "-", *overruns.split()],
-        input=json.dumps(log), stdout=subprocess.PIPE, text=True,
-        preexec_fn=lambda: resource.setrlimit(resource.RLIMIT_CPU, (CPU_SECONDS, CPU_SECONDS)),
-    )
-    took = time.monotonic() - began
-    assert run.returncode == 0, f"{name}: stopped with {run.returncode} after {took:.1f} s"
-    moved, owed = [len(section.splitlines()[2:]) for section in run.stdout.split("\n\n")[3:5]]
-    print(f"{name}: {moved} of {len(log['commercials'])} moved and {owed} owed, in {took:.1f} s")
+    print(name, end=": ", flush=True)
+    report = recount(log, overruns, CPU_SECONDS)
+    moved, owed = len(report.moved), len(report.owed)
+    print(f"{moved} of {len(log['commercials'])} moved and {owed} owed, in {report.took:.1f} s")
     return moved, owed
 
 
@@ -67,9 +33,7 @@ def drawn_day(rng, short_of, lengths, windows):
     if short_of == "programs":
         log["limits"]["programs"] = dict.fromkeys(log["limits"]["programs"], "12:00")
     if short_of == "one program":
-        log["limits"]["programs"] = {"Telethon": "288:00"}
-        for ad_break in log["running_order"][1::2]:
-            ad_break["program"] = "Telethon"
+        make_one_program(log, "288:00")
 
     if windows == "own":
         for commercial in log["commercials"]:
