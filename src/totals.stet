@@ -12,7 +12,7 @@ pub data Stages {
   placed: List<Airing?>,  // In the new schedule.
 }
 
-spec fn Stages.are_of(self, evening: Evening) -> Bool {
+pub spec fn Stages.are_of(self, evening: Evening) -> Bool {
   is_stage_of(evening, @booked) and is_stage_of(evening, @slid) and is_stage_of(evening, @placed)
 }
 
