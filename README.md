@@ -1,38 +1,106 @@
 # Commercial breaks after overruns
 
-When a live newscast runs long, later breaks slide into other hours. This library retimes the
-evening, drops filler, and finds the commercials that a network join cuts off, that miss their
-windows or that break a limit. It moves those it can, and lists the rest as owed.
+When a live newscast runs long, the commercial breaks after it slide later. A commercial can then
+miss the time that its advertiser bought, or put an hour over its limit on advertising. This library
+and its command work out the new evening for a station's traffic desk. They move the commercials that
+can be moved, and list the rest.
 
-A displaced commercial takes the earliest free place in a break that has no commercial of its
-advertiser. If there's none, it takes the earliest in any break, even back to back, so as not to be
-owed. Swaps and going back to a booked place take no notice of advertisers. Avoiding an advertiser can
-leave another commercial owed, by taking the gap that it needed. And dropped filler can bring two of
-one advertiser together, when the breaks on either side of it meet.
+These are the words that the report and this page use.
 
-## The command
+- The **running order** is the evening's list of segments, breaks, filler and joins. With its
+  commercials, it's called the **log**.
+- A **segment** is part of a program. An **overrun** is a segment running long. Nothing else can run
+  long, and everything before that segment counts as having aired.
+- **Filler** is something that can be shortened or dropped to make up time, such as a trailer.
+- A **join** is the fixed moment when the station switches to the network. It never moves. If
+  dropping filler isn't enough, the join cuts off whatever is on the air, and what should have aired
+  before it but hasn't started is lost.
+- A commercial's **window** is the time of day that its advertiser bought.
+- A commercial is **owed** if it doesn't air within its window, so the station has to make it up to
+  the advertiser.
+
+## Recounting an evening
+
+Run these two commands in this folder. They build the program, and recount
+[the example evening](examples/evening.json) when the segment `news-2` runs 3 minutes 45 seconds long.
 
     stet build src/breaks/main.stet -o tmp/breaks
     tmp/breaks examples/evening.json news-2 3:45
 
-That recounts [the example evening](examples/evening.json) when the segment `news-2` runs 3 minutes
-45 seconds long. [The report](examples/report.txt) has the new running order, the advertising in each
-hour and program, and what's moved and owed. `-` in place of the file reads standard input.
+The report begins with the new running order, and ends with what's moved and owed.
 
-If more segments run long, add a segment and a length for each, in any order:
+```text
+RUNNING ORDER
+Start     Length  Item                Change
+18:00:00   14:00  news-1
+18:14:00    1:00  break-1
+18:14:00    1:00    C1 Harbor Bank
+18:15:00   44:45  news-2              3:45 long
+18:59:45    1:30  break-2             3:45 late
+18:59:45    0:30    C2 Lakeside Ford
+19:00:45    0:30    C4 City Dental
+19:01:15    0:00  promo               dropped
+19:01:15   28:45  quiz                2:45 late, 0:45 cut by the join
+19:30:00    0:00  break-3             lost to the join
+19:30:00    0:00  trailer             dropped
+19:30:00    0:00  network             network join
+19:30:00   40:00  drama
+20:10:00    1:30  break-4
+20:10:00    0:30    C6 State Fair
+20:10:30    0:30    C5 Mattress Barn  moved from break-3
+
+MOVED
+Commercial  Advertiser     From     To       At        Why
+C5          Mattress Barn  break-3  break-4  20:10:30  cut by a network join
+
+OWED
+Commercial  Advertiser   Length  Window                Why
+C3          Joe's Diner  0:30    17:00:00 to 19:00:00  outside its window
+```
+
+Dropping both fillers isn't enough, so `break-3` is lost to the join at 19:30. Its commercial, C5,
+moves to `break-4`. C3 has slid past the end of its window at 19:00, and no break has room for it
+before then, so it's owed. [The whole report](examples/report.txt) also has the advertising in each
+hour and each program.
+
+The command reads standard input if you give `-` in place of the file. It exits with 0 after a
+recount, even if something is owed, with 1 if the evening is refused, with 2 for a wrong command line
+or an unreadable file, and with 3 if the report couldn't be written.
+
+## What's proved, and what's only tested
+
+These are proved for every evening that's accepted, with any number of overruns.
+
+- No join moves by even a second, and what has already aired stays as it was.
+- No hour or program is over its limit. A commercial that straddles the hour counts in each hour by
+  its actual seconds.
+- Every commercial airs once within its window, or is listed as owed. None airs twice.
+- Unless it has already aired outside its window, none is owed while a break that's still to come has
+  a place for it, or while moving one other commercial would make one. Moving two or more at once
+  might owe fewer.
+
+Reading the file and the command line, printing the report and the messages, and the time that a
+recount takes are only tested. [The last section](#the-proofs-and-tests-in-full) has the full account.
+
+## When more segments run long
+
+Add a segment and a length for each overrun, in any order.
 
     tmp/breaks examples/evening.json news-2 3:45 drama 1:49:30
 
 Each overrun is recounted in turn, in running order, from where the last recount left the evening. So
-a move that the desk has made stands, and an owed commercial that hasn't aired tries again. There's
-one report, which compares the night after the last overrun with the original log. With two or more
-overruns, it ends with what has changed since the run for all but the last of them, in running order:
+a move that the desk has made stands, even if the original place would now do, and an owed commercial
+that hasn't aired tries again. There's one report, which compares the night after the last overrun
+with the original log. With two or more overruns, it ends with what has changed since the run for all
+but the last of them, in running order. A commercial that only slides with its break isn't a change.
 
-    SINCE THE LAST RECOUNT
-    Compared with the run for: news-2 3:45
-    Commercial  Advertiser     Was      Now      At
-    C5          Mattress Barn  break-4  break-4  21:59:30
-    C6          State Fair     break-4  break-4  22:00:00
+```text
+SINCE THE LAST RECOUNT
+Compared with the run for: news-2 3:45
+Commercial  Advertiser     Was      Now      At
+C5          Mattress Barn  break-4  break-4  21:59:30
+C6          State Fair     break-4  break-4  22:00:00
+```
 
 **Repeat your earlier lengths exactly, and add one overrun at a time,** each later in the running
 order than the last. Otherwise this section isn't what you have to key in, since a run can't know what
@@ -40,17 +108,37 @@ you were told before. It can leave out moves if you add two overruns at once, an
 earlier length, even by a second, it can move a commercial that has already aired. So check that the
 run it names is the last one that you keyed in.
 
-A segment that's named twice is refused, since the second length might be more or a total.
+A segment that's named twice is refused, even with the same length, since the second length might be
+more or a total.
 
-It exits with 0 after a recount, even if something is owed, with 1 if the evening is refused, with 2
-for a wrong command line or an unreadable file, and with 3 if the report couldn't be written.
+## How commercials are moved
 
-A commercial that aired before an overrun, but outside its window, stays in the running order and
-is listed as owed. Its seconds count toward the limits, and it doesn't air again. If what has aired
-is already over a limit, the evening is refused, and the message says which limit and how much has
-aired.
+A commercial's **place** is its break and its offset in that break. It **qualifies** in a place if it
+fits there whole, overlaps no other, is within its window and breaks no limit. One that no longer
+qualifies in its place is **displaced**. A recount then takes these steps.
 
-## The evening
+1. The displaced commercials choose in the order that their windows close, then longest first, then
+   as they're listed. That order holds even if a 0:15 takes the gap that a 1:00 needed.
+2. Each takes the earliest free place in a break that has no commercial of its advertiser, which may
+   be its own break. If there's none, it takes the earliest in any break, even back to back, so as
+   not to be owed.
+3. For each that's left, the recount seeks a **swap**, in which one other commercial moves to make
+   room. It asks those that are moved anyway before those that still qualify where they are.
+4. A commercial goes back to the place that it had, if those moves let it qualify there again. The
+   steps repeat until nothing changes, and any commercial that still has no place is owed.
+
+Advertisers aren't always kept apart. Swaps and going back take no notice of them, and dropped filler
+can bring two of one advertiser together, when the breaks on either side of it meet. Avoiding an
+advertiser can also leave another commercial owed, by taking the gap that it needed.
+
+A commercial that aired before an overrun, but outside its window, stays in the running order and is
+listed as owed. Both rows say `aired outside its window`. Its seconds count toward the limits and in
+every total, and it doesn't air again, even if its window is still to come. If what has aired is
+already over a limit, the evening is refused, and the message says which limit and how much has aired.
+
+## Writing an evening
+
+An evening is a JSON file with these fields. Any other field is refused.
 
 | Field | What it holds |
 |-|-|
@@ -130,14 +218,31 @@ Sold-out logs take the longest, since a swap is sought for each commercial that'
 The last four are the slowest kinds that were found. The worst case grows with the cube of the size.
 Each further overrun is another recount, of what's left of the night.
 
-## What's proved, and what's only tested
+## Finding your way in the source
+
+Start with [src/places.stet](src/places.stet), which explains the code's words for where a commercial
+is. Then read the end of `recount_from`, in [src/recount.stet](src/recount.stet), which takes the
+steps of one recount.
+
+| In src/ | What it does |
+|-|-|
+| evening, plan | Read the evening, check it, and time it as it was booked. |
+| night | Runs one recount for each overrun. |
+| timeline | Retimes the running order. |
+| homes | Finds the commercials that are displaced. |
+| moves, and moves/ | Choose free places, seek swaps and move commercials back. |
+| schedule | Holds the places, and says where a commercial qualifies. |
+| totals, changes, report | Add up the advertising, and write it all out. |
+| rules, soundness | Define the terms that the claims are written in. |
+| breaks/ | Has the command, and its tests with a file for each subject. |
+
+To check a change, run `stet prove --thorough` and then `stet test --thorough --scripts`.
+
+## The proofs and tests in full
 
 The claims are at the top of `recount` and `recount_from`, in [src/recount.stet](src/recount.stet),
 and of `recount_night`, in [src/night.stet](src/night.stet). They hold for every `Evening` and any
 overruns.
-
-A commercial *qualifies* in a place if it fits there whole, overlaps no other, is within its window
-and breaks no limit. A *swap* moves one commercial to make a place for another that would be owed.
 
 **Which evenings are accepted**
 
@@ -163,9 +268,9 @@ and breaks no limit. A *swap* moves one commercial to make a place for another t
   that lost a place or gained one, in the order that they're listed. Each has its true old and new
   places.
 
-The next two lists hold of each recount. After the first, a commercial's booked place is the one
-that the last recount gave it, not the one in the original log. One that had no place counts as
-displaced.
+The next two lists hold of each recount. A commercial's **home** is the place that the recount finds
+it in: its place in the original log at first, and after that, the one that the last recount gave it.
+One that had no place counts as displaced.
 
 **The running order**
 
@@ -184,11 +289,11 @@ displaced.
   aired, and is owed for that reason. No other that has aired is owed.
 - In the original log, a break's commercials are end to end from its top, as they're listed. One
   that isn't owed is `kept` just if it has that place in its break.
-- A commercial that hasn't aired is displaced just if it doesn't qualify in its booked place, beside
-  the earlier ones that have aired or qualify. So it's the later one that a limit displaces, and
-  none is displaced because of its advertiser.
-- If a displaced commercial loses its booked place, and is moved or owed, the reason given is its
-  first fault: the join, its window, its program, its hour.
+- A commercial that hasn't aired is displaced just if it doesn't qualify in its home, beside the
+  earlier ones that have aired or qualify. So it's the later one that a limit displaces, and none is
+  displaced because of its advertiser.
+- If a displaced commercial loses its home, and is moved or owed, the reason given is its first
+  fault: the join, its window, its program, its hour.
 - One that was moved and keeps that place keeps its reason. So does one that was owed, unless it's
   back in its original place. It's proved that a recount keeps the reasons that it's handed. Handing
   them on from the last recount is only tested.
@@ -196,12 +301,12 @@ displaced.
   listed. Each takes the earliest second at which it qualifies in a break without its advertiser, or
   if there's none, the earliest in any break. If no advertiser has two commercials, that's just the
   earliest of all. Swaps come afterwards, and can move it again, even next to its own advertiser.
-- A commercial that still qualified where it was booked is never owed, and nor is one that found a
-  free place. Swaps move no more of those than they save from being owed, not counting any that go
-  back to their booked places.
+- A commercial that still qualified in its home is never owed, and nor is one that found a free
+  place. Swaps move no more of those than they save from being owed, not counting any that go back
+  to their homes.
 - If one that still qualified is moved, the reason given is that it makes room, unless it's back in
   its original place.
-- No moved commercial could go back to its booked place, with the others left where they are.
+- No moved commercial could go back to its home, with the others left where they are.
 - No owed commercial that hasn't aired could be added at any second of any break after the overrun,
   even by moving any one other commercial to any place where that one qualifies.
 - The totals for each hour and program are the true ones: in the original log, in that log as all
@@ -240,6 +345,7 @@ displaced.
   in which every hour runs long.
 - The built program has 5 seconds of CPU time for each of the first three logs in the table above,
   and for each of 30 random days that are sold out by the break, the hour or the program.
+- The commands above have to print what's shown.
 - A new project adds the library, runs the examples above, and reads when an owed commercial aired.
 
 **Checked at run time:** that a time is within the clock, a commercial isn't 0:00 long, and a window

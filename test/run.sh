@@ -38,3 +38,14 @@ expect_text err 'no such file or folder'
 
 expect_exit 3 sh -c '"$PROGRAM" evening.json news-2 3:45 > /dev/full'
 expect_text err 'the output is incomplete'
+
+# Each command in the README prints the lines that are shown below it.
+readme=$examples/../README.md
+ln -s "$examples" examples
+for nth in 1 2; do
+  arguments=$(sed -n 's|^    tmp/breaks ||p' "$readme" | sed -n "${nth}p")
+  awk -v wanted="$nth" '/^```/ { inside = /text/ && ++count == wanted; next } inside && NF' "$readme" > shown
+  [ -s shown ] || { echo "the README shows no output for: $arguments"; exit 1; }
+  expect_exit 0 "$PROGRAM" $arguments
+  grep -xFf shown out | diff shown -
+done
