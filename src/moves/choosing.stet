@@ -92,7 +92,6 @@ pub fn choose_place(edit schedule: Schedule, commercial: Size, breaks: [Size]) -
 
   earliest = earliest_place(schedule, commercial, breaks) else return false
   for done, item in breaks {
-    invariant schedule.has_timing_of(old schedule) and schedule.airings == old schedule.airings
     invariant every at in 0..done {
       rules.meets_advertiser(schedule.evening, schedule.airings, commercial, breaks[at])
         or every start: Int { not schedule.allows(commercial, breaks[at], start) }

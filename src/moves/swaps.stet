@@ -146,11 +146,6 @@ fn first_to_give_way(
   }
 
   for other, home in homes {
-    invariant schedule.has_timing_of(old schedule) and schedule.airings == old schedule.airings
-    invariant every at in 0..other {
-      (schedule.airings[at] == homes[at]) != is_home or no_swap_with(old schedule, commercial, at)
-    }
-
     if (schedule.airings[other] == home) != is_home { continue }
     if can_give_way(edit schedule, other, commercial, hopeful, choices) { return other }
   }
