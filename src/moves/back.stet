@@ -36,8 +36,17 @@ pub fn move_back(edit schedule: Schedule, homes: [Airing?]) -> Bool {
     rules.cannot_go_back(schedule.evening, schedule.slots, homes, schedule.airings)
   }
 
+  spec before = schedule.airings
   var has_moved = false
   for commercial, place in homes {
+    // Until one goes back, each has been tried beside the others' first places.
+    invariant has_moved
+      or (schedule.airings == before and every at in 0..commercial {
+        if homes[at] is some(tried) and before[at] != tried {
+          not rules.fits(schedule.evening, schedule.slots, before.with_item_at(at, none), at, tried)
+        }
+      })
+
     home = place else continue
     airing = schedule.airings[commercial] else continue
     if airing == home { continue }
